@@ -32,6 +32,10 @@ pub fn Vector.lat(self) -> F64 { @z.atan2(@x.hypot(@y)).to_degrees() }
 pub fn Vector.dot(self, other: Vector) -> F64 { @x * other.x + @y * other.y + @z * other.z }
 pub fn Vector.length(self) -> F64 { @dot(self).sqrt() }
 
+pub fn Vector.plus(self, other: Vector, times: F64 = 1.0) -> Vector {
+  Vector { x: @x + other.x * times, y: @y + other.y * times, z: @z + other.z * times }
+}
+
 pub fn Vector.cross(self, other: Vector) -> Vector {
   Vector {
     x: @y * other.z - @z * other.y,
@@ -47,7 +51,7 @@ pub fn Vector.angle_to(self, other: Vector) -> F64 {
 
 // Returns the point halfway along the great circle. The two mustn't be opposite.
 pub fn Vector.halfway_to(self, other: Vector) -> Vector {
-  sum = Vector { x: @x + other.x, y: @y + other.y, z: @z + other.z }
+  sum = @plus(other)
   length = sum.length()
   Vector { x: sum.x / length, y: sum.y / length, z: sum.z / length }
 }

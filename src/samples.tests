@@ -1,5 +1,7 @@
 // Short ways to write shapes in tests.
+import random
 import ./features { Feature, Line, Outline, Ring, Shape }
+import ./region { Region }
 import ./sphere { Position }
 
 pub fn path(degrees: [(Int, Int)]) -> List<Position> {
@@ -14,3 +16,17 @@ pub fn place(lon: Int, lat: Int) -> Shape { :place(path([(lon, lat)])[0]) }
 pub fn route(degrees: [(Int, Int)]) -> Shape { :route(path(degrees)) }
 pub fn land(degrees: [(Int, Int)]) -> Shape { :outline(Outline { shore: ring(degrees) }) }
 pub fn feature(shapes: [Shape]) -> Feature { Feature { shapes } }
+
+// Any region with whole degrees for its edges.
+pub fn any_region(edit rng: random.Rng) -> Region {
+  south = rng.between(-90, 89)
+  reach = [3, 30, 180, 360][rng.below(4)]
+  Region {
+    west: F64(rng.between(-180, 180)),
+    width: F64(rng.between(1, reach)),
+    south: F64(south),
+    north: F64(min(south + rng.between(1, reach), 90)),
+  }
+}
+
+pub fn region_at(edges: Str) -> Region { region.parse(edges) else panic("that's a region") }

@@ -1,8 +1,11 @@
 // Short ways to write shapes in tests.
 import random
+import ./choice
 import ./features { Feature, Line, Outline, Ring, Shape }
+import ./projection { Keep }
 import ./region { Region }
 import ./sphere { Position }
+import ./view { Framing, View }
 
 pub fn path(degrees: [(Int, Int)]) -> List<Position> {
   degrees.map(((lon, lat)) => Position { lon: F64(lon), lat: F64(lat) })
@@ -30,3 +33,9 @@ pub fn any_region(edit rng: random.Rng) -> Region {
 }
 
 pub fn region_at(edges: Str) -> Region { region.parse(edges) else panic("that's a region") }
+
+pub fn view_for(shown: Region, keep: Keep, framing: Framing = :exact) -> View {
+  View(choice.choose(shown, keep), shown, framing, :a4)
+}
+
+pub fn view_of(edges: Str, keep: Keep = :area) -> View { view_for(region_at(edges), keep) }

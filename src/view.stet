@@ -1,0 +1,142 @@
+// Lays a projected region on the page: which way up the paper is, the scale and the frame.
+import ./clip { Point, Rect }
+import ./page { Page, Paper, Spot, mm }
+import ./projection { Chart, Flat, Projection }
+import ./region { Region }
+import ./sphere { Vector }
+
+// `exact` frames just the region. `roomy` leaves space around it, and fills the page.
+pub type Framing = exact | roomy
+
+pub type View {
+  pub readonly projection: Projection,
+  pub readonly region: Region,
+  pub readonly page: Page,
+  pub readonly frame: Rect,
+  pub readonly dots_per_radius: F64,
+  origin: Spot,
+}
+
+// The dots in the Earth's radius at life size.
+pub const life_size = sphere.earth_radius_km * 1e6 * F64(mm)
+
+// A region that's smaller than a school's grounds is shown with its surroundings, at 1:1,000.
+const largest_scale = life_size / 1000.0
+
+// A thinner frame would have no room for a grid.
+const thinnest_frame = F64(40 * mm)
+
+pub fn View.new(projection: Projection, region: Region, framing: Framing, paper: Paper) -> View {
+  claim identical(result.projection, projection)
+
+  world = world_bounds(projection)
+  var shown = region_bounds(projection, region)
+  if framing == :roomy {
+    shown = shown.at_least(1.1 * shown.width(), 1.1 * shown.height())
+  }
+
+  shown = shown.within(world)
+
+  is_tall = shown.scale_on(paper.portrait()) > shown.scale_on(paper.landscape())
+  sheet = if is_tall { paper.portrait() } else { paper.landscape() }
+  room = sheet.room()
+  scale = shown.scale_on(sheet)
+  (least_width, least_height) = match framing {
+    :exact => (thinnest_frame, thinnest_frame)
+    :roomy => (F64(room.width()), F64(room.height()))
+  }
+
+  shown = shown.at_least(least_width / scale, least_height / scale).within(world)
+
+  origin = Spot {
+    x: (F64(room.low.x + room.high.x) - (shown.low.x + shown.high.x) * scale) / 2.0,
+    y: (F64(room.low.y + room.high.y) + (shown.low.y + shown.high.y) * scale) / 2.0,
+  }
+
+  frame = Rect {
+    low: placed(Flat { x: shown.low.x, y: shown.high.y }, origin, scale).rounded(),
+    high: placed(Flat { x: shown.high.x, y: shown.low.y }, origin, scale).rounded(),
+  }
+
+  View { projection, region, page: sheet, frame, dots_per_radius: scale, origin }
+}
+
+fn placed(flat: Flat, origin: Spot, scale: F64) -> Spot {
+  Spot { x: origin.x + flat.x * scale, y: origin.y - flat.y * scale }
+}
+
+// A point beyond the projection's limits, such as the horizon, is put on that limit.
+pub fn View.spot(self, chart: Chart) -> Spot {
+  placed(flatten_within_limits(@projection, chart), @origin, @dots_per_radius)
+}
+
+// Returns where a place is on the page, or none if it's out of view.
+pub fn View.locate(self, place: Vector) -> Point? {
+  claim if result is some(point) { @frame.has(point) }
+
+  chart = @projection.chart(place)
+  (low, high) = @projection.limits()
+  point = @spot(chart).rounded()
+  if low - 1e-9 <= chart.lat <= high + 1e-9 and @frame.has(point) { point } else { none }
+}
+
+fn flatten_within_limits(projection: Projection, chart: Chart) -> Flat {
+  (low, high) = projection.limits()
+  projection.flatten(Chart { lon: chart.lon, lat: chart.lat.clamp(low, high) })
+}
+
+data Bounds { low: Flat, high: Flat }
+
+fn Bounds.width(self) -> F64 { @high.x - @low.x }
+fn Bounds.height(self) -> F64 { @high.y - @low.y }
+
+fn Bounds.scale_on(self, sheet: Page) -> F64 {
+  room = sheet.room()
+  min(min(F64(room.width()) / @width(), F64(room.height()) / @height()), largest_scale)
+}
+
+fn Bounds.at_least(self, width: F64, height: F64) -> Bounds {
+  wider = max(width - @width(), 0.0) / 2.0
+  taller = max(height - @height(), 0.0) / 2.0
+  Bounds {
+    low: Flat { x: @low.x - wider, y: @low.y - taller },
+    high: Flat { x: @high.x + wider, y: @high.y + taller },
+  }
+}
+
+fn Bounds.within(self, limit: Bounds) -> Bounds {
+  Bounds {
+    low: Flat { x: max(@low.x, limit.low.x), y: max(@low.y, limit.low.y) },
+    high: Flat { x: min(@high.x, limit.high.x), y: min(@high.y, limit.high.y) },
+  }
+}
+
+fn world_bounds(projection: Projection) -> Bounds {
+  bounds_of_edges(projection, (across, up) => Chart {
+    lon: 360.0 * across - 180.0,
+    lat: 180.0 * up - 90.0,
+  })
+}
+
+fn region_bounds(projection: Projection, region: Region) -> Bounds {
+  // An edge that's on the seam has to stay at its own side of the map.
+  bounds_of_edges(projection, (across, up) => {
+    projection.chart(region.place(across, up)).beside((across - 0.5) * region.width)
+  })
+}
+
+// Walks round a patch of the globe. `chart_at` takes fractions of its width and its height.
+fn bounds_of_edges(projection: Projection, chart_at: fn(F64, F64) -> Chart) -> Bounds {
+  far = F64.infinity()
+  var low = Flat { x: far, y: far }, high = Flat { x: -far, y: -far }
+  for step in 0..=3600 {
+    along = F64(step) / 3600.0
+    for (across, up) in [(along, 0.0), (along, 1.0), (0.0, along), (1.0, along)] {
+      flat = flatten_within_limits(projection, chart_at(across, up))
+      low = Flat { x: min(low.x, flat.x), y: min(low.y, flat.y) }
+      high = Flat { x: max(high.x, flat.x), y: max(high.y, flat.y) }
+    }
+  }
+
+  Bounds { low, high }
+}

@@ -1,0 +1,39 @@
+import random
+import ./projection { Keep }
+import ./samples { any_region, view_for, view_of }
+import ./sphere { direction }
+
+test "the paper turns to suit the region" {
+  expect view_of("world").page == Paper.a4.landscape()
+  expect view_of("-76,-56,-66,-17").page == Paper.a4.portrait()
+}
+
+test "north is up and east is right" {
+  map = view_of(each("world", "-20,20,60,50", "0,-40,40,40", "-20,-10,80,-5"), each(Keep.all))
+  middle = map.locate(map.region.place(0.5, 0.5)) else panic("the middle is in view")
+  expect map.locate(map.region.place(0.5, 0.7)) is some(north) and north.y < middle.y
+  expect map.locate(map.region.place(0.7, 0.5)) is some(east) and east.x > middle.x
+}
+
+test "a place behind the horizon is out of view, even where the frame has room" {
+  map = view_of("-180,0,180,90", each(Keep.all))
+  expect map.locate(direction(45.0, 0.0)) is not none
+  expect map.locate(direction(45.0, -0.01)) is none
+}
+
+test "the frame fits the page and holds the region" (seed: u32, keep: Keep, framing: Framing) {
+  var rng = random.new(seed)
+  map = view_for(any_region(edit rng), keep, framing)
+  expect map.page.room().has(map.frame.low) and map.page.room().has(map.frame.high)
+  for across in 0..=4 {
+    for up in 0..=4 {
+      place = map.region.place(F64(across) / 4.0, F64(up) / 4.0)
+      is_off_mercator = map.projection.method == :mercator and place.lat().abs() > 85.0 + 1e-9
+      expect (map.locate(place) is none) == is_off_mercator
+    }
+  }
+}
+
+test "a speck of a region is drawn at 1:1,000" {
+  expect view_of("10,50,10.0000001,50.0000001").dots_per_radius == life_size / 1000.0
+}

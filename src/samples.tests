@@ -1,10 +1,11 @@
 // Short ways to write shapes in tests.
 import random
 import ./choice
+import ./clip { Point }
 import ./features { Feature, Line, Outline, Ring, Shape }
 import ./projection { Keep }
 import ./region { Region }
-import ./sphere { Position }
+import ./sphere { Position, Vector }
 import ./view { Framing, View }
 
 pub fn path(degrees: [(Int, Int)]) -> List<Position> {
@@ -39,3 +40,59 @@ pub fn view_for(shown: Region, keep: Keep, framing: Framing = :exact) -> View {
 }
 
 pub fn view_of(edges: Str, keep: Keep = :area) -> View { view_for(region_at(edges), keep) }
+
+// A place in or near the region. Half of them have whole degrees or lie on the region's edge, to
+// hit the poles, the seam and the horizon exactly.
+pub fn any_position(edit rng: random.Rng, near: Region) -> Position {
+  var lon = near.west + near.width * (2.0 * rng.float() - 0.5)
+  var lat = near.south + near.height() * (2.0 * rng.float() - 0.5)
+  match rng.below(8) {
+    0 => {
+      lon = F64(rng.between(-4, 4) * 45)
+      lat = F64(rng.between(-2, 2) * 45)
+    }
+    1 => { lon = near.middle_lon() + F64(rng.between(-2, 2) * 90) }
+    2 => {
+      lon = near.west
+      lat = near.north
+    }
+    3 => {
+      lon = lon.round()
+      lat = lat.round()
+    }
+    else => {}
+  }
+
+  Position { lon: sphere.wrapped(lon), lat: lat.clamp(-90.0, 90.0) }
+}
+
+// Returns the point at this fraction of the great circle, by a formula that the program doesn't
+// use.
+pub fn along(from: Vector, to: Vector, fraction: F64) -> Vector {
+  arc = from.angle_to(to).to_radians()
+  if arc < 1e-12 { return from }
+  Vector { x: 0.0, y: 0.0, z: 0.0 }
+    .plus(from, ((1.0 - fraction) * arc).sin() / arc.sin())
+    .plus(to, (fraction * arc).sin() / arc.sin())
+}
+
+// In dots.
+pub fn distance_to_ink(runs: [List<Point>], point: Point) -> F64 {
+  var nearest = F64.infinity()
+  for run in runs {
+    for i, to in run {
+      from = run[max(i - 1, 0)]
+      (dx, dy) = (F64(to.x - from.x), F64(to.y - from.y))
+      (px, py) = (F64(point.x - from.x), F64(point.y - from.y))
+      share = if from == to {
+        0.0
+      } else {
+        ((px * dx + py * dy) / (dx * dx + dy * dy)).clamp(0.0, 1.0)
+      }
+
+      nearest = min(nearest, (px - share * dx).hypot(py - share * dy))
+    }
+  }
+
+  nearest
+}

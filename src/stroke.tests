@@ -1,0 +1,102 @@
+import random
+import ./page { spot_at }
+import ./projection { Keep }
+import ./samples { along, any_position, any_region, distance_to_ink, path, view_for, view_of }
+import ./view { Framing }
+
+fn drawn(map: View, degrees: [(Int, Int)]) -> Stroke { draw(map, sphere.corners(path(degrees))) }
+
+fn longest_step(runs: [Run]) -> F64 {
+  var longest = 0.0
+  for run in runs {
+    for i in 1..run.size {
+      longest = max(longest, spot_at(run[i - 1]).distance_to(spot_at(run[i])))
+    }
+  }
+
+  longest
+}
+
+test "a flight over the date line leaves at the right edge and comes back at the left" {
+  map = view_of("world", each(Keep.all))
+  flight = drawn(map, [(140, 36), (-122, 38)])
+  [first, second] = flight.runs else panic("expected two runs")
+  leaves = first[first.size - 1]
+  expect leaves.x == map.frame.high.x and second[0] == Point { x: map.frame.low.x, y: leaves.y }
+  expect flight.is_cut
+}
+
+test "on a map of the Pacific, that flight is one line" {
+  flight = drawn(view_of("120,20,-110,65", each(Keep.all)), [(140, 36), (-122, 38)])
+  expect flight.runs.size == 1 and not flight.is_cut
+}
+
+test "a flight over the pole isn't drawn along the top of the map" {
+  map = view_of("world", each(Keep.all))
+  flight = drawn(map, [(-90, 60), (90, 60)])
+  expect flight.runs.size == 2
+  expect flight.runs.all(run => run.all(point => point.x == run[0].x))
+}
+
+test "a route stops at the horizon" {
+  map = view_of("-180,0,180,90", each(Keep.all))
+  route = drawn(map, [(45, 30), (45, -60)])
+  expect route.is_cut and route.runs[0].last() == map.locate(sphere.direction(45.0, 0.0))
+  expect drawn(map, [(45, -1), (-100, -1)]).runs.is_empty()
+}
+
+test "a route that's smaller than a dot is still drawn" {
+  speck = draw(view_of("world"), [sphere.direction(10.0, 10.0), sphere.direction(10.00001, 10.0)])
+  expect speck.runs.size == 1 and not speck.is_cut
+}
+
+test "any route is inked along its great circle, and nowhere else" (
+  seed: u32,
+  keep: Keep,
+  framing: Framing,
+) {
+  var rng = random.new(seed)
+  map = view_for(any_region(edit rng), keep, framing)
+  corners = sphere.corners(List.filled_by(3, _ => any_position(edit rng, map.region)))
+  stroke = draw(map, corners)
+  expect longest_step(stroke.runs) <= trace.longest_step + 2.0
+
+  // Every visible point of the great circle is within 0.05 mm of the ink.
+  for i in 1..corners.size {
+    for part in 0..50 {
+      place = along(corners[i - 1], corners[i], (F64(part) + 0.37) / 50.0)
+      point = map.locate(place) else {
+        expect stroke.is_cut or stroke.runs.is_empty()
+        continue
+      }
+
+      if is_at_an_edge(map, place, point) { continue }
+      expect distance_to_ink(stroke.runs, point) <= 5.0
+    }
+  }
+
+  // Every point that's inked is on one of the great circles.
+  for point in trace.follow(map, corners, :great_circle).points {
+    chart = chart_of(point)
+    place = sphere.direction(chart.lon, chart.lat)
+    turned =
+      corners.map(corner => map.projection.chart(corner)).map(c => sphere.direction(c.lon, c.lat))
+    var detour = 360.0
+    for i in 1..turned.size {
+      direct = turned[i - 1].angle_to(turned[i])
+      detour = min(detour, turned[i - 1].angle_to(place) + place.angle_to(turned[i]) - direct)
+    }
+
+    expect detour < 1e-8
+  }
+}
+
+// A point on the seam or a torn pole has two or more places on the page, and one that's on the
+// frame may be inside only by rounding.
+fn is_at_an_edge(map: View, place: Vector, point: Point) -> Bool {
+  chart = map.projection.chart(place)
+  (map.projection.has_seam() and chart.lon.abs() > 180.0 - 1e-8)
+    or trace.is_at_torn_pole(map, chart, chart)
+    or min(point.x - map.frame.low.x, map.frame.high.x - point.x) <= 2
+    or min(point.y - map.frame.low.y, map.frame.high.y - point.y) <= 2
+}

@@ -65,12 +65,13 @@ test "any route is inked along its great circle, and nowhere else" (
   for i in 1..corners.size {
     for part in 0..50 {
       place = along(corners[i - 1], corners[i], (F64(part) + 0.37) / 50.0)
+      if is_torn(map, place) { continue }
       point = map.locate(place) else {
         expect stroke.is_cut or stroke.runs.is_empty()
         continue
       }
 
-      if is_at_an_edge(map, place, point) { continue }
+      if is_on_frame(map, point) { continue }
       expect distance_to_ink(stroke.runs, point) <= 5.0
     }
   }
@@ -91,12 +92,15 @@ test "any route is inked along its great circle, and nowhere else" (
   }
 }
 
-// A point on the seam or a torn pole has two or more places on the page, and one that's on the
-// frame may be inside only by rounding.
-fn is_at_an_edge(map: View, place: Vector, point: Point) -> Bool {
+// A point on the seam or a torn pole has several places on the page, and `locate` picks any one.
+fn is_torn(map: View, place: Vector) -> Bool {
   chart = map.projection.chart(place)
   (map.projection.has_seam() and chart.lon.abs() > 180.0 - 1e-8)
     or trace.is_at_torn_pole(map, chart, chart)
-    or min(point.x - map.frame.low.x, map.frame.high.x - point.x) <= 2
+}
+
+// Such a point may be inside only by rounding.
+fn is_on_frame(map: View, point: Point) -> Bool {
+  min(point.x - map.frame.low.x, map.frame.high.x - point.x) <= 2
     or min(point.y - map.frame.low.y, map.frame.high.y - point.y) <= 2
 }

@@ -21,7 +21,10 @@ pub fn setting_of(region: Region) -> Setting {
   }
 
   if not fits_one_view(region) { return :vast }
-  if is_wide and is_on_one_side { :temperate_band } else { :compact }
+
+  // A cone tears the pole open, so it doesn't suit a region that comes close to one.
+  is_clear_of_poles = -85.0 < region.south and region.north < 85.0
+  if is_wide and is_on_one_side and is_clear_of_poles { :temperate_band } else { :compact }
 }
 
 // Returns true if none of the region is beyond the horizon, as seen from above its middle.

@@ -11,6 +11,7 @@ table Example         | edges: Str         | family: Family {
   southern_australia  | "113,-39,154,-25"  | :conic
   africa              | "-18,-35,52,37"    | :azimuthal
   chile               | "-76,-56,-66,-17"  | :azimuthal
+  eurasia_to_the_pole | "-10,20,150,90"    | :azimuthal
   antarctica          | "-180,-90,180,-60" | :azimuthal
   northern_hemisphere | "-180,0,180,90"    | :azimuthal
   eastern_hemisphere  | "-20,-90,160,90"   | :azimuthal

@@ -1,0 +1,82 @@
+import random
+import ./projection { Keep }
+import ./samples { any_position, any_region, feature, land, place, ring, route, view_for, view_of }
+
+// An equal-area cylinder, whose frame is just these meridians and parallels.
+const tropics = "-40,-20,40,20"
+
+fn fate_on(edges: Str, shapes: [Shape]) -> Fate { draw(view_of(edges), shapes).fate() }
+
+fn box(size: Int) -> Ring {
+  ring([(-size, -size), (size, -size), (size, size), (-size, size)])
+}
+
+test "a place is whole or out of view, and one on the frame is in" {
+  expect fate_on(tropics, [place(0, 0)]) == :whole
+  expect fate_on(tropics, [place(40, 20)]) == :whole
+  expect fate_on(tropics, [place(41, 0)]) == :out_of_view
+  expect fate_on("world", [place(180, -90)]) == :whole
+}
+
+test "a route is judged by its curve, and not by its ends" {
+  expect fate_on(tropics, [route([(-30, 0), (30, 10)])]) == :whole
+  expect fate_on(tropics, [route([(-50, 0), (50, 0)])]) == :clipped
+  expect fate_on(tropics, [route([(-35, 19), (35, 19)])]) == :clipped
+  expect fate_on(tropics, [route([(-60, 19), (60, 19)])]) == :out_of_view
+}
+
+test "land that covers the whole map is clipped, and a lake that does is out of view" {
+  expect fate_on(tropics, [:outline(Outline { shore: box(10), holes: [box(5)] })]) == :whole
+  expect fate_on(tropics, [:outline(Outline { shore: box(60) })]) == :clipped
+  expect fate_on(tropics, [:outline(Outline { shore: box(70), holes: [box(60)] })]) == :out_of_view
+}
+
+test "land that curls around the frame is out of view" {
+  horseshoe =
+    land([(-60, 30), (-60, -40), (60, -40), (60, 30), (50, 30), (50, -30), (-50, -30), (-50, 30)])
+  expect fate_on(tropics, [horseshoe]) == :out_of_view
+}
+
+test "a feature with one part in view and one out is clipped" {
+  expect fate_on(tropics, [place(0, 0), place(90, 0)]) == :clipped
+}
+
+test "a shape that the map's edge cuts in two is clipped" {
+  island = land([(175, -20), (-175, -20), (-175, -10), (175, -10)])
+  expect fate_on("world", [island]) == :clipped
+  expect fate_on("160,-30,-160,0", [island]) == :whole
+}
+
+test "no coast is drawn where a file has cut its land along the date line" {
+  west_half = land([(170, 0), (180, 0), (180, 10), (170, 10)])
+  map = view_of("160,-5,-160,15")
+  marks = draw(map, [west_half])
+  expect marks.fate() == :whole and marks.coasts.size == 2
+  expect map.locate(sphere.direction(180.0, 5.0)) is some(cut)
+    and samples.distance_to_ink(marks.coasts, cut) > F64(10 * mm)
+}
+
+test "the summary counts each feature once" {
+  features = [
+    feature([place(0, 0), place(1, 1)]),
+    feature([]),
+    feature([route([(0, 0), (90, 0)])]),
+    feature([place(90, 0)]),
+  ]
+  expect tally(draw_all(view_of(tropics), features)).summary()
+    == "4 features: 1 drawn whole, 1 clipped, 2 out of view"
+}
+
+test "a triangle's fate agrees with which of its points are in view" (seed: u32, keep: Keep) {
+  var rng = random.new(seed)
+  map = view_for(any_region(edit rng), keep, :roomy)
+  shore =
+    features.ring_through(List.filled_by(3, _ => any_position(edit rng, map.region))) else return
+  [a, b, c, _] = sphere.corners(shore) else return  // Two corners are opposite.
+  if a.cross(b).dot(c).abs() < 1e-9 { return }      // It has no inside.
+  fate = draw(map, [:outline(Outline { shore })]).fate()
+  for _ in 0..100 {
+    inner = samples.along(a, samples.along(b, c, rng.float()), rng.float())
+    expect fate != if map.locate(inner) is none { :whole } else { :out_of_view }
+  }
+}

@@ -6,9 +6,9 @@ import ./region { Region }
 pub table Setting | description: Str {
   tropical_band   | "a wide region near the equator"
   polar_cap       | "a region around a pole"
-  vast            | "more than one view of the globe can show"
+  vast            | "a region wider than a hemisphere"
   temperate_band  | "a wide region in the middle latitudes"
-  compact         | "a region that fits one view of the globe"
+  compact         | "a region within one hemisphere"
 }
 
 pub fn setting_of(region: Region) -> Setting {

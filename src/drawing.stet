@@ -35,7 +35,7 @@ pub fn Marks.fate(self) -> Fate {
   if @is_blank() { :out_of_view } else if @is_cut { :clipped } else { :whole }
 }
 
-spec fn fits(frame: Rect, marks: Marks) -> Bool {
+pub spec fn fits(frame: Rect, marks: Marks) -> Bool {
   all_inside(frame, marks.land)
     and all_inside(frame, marks.coasts)
     and all_inside(frame, marks.routes)

@@ -1,0 +1,62 @@
+// Everything that goes on the handout, worked out and ready to be written.
+import ./clip { Point }
+import ./drawing { Drawn, Tally }
+import ./features { Feature }
+import ./page { Paper }
+import ./projection { Keep }
+import ./region { Region }
+import ./view { Framing, View }
+import ./choice
+import ./fill
+
+pub data Request {
+  keep: Keep,
+  region: Region? = none,  // With none, the map is fitted around the features.
+  paper: Paper = :a4,
+  title: Text = "",
+}
+
+pub data Sheet {
+  title: Text,
+  view: View,
+  globe: List<List<Point>>,
+  features: List<Drawn>,
+  tally: Tally,
+}
+
+pub fn compose(features: [Feature], request: Request) -> Sheet {
+  claim if request.keep == :area {
+    result.view.projection.method is :cylindrical_equal_area | :albers | :lambert_azimuthal
+  }
+
+  claim if request.keep == :shape {
+    result.view.projection.method is :mercator | :lambert_conic | :stereographic
+  }
+
+  claim result.tally.whole + result.tally.clipped + result.tally.out_of_view == features.size
+  claim result.tally.out_of_view == result.features.count(drawn => drawn.marks.is_blank())
+  claim every drawn in result.features { drawing.fits(result.view.frame, drawn.marks) }
+
+  shown = request.region else region.around(features)
+  framing: Framing = if request.region is none { :roomy } else { :exact }
+  view = View(choice.choose(shown, request.keep), shown, framing, request.paper)
+  drawn = drawing.draw_all(view, features)
+  Sheet {
+    title: request.title,
+    view,
+    globe: fill.globe(view).rings,
+    tally: drawing.tally(drawn),
+    features: drawn,
+  }
+}
+
+// Names the projection, and says what it keeps and why it was chosen.
+pub fn Sheet.projection_note(self) -> Text {
+  method = @view.projection.method
+  kept = match method.keeps {
+    :area => "true area"
+    :shape => "true local shape"
+  }
+
+  "{method.title} projection, for {kept} in {choice.setting_of(@view.region).description}"
+}

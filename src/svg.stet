@@ -1,0 +1,89 @@
+// Writes a sheet as SVG, in which one unit is one dot. Styles are plain attributes, since word
+// processors often ignore a style sheet when a picture is pasted in.
+import markup
+import ./clip { Point }
+import ./drawing { Drawn, Marks }
+import ./page { mm }
+import ./sheet { Sheet }
+
+const ink = "#22303a"
+const sea = "#e3f0f7"
+const land = "#f2e8cb"
+const coast = "#5c5a4a"
+const route = "#b3261e"
+
+pub fn write(sheet: Sheet) -> Text {
+  paper = sheet.view.page
+  frame = sheet.view.frame
+  globe = path_data(sheet.globe, ending: "Z")
+  document: Html = """
+    <svg xmlns="http://www.w3.org/2000/svg" width="{F64(paper.width) / F64(mm)}mm" height="{F64(paper.height) / F64(mm)}mm" viewBox="0 0 {paper.width} {paper.height}" font-family="Helvetica, Arial, sans-serif" fill="{ink}" stroke-linejoin="round" stroke-linecap="round">
+    <rect width="{paper.width}" height="{paper.height}" fill="white"/>
+    <path id="sea" fill="{sea}" d="{globe}"/>
+    <g id="land" fill="{land}">
+    {layer(sheet.features, marks => path_data(marks.land, ending: "Z"))}</g>
+    <g id="coasts" fill="none" stroke="{coast}" stroke-width="22">
+    {layer(sheet.features, marks => path_data(marks.coasts))}</g>
+    <g id="routes" fill="none" stroke="{route}" stroke-width="45">
+    {layer(sheet.features, marks => path_data(marks.routes))}</g>
+    <g id="places" fill="none" stroke="{ink}" stroke-width="{place_width}">
+    {layer(sheet.features, marks => path_data(marks.places.map(point => [point])))}</g>
+    <path id="rim" fill="none" stroke="{ink}" stroke-width="20" d="{globe}"/>
+    <rect id="frame" x="{frame.low.x}" y="{frame.low.y}" width="{frame.width()}" height="{frame.height()}" fill="none" stroke="{ink}" stroke-width="35"/>
+    {heading(sheet)}{legend(sheet)}</svg>
+
+    """
+  document.xml()
+}
+
+const place_width = 160
+
+// Has a path for each feature that draws anything in this layer, numbered as in the input.
+fn layer(features: [Drawn], data_of: fn(Marks) -> Text) -> List<Html> {
+  var paths = List<Html>()
+  for index, feature in features {
+    data = data_of(feature.marks)
+    if data.is_empty() { continue }
+    tooltip: Html = if feature.name.is_empty() { "" } else { "<title>{feature.name}</title>" }
+    paths.push("""
+      <path data-feature="{index + 1}" class="{feature.marks.fate().name}" d="{data}">{tooltip}</path>
+
+      """)
+  }
+
+  paths
+}
+
+// A run of one point is drawn as a round dot.
+fn path_data(runs: [List<Point>], ending: Str = "") -> Text {
+  var data = ""
+  for run in runs {
+    for i, point in run {
+      data.add("{if i == 0 { "M" } else { "L" }}{point.x} {point.y}")
+    }
+
+    data.add(if run.size == 1 { "h0" } else { ending })
+  }
+
+  data
+}
+
+fn heading(sheet: Sheet) -> Html {
+  if sheet.title.is_empty() { return "" }
+  """
+    <text id="title" x="{sheet.view.page.width / 2}" y="{sheet.view.frame.low.y - 9 * mm}" text-anchor="middle" font-size="650" font-weight="bold">{sheet.title}</text>
+
+    """
+}
+
+fn legend(sheet: Sheet) -> Html {
+  left = page.side_margin
+  top = sheet.view.frame.high.y
+  """
+    <g id="legend" font-size="290">
+    <text x="{left}" y="{top + 28 * mm}">{sheet.projection_note()}.</text>
+    <text x="{left}" y="{top + 32 * mm}">{sheet.tally.summary()}.</text>
+    </g>
+
+    """
+}

@@ -15,7 +15,7 @@ pub fn setting_of(region: Region) -> Setting {
   latitude = region.middle_lat().abs()
   is_wide = region.width * latitude.to_radians().cos() > 1.25 * region.height()
   is_on_one_side = region.south >= 0.0 or region.north <= 0.0
-  if is_wide and latitude < 15.0 { return :tropical_band }
+  if is_wide and latitude < 15.0 and region.height() <= 90.0 { return :tropical_band }
   if is_on_one_side and (region.width > 180.0 or (is_wide and latitude >= 70.0)) {
     return :polar_cap
   }

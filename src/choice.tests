@@ -22,6 +22,9 @@ test "well-known regions get the family that an atlas would use" {
   expect choose(region_at(example.edges), each(Keep.all)).method.family == example.family
 }
 
+expect setting_of(region_at("world")) == :vast
+expect setting_of(region_at("-180,-30,180,30")) == :tropical_band
+
 test "the chosen projection shows all of the region, and keeps what was asked" (
   seed: u32,
   keep: Keep,

@@ -6,6 +6,7 @@ import ./features { Feature, Line, Outline, Ring, Shape }
 import ./projection { Keep }
 import ./region { Region }
 import ./sphere { Position, Vector }
+import ./trace
 import ./view { Framing, View }
 
 pub fn path(degrees: [(Int, Int)]) -> List<Position> {
@@ -95,4 +96,22 @@ pub fn distance_to_ink(runs: [List<Point>], point: Point) -> F64 {
   }
 
   nearest
+}
+
+// A point on the seam or a torn pole has several places on the page, and `locate` picks any one.
+pub fn is_torn(map: View, place: Vector) -> Bool {
+  chart = map.projection.chart(place)
+  (map.projection.has_seam() and chart.lon.abs() > 180.0 - 1e-8)
+    or trace.is_at_torn_pole(map, chart, chart)
+}
+
+// Such a point may be inside only by rounding.
+pub fn is_on_frame(map: View, point: Point) -> Bool {
+  min(point.x - map.frame.low.x, map.frame.high.x - point.x) <= 2
+    or min(point.y - map.frame.low.y, map.frame.high.y - point.y) <= 2
+}
+
+// A line may only touch the horizon there, and then it isn't drawn.
+pub fn is_on_horizon(map: View, place: Vector) -> Bool {
+  map.projection.chart(place).lat.is_near(map.projection.limits().0, 1e-8)
 }

@@ -2,6 +2,7 @@
 import ./clip { Point }
 import ./drawing { Drawn, Tally }
 import ./features { Feature }
+import ./grid { Grid }
 import ./page { Paper }
 import ./projection { Keep }
 import ./region { Region }
@@ -20,6 +21,7 @@ pub data Sheet {
   title: Text,
   view: View,
   globe: List<List<Point>>,
+  grid: Grid,
   features: List<Drawn>,
   tally: Tally,
 }
@@ -45,6 +47,7 @@ pub fn compose(features: [Feature], request: Request) -> Sheet {
     title: request.title,
     view,
     globe: fill.globe(view).rings,
+    grid: grid.draw(view),
     tally: drawing.tally(drawn),
     features: drawn,
   }

@@ -65,13 +65,13 @@ test "any route is inked along its great circle, and nowhere else" (
   for i in 1..corners.size {
     for part in 0..50 {
       place = along(corners[i - 1], corners[i], (F64(part) + 0.37) / 50.0)
-      if is_torn(map, place) { continue }
+      if samples.is_torn(map, place) { continue }
       point = map.locate(place) else {
         expect stroke.is_cut or stroke.runs.is_empty()
         continue
       }
 
-      if is_on_frame(map, point) { continue }
+      if samples.is_on_frame(map, point) { continue }
       expect distance_to_ink(stroke.runs, point) <= 5.0
     }
   }
@@ -90,17 +90,4 @@ test "any route is inked along its great circle, and nowhere else" (
 
     expect detour < 1e-8
   }
-}
-
-// A point on the seam or a torn pole has several places on the page, and `locate` picks any one.
-fn is_torn(map: View, place: Vector) -> Bool {
-  chart = map.projection.chart(place)
-  (map.projection.has_seam() and chart.lon.abs() > 180.0 - 1e-8)
-    or trace.is_at_torn_pole(map, chart, chart)
-}
-
-// Such a point may be inside only by rounding.
-fn is_on_frame(map: View, point: Point) -> Bool {
-  min(point.x - map.frame.low.x, map.frame.high.x - point.x) <= 2
-    or min(point.y - map.frame.low.y, map.frame.high.y - point.y) <= 2
 }

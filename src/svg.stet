@@ -9,6 +9,7 @@ import ./sheet { Sheet }
 const ink = "#22303a"
 const sea = "#e3f0f7"
 const land = "#f2e8cb"
+const grid_ink = "#86a0b0"
 const coast = "#5c5a4a"
 const route = "#b3261e"
 
@@ -16,12 +17,14 @@ pub fn write(sheet: Sheet) -> Text {
   paper = sheet.view.page
   frame = sheet.view.frame
   globe = path_data(sheet.globe, ending: "Z")
+  grid_lines = sheet.grid.meridians + sheet.grid.parallels
   document: Html = """
     <svg xmlns="http://www.w3.org/2000/svg" width="{F64(paper.width) / F64(mm)}mm" height="{F64(paper.height) / F64(mm)}mm" viewBox="0 0 {paper.width} {paper.height}" font-family="Helvetica, Arial, sans-serif" fill="{ink}" stroke-linejoin="round" stroke-linecap="round">
     <rect width="{paper.width}" height="{paper.height}" fill="white"/>
     <path id="sea" fill="{sea}" d="{globe}"/>
     <g id="land" fill="{land}">
     {layer(sheet.features, marks => path_data(marks.land, ending: "Z"))}</g>
+    <path id="grid" fill="none" stroke="{grid_ink}" stroke-width="12" d="{path_data(grid_lines.flat_map(line => line.runs))}"/>
     <g id="coasts" fill="none" stroke="{coast}" stroke-width="22">
     {layer(sheet.features, marks => path_data(marks.coasts))}</g>
     <g id="routes" fill="none" stroke="{route}" stroke-width="45">

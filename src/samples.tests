@@ -1,7 +1,7 @@
 // Short ways to write shapes in tests.
 import random
 import ./choice
-import ./clip { Point }
+import ./clip { Point, Rect }
 import ./features { Feature, Line, Outline, Ring, Shape }
 import ./projection { Keep }
 import ./region { Region }
@@ -114,4 +114,8 @@ pub fn is_on_frame(map: View, point: Point) -> Bool {
 // A line may only touch the horizon there, and then it isn't drawn.
 pub fn is_on_horizon(map: View, place: Vector) -> Bool {
   map.projection.chart(place).lat.is_near(map.projection.limits().0, 1e-8)
+}
+
+pub fn overlap(a: Rect, b: Rect) -> Bool {
+  a.low.x <= b.high.x and b.low.x <= a.high.x and a.low.y <= b.high.y and b.low.y <= a.high.y
 }

@@ -3,6 +3,8 @@ import ./clip { Point }
 import ./drawing { Drawn, Tally }
 import ./features { Feature }
 import ./grid { Grid }
+import ./grid_labels
+import ./lettering { Label, Space }
 import ./page { Paper }
 import ./projection { Keep }
 import ./region { Region }
@@ -22,6 +24,7 @@ pub data Sheet {
   view: View,
   globe: List<List<Point>>,
   grid: Grid,
+  grid_labels: List<Label>,
   features: List<Drawn>,
   tally: Tally,
 }
@@ -43,11 +46,15 @@ pub fn compose(features: [Feature], request: Request) -> Sheet {
   framing: Framing = if request.region is none { :roomy } else { :exact }
   view = View(choice.choose(shown, request.keep), shown, framing, request.paper)
   drawn = drawing.draw_all(view, features)
+  lines = grid.draw(view)
+  var space = Space(view.page)
+  space.reserve_frame(view.frame)
   Sheet {
     title: request.title,
     view,
     globe: fill.globe(view).rings,
-    grid: grid.draw(view),
+    grid_labels: grid_labels.place(view, lines, edit space),
+    grid: lines,
     tally: drawing.tally(drawn),
     features: drawn,
   }

@@ -3,6 +3,7 @@
 import markup
 import ./clip { Point }
 import ./drawing { Drawn, Marks }
+import ./lettering { Label }
 import ./page { mm }
 import ./sheet { Sheet }
 
@@ -10,6 +11,7 @@ const ink = "#22303a"
 const sea = "#e3f0f7"
 const land = "#f2e8cb"
 const grid_ink = "#86a0b0"
+const grid_label_ink = "#3d5869"
 const coast = "#5c5a4a"
 const route = "#b3261e"
 
@@ -33,6 +35,8 @@ pub fn write(sheet: Sheet) -> Text {
     {layer(sheet.features, marks => path_data(marks.places.map(point => [point])))}</g>
     <path id="rim" fill="none" stroke="{ink}" stroke-width="20" d="{globe}"/>
     <rect id="frame" x="{frame.low.x}" y="{frame.low.y}" width="{frame.width()}" height="{frame.height()}" fill="none" stroke="{ink}" stroke-width="35"/>
+    <g id="grid-labels" fill="{grid_label_ink}" text-anchor="middle">
+    {sheet.grid_labels.map(label => lettered(label))}</g>
     {heading(sheet)}{legend(sheet)}</svg>
 
     """
@@ -69,6 +73,15 @@ fn path_data(runs: [List<Point>], ending: Str = "") -> Text {
   }
 
   data
+}
+
+// A white copy behind the letters keeps them clear of the lines that they cross.
+fn lettered(label: Label) -> Html {
+  baseline = label.center.y + label.size * 35 / 100
+  """
+    <g transform="translate({label.center.x} {baseline})" font-size="{label.size}"><text aria-hidden="true" stroke="white" stroke-opacity="0.85" stroke-width="70">{label.text}</text><text>{label.text}</text></g>
+
+    """
 }
 
 fn heading(sheet: Sheet) -> Html {

@@ -5,6 +5,7 @@ import ./clip { Point }
 import ./drawing { Drawn, Marks }
 import ./lettering { Label }
 import ./page { mm }
+import ./scale { Bar }
 import ./sheet { Sheet }
 
 const ink = "#22303a"
@@ -93,13 +94,37 @@ fn heading(sheet: Sheet) -> Html {
 }
 
 fn legend(sheet: Sheet) -> Html {
-  left = page.side_margin
   top = sheet.view.frame.high.y
+  notes = [scale.note(sheet.view), sheet.projection_note(), sheet.tally.summary()]
+  var lines = List<Html>()
+  for i, note in notes {
+    lines.push("""
+      <text x="{page.side_margin}" y="{top + 22 * mm + i * 450}">{note}.</text>
+
+      """)
+  }
+
+  bar = scale_bar(scale.bar(sheet.view), Point { x: page.side_margin, y: top + 14 * mm })
   """
     <g id="legend" font-size="290">
-    <text x="{left}" y="{top + 28 * mm}">{sheet.projection_note()}.</text>
-    <text x="{left}" y="{top + 32 * mm}">{sheet.tally.summary()}.</text>
-    </g>
+    {bar}{lines}</g>
+
+    """
+}
+
+fn scale_bar(bar: Bar, corner: Point) -> Html {
+  var blocks = List<Html>()
+  for part in 0..bar.parts {
+    left = bar.length * part / bar.parts
+    right = bar.length * (part + 1) / bar.parts
+    color = if part % 2 == 0 { ink } else { "white" }
+    blocks.push("""
+      <rect x="{left}" width="{right - left}" height="160" fill="{color}" stroke="{ink}" stroke-width="15"/>
+      """)
+  }
+
+  """
+    <g id="scale-bar" transform="translate({corner.x} {corner.y})" text-anchor="middle">{blocks}<text y="-110">0</text><text x="{bar.length}" y="-110">{scale.distance_name(bar.meters)}</text></g>
 
     """
 }

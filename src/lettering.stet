@@ -89,9 +89,17 @@ pub fn Space.reserve_frame(edit self, frame: Rect) {
   }
 }
 
+pub fn Space.take_if_free(edit self, area: Rect) -> Bool {
+  if not @is_free(area) { return false }
+  @reserve(area)
+  true
+}
+
 // Returns the first of the choices that has room, and reserves that room.
 pub fn Space.place(edit self, choices: [Label]) -> Label? {
-  label = try choices.first_where(choice => @is_free(choice.bounds()))
-  @reserve(label.bounds())
-  label
+  for label in choices {
+    if @take_if_free(label.bounds()) { return label }
+  }
+
+  none
 }

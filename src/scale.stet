@@ -10,7 +10,7 @@ pub data Bar { meters: Int, length: Int, parts: Int }
 const longest_bar = 70 * mm
 
 pub fn bar(view: View) -> Bar {
-  meters = round_distance(view, longest_bar)
+  meters = round_distance(view, longest_bar, [1, 2, 5])
   Bar {
     meters,
     length: page.nearest(to_dots(view, meters)),
@@ -23,11 +23,11 @@ pub fn to_dots(view: View, meters: Int) -> F64 {
   view.dots_per_radius * F64(meters) / (sphere.earth_radius_km * 1000.0)
 }
 
-// Returns the most meters that fit in `dots`, out of 1, 2, 5, 10, 20, 50 and so on.
-pub fn round_distance(view: View, dots: Int) -> Int {
+// Returns the most meters that fit in `dots`, out of these digits followed by zeros.
+pub fn round_distance(view: View, dots: Int, digits: [Int]) -> Int {
   var best = 1, power = 1
   loop {
-    for meters in [power, 2 * power, 5 * power] {
+    for meters in digits.map(digit => digit * power) {
       if to_dots(view, meters) > F64(dots) { return best }
       best = meters
     }

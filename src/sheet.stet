@@ -1,6 +1,7 @@
 // Everything that goes on the handout, worked out and ready to be written.
 import ./clip { Point }
 import ./drawing { Drawn, Tally }
+import ./ellipses { Ellipses }
 import ./features { Feature }
 import ./grid { Grid }
 import ./grid_labels
@@ -25,6 +26,7 @@ pub data Sheet {
   globe: List<List<Point>>,
   grid: Grid,
   grid_labels: List<Label>,
+  ellipses: Ellipses,
   features: List<Drawn>,
   tally: Tally,
 }
@@ -54,6 +56,7 @@ pub fn compose(features: [Feature], request: Request) -> Sheet {
     view,
     globe: fill.globe(view).rings,
     grid_labels: grid_labels.place(view, lines, edit space),
+    ellipses: ellipses.draw(view, lines),
     grid: lines,
     tally: drawing.tally(drawn),
     features: drawn,

@@ -3,6 +3,7 @@
 import markup
 import ./clip { Point }
 import ./drawing { Drawn, Marks }
+import ./ellipses { Ellipse }
 import ./lettering { Label }
 import ./page { mm }
 import ./scale { Bar }
@@ -13,6 +14,7 @@ const sea = "#e3f0f7"
 const land = "#f2e8cb"
 const grid_ink = "#86a0b0"
 const grid_label_ink = "#3d5869"
+const ellipse_ink = "#d97a1c"
 const coast = "#5c5a4a"
 const route = "#b3261e"
 
@@ -30,6 +32,8 @@ pub fn write(sheet: Sheet) -> Text {
     <path id="grid" fill="none" stroke="{grid_ink}" stroke-width="12" d="{path_data(grid_lines.flat_map(line => line.runs))}"/>
     <g id="coasts" fill="none" stroke="{coast}" stroke-width="22">
     {layer(sheet.features, marks => path_data(marks.coasts))}</g>
+    <g id="ellipses" fill="{ellipse_ink}" fill-opacity="0.22" stroke="{ellipse_ink}" stroke-width="15">
+    {sheet.ellipses.drawn.map(each => ellipse(each))}</g>
     <g id="routes" fill="none" stroke="{route}" stroke-width="45">
     {layer(sheet.features, marks => path_data(marks.routes))}</g>
     <g id="places" fill="none" stroke="{ink}" stroke-width="{place_width}">
@@ -76,6 +80,14 @@ fn path_data(runs: [List<Point>], ending: Str = "") -> Text {
   data
 }
 
+// SVG turns clockwise.
+fn ellipse(shape: Ellipse) -> Html {
+  """
+    <ellipse rx="{shape.long.to_fixed(1)}" ry="{shape.short.to_fixed(1)}" transform="translate({shape.center.x} {shape.center.y}) rotate({(-shape.angle).to_fixed(1)})"/>
+
+    """
+}
+
 // A white copy behind the letters keeps them clear of the lines that they cross.
 fn lettered(label: Label) -> Html {
   baseline = label.center.y + label.size * 35 / 100
@@ -107,7 +119,7 @@ fn legend(sheet: Sheet) -> Html {
   bar = scale_bar(scale.bar(sheet.view), Point { x: page.side_margin, y: top + 14 * mm })
   """
     <g id="legend" font-size="290">
-    {bar}{lines}</g>
+    {bar}{ellipse_key(sheet, Point { x: page.side_margin + 88 * mm, y: top + 14 * mm })}{lines}</g>
 
     """
 }
@@ -125,6 +137,14 @@ fn scale_bar(bar: Bar, corner: Point) -> Html {
 
   """
     <g id="scale-bar" transform="translate({corner.x} {corner.y})" text-anchor="middle">{blocks}<text y="-110">0</text><text x="{bar.length}" y="-110">{scale.distance_name(bar.meters)}</text></g>
+
+    """
+}
+
+fn ellipse_key(sheet: Sheet, center: Point) -> Html {
+  radius = scale.to_dots(sheet.view, sheet.ellipses.meters)
+  """
+    <g id="ellipse-key" transform="translate({center.x} {center.y})"><circle r="{radius.to_fixed(1)}" fill="{ellipse_ink}" fill-opacity="0.22" stroke="{ellipse_ink}" stroke-width="15"/><text x="600" y="-90">The ellipses show how the map stretches</text><text x="600" y="290">this circle, {scale.distance_name(sheet.ellipses.meters)} in radius.</text></g>
 
     """
 }

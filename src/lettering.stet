@@ -22,7 +22,10 @@ fn char_percent(char: Char) -> Int {
   }
 }
 
-pub fn Label.bounds(self) -> Rect { around(@center, text_width(@text, @size) / 2, @size / 2) }
+// This has a little room at each end, so that neighbors don't read as one label.
+pub fn Label.bounds(self) -> Rect {
+  around(@center, text_width(@text, @size) / 2 + 40, @size / 2)
+}
 
 pub fn around(center: Point, half_width: Int, half_height: Int) -> Rect {
   Rect {

@@ -72,6 +72,10 @@ fn report(sheet: Sheet, lists_features: Bool) -> Text {
   }
 
   lines.extend([sheet.projection_note(), sheet.tally.summary()])
+  if sheet.place_labels.left_off > 0 {
+    lines.push("No room for {sheet.place_labels.left_off.with_noun("place name", "place names")}")
+  }
+
   lines.join("\n")
 }
 

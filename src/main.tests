@@ -60,6 +60,18 @@ test "--list says what became of each feature, in every file" with scenarios {
   })
 }
 
+test "names that don't fit are reported, and their places still count" with scenarios {
+  point = `{"type": "Feature", "properties": {"name": "Twin"}, "geometry": {"type": "Point", "coordinates": [0, 0]}}`
+  crowd = `{"type": "FeatureCollection", "features": [` + List.filled(20, point).join(",") + "]}"
+  with_tool(() => {
+    run = run_command("- -k area", input: crowd)
+    left_off = 20 - run.stdout.count("<text>Twin</text>")
+    expect run.stderr.ends_with(
+      "20 drawn whole, 0 clipped, 0 out of view\nNo room for {left_off} place names\n"
+    )
+  })
+}
+
 test "--out saves what would have been printed" with scenarios {
   with_tool(() => {
     expect run_command("pacific.json -k area --paper letter -o map.svg").stdout == ""

@@ -7,6 +7,7 @@ import ./grid { Grid }
 import ./grid_labels
 import ./lettering { Label, Space }
 import ./page { Paper }
+import ./place_labels { PlaceLabels }
 import ./projection { Keep }
 import ./region { Region }
 import ./view { Framing, View }
@@ -28,6 +29,7 @@ pub data Sheet {
   grid_labels: List<Label>,
   ellipses: Ellipses,
   features: List<Drawn>,
+  place_labels: PlaceLabels,
   tally: Tally,
 }
 
@@ -51,10 +53,14 @@ pub fn compose(features: [Feature], request: Request) -> Sheet {
   lines = grid.draw(view)
   var space = Space(view.page)
   space.reserve_frame(view.frame)
+
+  // The grid's labels make way for these.
+  names = place_labels.place(view.frame, drawn, edit space)
   Sheet {
     title: request.title,
     view,
     globe: fill.globe(view).rings,
+    place_labels: names,
     grid_labels: grid_labels.place(view, lines, edit space),
     ellipses: ellipses.draw(view, lines),
     grid: lines,

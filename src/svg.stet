@@ -6,6 +6,7 @@ import ./drawing { Drawn, Marks }
 import ./ellipses { Ellipse }
 import ./lettering { Label }
 import ./page { mm }
+import ./place_labels
 import ./scale { Bar }
 import ./sheet { Sheet }
 
@@ -36,19 +37,19 @@ pub fn write(sheet: Sheet) -> Text {
     {sheet.ellipses.drawn.map(each => ellipse(each))}</g>
     <g id="routes" fill="none" stroke="{route}" stroke-width="45">
     {layer(sheet.features, marks => path_data(marks.routes))}</g>
-    <g id="places" fill="none" stroke="{ink}" stroke-width="{place_width}">
+    <g id="places" fill="none" stroke="{ink}" stroke-width="{2 * place_labels.dot_radius}">
     {layer(sheet.features, marks => path_data(marks.places.map(point => [point])))}</g>
     <path id="rim" fill="none" stroke="{ink}" stroke-width="20" d="{globe}"/>
     <rect id="frame" x="{frame.low.x}" y="{frame.low.y}" width="{frame.width()}" height="{frame.height()}" fill="none" stroke="{ink}" stroke-width="35"/>
     <g id="grid-labels" fill="{grid_label_ink}" text-anchor="middle">
     {sheet.grid_labels.map(label => lettered(label))}</g>
+    <g id="place-labels" text-anchor="middle">
+    {sheet.place_labels.labels.map(label => lettered(label))}</g>
     {heading(sheet)}{legend(sheet)}</svg>
 
     """
   document.xml()
 }
-
-const place_width = 160
 
 // Has a path for each feature that draws anything in this layer, numbered as in the input.
 fn layer(features: [Drawn], data_of: fn(Marks) -> Text) -> List<Html> {

@@ -1,0 +1,37 @@
+import ./clip { Point }
+import ./drawing { Marks }
+import ./page { Paper }
+import ./samples { overlap }
+
+const frame = Paper.a4.portrait().room()
+
+fn labeled(dots: [Point]) -> PlaceLabels {
+  var space = Space(Paper.a4.portrait())
+  space.reserve_frame(frame)
+  place(
+    frame,
+    dots.map(dot => Drawn { name: "São Paulo", marks: Marks { places: [dot] } }),
+    edit space,
+  )
+}
+
+test "a name goes to the right of its dot, unless the frame is in the way" {
+  found = labeled([Point { x: 9000, y: 9000 }, Point { x: frame.high.x, y: 9000 }]).labels
+  expect found[0].bounds().low.x > 9000 and found[1].bounds().high.x < frame.high.x
+}
+
+test "in a crowd, names cover no dot and no other name, and the rest are counted" (
+  offsets: List<(u8, u8)>,
+) {
+  dots =
+    offsets.map(((x, y)) => Point { x: frame.low.x + 10 * Int(x), y: frame.low.y + 10 * Int(y) })
+  found = labeled(dots)
+  expect found.labels.size + found.left_off == dots.size
+  for i, label in found.labels {
+    expect frame.has(label.bounds().low) and frame.has(label.bounds().high)
+    expect found.labels[..i].all(other => not overlap(label.bounds(), other.bounds()))
+    expect dots.all(
+      dot => not overlap(label.bounds(), lettering.around(dot, dot_radius, dot_radius))
+    )
+  }
+}

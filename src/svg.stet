@@ -12,6 +12,7 @@ import ./sheet { Sheet }
 
 const ink = "#22303a"
 const sea = "#e3f0f7"
+const unknown_ground = "#f7f7f3"
 const land = "#f2e8cb"
 const grid_ink = "#86a0b0"
 const grid_label_ink = "#3d5869"
@@ -24,10 +25,18 @@ pub fn write(sheet: Sheet) -> Text {
   frame = sheet.view.frame
   globe = path_data(sheet.globe, ending: "Z")
   grid_lines = sheet.grid.meridians + sheet.grid.parallels
+
+  // With no outlines, nothing says which parts are water.
+  ground = if sheet.features.any(feature => not feature.marks.land.is_empty()) {
+    sea
+  } else {
+    unknown_ground
+  }
+
   document: Html = """
     <svg xmlns="http://www.w3.org/2000/svg" width="{F64(paper.width) / F64(mm)}mm" height="{F64(paper.height) / F64(mm)}mm" viewBox="0 0 {paper.width} {paper.height}" font-family="Helvetica, Arial, sans-serif" fill="{ink}" stroke-linejoin="round" stroke-linecap="round">
     <rect width="{paper.width}" height="{paper.height}" fill="white"/>
-    <path id="sea" fill="{sea}" d="{globe}"/>
+    <path id="globe" fill="{ground}" d="{globe}"/>
     <g id="land" fill="{land}">
     {layer(sheet.features, marks => path_data(marks.land, ending: "Z"))}</g>
     <path id="grid" fill="none" stroke="{grid_ink}" stroke-width="12" d="{path_data(grid_lines.flat_map(line => line.runs))}"/>
@@ -98,29 +107,40 @@ fn lettered(label: Label) -> Html {
     """
 }
 
+const title_size = 650
+
 fn heading(sheet: Sheet) -> Html {
   if sheet.title.is_empty() { return "" }
+
+  // A long title is set smaller, to fit between the margins.
+  size = min(
+    title_size,
+    title_size * sheet.view.page.room().width() / lettering.text_width(sheet.title, title_size),
+  )
   """
-    <text id="title" x="{sheet.view.page.width / 2}" y="{sheet.view.frame.low.y - 9 * mm}" text-anchor="middle" font-size="650" font-weight="bold">{sheet.title}</text>
+    <text id="title" x="{sheet.view.page.width / 2}" y="{sheet.view.frame.low.y - 9 * mm}" text-anchor="middle" font-size="{size}" font-weight="bold">{sheet.title}</text>
 
     """
 }
 
+const legend_width = 160 * mm
+
 fn legend(sheet: Sheet) -> Html {
+  left = min(sheet.view.frame.low.x, (sheet.view.page.width - legend_width) / 2)
   top = sheet.view.frame.high.y
   notes = [scale.note(sheet.view), sheet.projection_note(), sheet.tally.summary()]
   var lines = List<Html>()
   for i, note in notes {
     lines.push("""
-      <text x="{page.side_margin}" y="{top + 22 * mm + i * 450}">{note}.</text>
+      <text x="{left}" y="{top + 22 * mm + i * 450}">{note}.</text>
 
       """)
   }
 
-  bar = scale_bar(scale.bar(sheet.view), Point { x: page.side_margin, y: top + 14 * mm })
+  bar = scale_bar(scale.bar(sheet.view), Point { x: left, y: top + 14 * mm })
   """
     <g id="legend" font-size="290">
-    {bar}{ellipse_key(sheet, Point { x: page.side_margin + 88 * mm, y: top + 14 * mm })}{lines}</g>
+    {bar}{ellipse_key(sheet, Point { x: left + 88 * mm, y: top + 14 * mm })}{lines}</g>
 
     """
 }

@@ -1,0 +1,48 @@
+import ./features
+import ./samples { feature, place, region_at }
+import ./sheet { Request }
+
+fn picture(shapes: [features.Shape], request: Request) -> Text {
+  write(sheet.compose([feature(shapes)], request))
+}
+
+// Returns the text between `before` and the next quote.
+fn quoted_after(text: Str, before: Str) -> Text {
+  rest = text.cut_text(before).1 else panic("that isn't in the picture")
+  rest.cut('"').0
+}
+
+test "each run starts with a move, so pieces are never joined" {
+  runs: List<List<Point>> = [[Point { x: 1, y: 2 }, Point { x: 3, y: 4 }], [Point { x: 5, y: 6 }]]
+  expect path_data(runs) == "M1 2L3 4M5 6h0"
+  expect path_data(runs[..1], ending: "Z") == "M1 2L3 4Z"
+}
+
+test "a route over the date line is written as two pieces" {
+  text = picture([samples.route([(140, 36), (-122, 38)])], Request {
+    keep: :area,
+    region: region_at("world"),
+  })
+
+  expect quoted_after(text, `class="clipped" d="`).count("M") == 2
+}
+
+test "a long title shrinks to fit the page" {
+  short = picture([], Request { keep: :area, title: "Ooze" })
+  long = picture([], Request { keep: :area, title: "Ooze ".repeat(30) })
+  expect short.contains(`font-size="650" font-weight`)
+    and long.contains(`font-size="301" font-weight`)
+}
+
+test "the globe is only blue if there's land to set against it" {
+  with_land = picture([samples.land([(0, 0), (9, 0), (0, 9)])], Request { keep: :area })
+  expect quoted_after(with_land, `id="globe" fill="`) == sea
+  expect quoted_after(picture([place(0, 0)], Request { keep: :area }), `id="globe" fill="`)
+    == unknown_ground
+}
+
+test "an ellipse is turned counterclockwise" {
+  expect ellipse(Ellipse { center: Point { x: 5, y: 6 }, long: 30.0, short: 20.0, angle: 15.0 })
+      .text()
+    == `<ellipse rx="30.0" ry="20.0" transform="translate(5 6) rotate(-15.0)"/>` + "\n"
+}

@@ -3,6 +3,7 @@ import random
 import ./choice
 import ./clip { Point, Rect }
 import ./features { Feature, Line, Outline, Ring, Shape }
+import ./page { spot_at }
 import ./projection { Keep }
 import ./region { Region }
 import ./sphere { Position, Vector }
@@ -118,4 +119,16 @@ pub fn is_on_horizon(map: View, place: Vector) -> Bool {
 
 pub fn overlap(a: Rect, b: Rect) -> Bool {
   a.low.x <= b.high.x and b.low.x <= a.high.x and a.low.y <= b.high.y and b.low.y <= a.high.y
+}
+
+// In dots.
+pub fn longest_step(runs: [List<Point>]) -> F64 {
+  var longest = 0.0
+  for run in runs {
+    for i in 1..run.size {
+      longest = max(longest, spot_at(run[i - 1]).distance_to(spot_at(run[i])))
+    }
+  }
+
+  longest
 }

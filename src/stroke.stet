@@ -23,6 +23,11 @@ pub fn draw(view: View, corners: [Vector], course: Course = :great_circle) -> St
   claim all_inside(view.frame, result.runs)
 
   trail = trace.follow(view, corners, course)
+  if is_speck_at_torn_pole(view, trail) {
+    point = view.locate(corners[0]) else return Stroke { runs: [], is_cut: true }
+    return Stroke { runs: [[point]], is_cut: false }
+  }
+
   window = trace.window(view)
   var runs = List<Run>()
   var is_cut = trail.points.any(point => not (window.low.y <= point.y <= window.high.y))
@@ -39,6 +44,12 @@ pub fn draw(view: View, corners: [Vector], course: Course = :great_circle) -> St
   }
 
   Stroke { runs, is_cut: is_cut or runs.size > 1 }
+}
+
+// Steps along a torn pole aren't drawn, so a path with no others would vanish.
+fn is_speck_at_torn_pole(view: View, trail: Trail) -> Bool {
+  first = trail.points.first() else return false
+  trail.points.all(point => trace.is_at_torn_pole(view, chart_of(first), chart_of(point)))
 }
 
 fn pieces_on_map(view: View, trail: Trail) -> List<Segment> {

@@ -1,21 +1,9 @@
 import random
-import ./page { spot_at }
 import ./projection { Keep }
 import ./samples { along, any_position, any_region, distance_to_ink, path, view_for, view_of }
 import ./view { Framing }
 
 fn drawn(map: View, degrees: [(Int, Int)]) -> Stroke { draw(map, sphere.corners(path(degrees))) }
-
-fn longest_step(runs: [Run]) -> F64 {
-  var longest = 0.0
-  for run in runs {
-    for i in 1..run.size {
-      longest = max(longest, spot_at(run[i - 1]).distance_to(spot_at(run[i])))
-    }
-  }
-
-  longest
-}
 
 test "a flight over the date line leaves at the right edge and comes back at the left" {
   map = view_of("world", each(Keep.all))
@@ -50,6 +38,16 @@ test "a route that's smaller than a dot is still drawn" {
   expect speck.runs.size == 1 and not speck.is_cut
 }
 
+test "so is a walk of a few steps around the South Pole" {
+  walk = [
+    sphere.direction(-4.5, -90.0),
+    sphere.direction(-144.1, -89.99998),
+    sphere.direction(0.5, -89.99994),
+  ]
+  speck = draw(view_of("world"), walk)
+  expect speck.runs.size == 1 and speck.runs[0].size == 1 and not speck.is_cut
+}
+
 test "any route is inked along its great circle, and nowhere else" (
   seed: u32,
   keep: Keep,
@@ -59,7 +57,7 @@ test "any route is inked along its great circle, and nowhere else" (
   map = view_for(any_region(edit rng), keep, framing)
   corners = sphere.corners(List.filled_by(3, _ => any_position(edit rng, map.region)))
   stroke = draw(map, corners)
-  expect longest_step(stroke.runs) <= trace.longest_step + 2.0
+  expect samples.longest_step(stroke.runs) <= trace.longest_step + 2.0
 
   // Every visible point of the great circle is within 0.05 mm of the ink.
   for i in 1..corners.size {

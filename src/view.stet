@@ -20,8 +20,9 @@ pub type View {
 // The dots in the Earth's radius at life size.
 pub const life_size = sphere.earth_radius_km * 1e6 * F64(mm)
 
-// A region that's smaller than a school's grounds is shown with its surroundings, at 1:1,000.
-const largest_scale = life_size / 1000.0
+// A smaller region is shown with its surroundings, at 1:2,500. Any closer, and the grid's lines,
+// which are whole seconds apart, could all miss the frame.
+const largest_scale = life_size / 2500.0
 
 // A thinner frame would have no room for a grid.
 const thinnest_frame = F64(40 * mm)

@@ -34,6 +34,6 @@ test "the frame fits the page and holds the region" (seed: u32, keep: Keep, fram
   }
 }
 
-test "a speck of a region is drawn at 1:1,000" {
-  expect view_of("10,50,10.0000001,50.0000001").dots_per_radius == life_size / 1000.0
+test "a speck of a region is drawn at 1:2,500" {
+  expect view_of("10,50,10.0000001,50.0000001").dots_per_radius == life_size / 2500.0
 }

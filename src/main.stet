@@ -5,14 +5,15 @@ import system
 import ./features { Feature }
 import ./geojson
 import ./page { Paper }
+import ./places_csv
 import ./projection { Keep }
 import ./region
 import ./sheet { Request, Sheet }
 import ./svg
 
-// Draws the outlines, routes and places in GeoJSON files as a map sheet in SVG.
+// Draws the outlines, routes and places in GeoJSON and CSV files as a map sheet in SVG.
 data Options {
-  files: Files,        // the features to draw, or - for standard input
+  files: Files,        // GeoJSON, places in a .csv file, or - for GeoJSON on standard input
   keep: Keep,          // what has to be true on the map
   region: Text?,       // the degrees to show, or "world" (default: fit the features)
   title: Text = "",    // a heading for the sheet
@@ -50,6 +51,11 @@ fn request_from(options: Options) -> Request {
 
 fn read_features(file: cli.FileOrDash, out: cli.File?) -> List<Feature> {
   source = read_source(file, out) catch io.Error(e) { fail Failure.cannot_start("{e}") }
+  if file.text().lower_ascii().ends_with(".csv") {
+    text = source.utf8() else fail Failure.bad_data("{file.text()}: has to be saved as UTF-8")
+    return places_csv.read(text) catch e { fail Failure.bad_data("{file.text()}: {e}") }
+  }
+
   geojson.read(source) catch e { fail Failure.bad_data("{file.text()}: {e}") }
 }
 

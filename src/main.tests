@@ -1,6 +1,6 @@
 // These tests run the real main on a simulated machine.
 import tasks
-import server/scenarios { CommandResult, read_file, run_command }
+import server/scenarios { CommandResult, read_file, run_command, write_file }
 
 const pacific = `
   {"type": "FeatureCollection", "features": [
@@ -69,6 +69,16 @@ test "names that don't fit are reported, and their places still count" with scen
     expect run.stderr.ends_with(
       "20 drawn whole, 0 clipped, 0 out of view\nNo room for {left_off} place names\n"
     )
+  })
+}
+
+test "places can come from a spreadsheet" with scenarios {
+  with_tool(() => {
+    write_file("towns.CSV", "name,lat,lon\nApia,-13.8,-171.8\n")
+    expect run_command("pacific.json towns.CSV -k area").stdout.contains("<text>Apia</text>")
+    write_file("towns.CSV", "name,lat,lon\nApia,-171.8,-13.8\n")
+    expect run_command("towns.CSV -k area")
+      == refusal(1, "towns.CSV: latitude: must be -90.0 to 90.0, on line 2")
   })
 }
 

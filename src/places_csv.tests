@@ -1,0 +1,26 @@
+const suva = Feature { name: "Suva", shapes: [:place(Position { lon: 178.442, lat: -18.125 })] }
+
+test "columns are found by name, however a spreadsheet saved them" {
+  text = each(
+    "name,latitude,longitude\nSuva,-18.125,178.442\n",
+    "\u{FEFF}Lon, Lat, Name, People\r\n178.442, -18.125, Suva, 93970\r\n,,,\r\n",
+    "Name;Lat;Long\nSuva;-18,125;178,442",
+    "Name;Lat;Long\nSuva;-18.125;178.442",
+  )
+  expect read(text) == [suva]
+}
+
+test "a name is optional" {
+  expect read("lat,lon\n-18.125,178.442") == [Feature { ..suva, name: "" }]
+  expect read("name,lat,lon\n,-18.125,178.442") == [Feature { ..suva, name: "" }]
+}
+
+test "a bad or missing number is reported with its line and column" {
+  expect read("name,lat,lon\nA,1,2\nB,{each("91", "north", "", "NaN")},2") fails csv.RecordError {
+    line: 3,
+    column: "latitude",
+    ..,
+  }
+
+  expect read("name,lat\nA,1") fails csv.RecordError { column: "longitude", .. }
+}

@@ -2,7 +2,7 @@
 
 ## Open questions
 - Is a shape that the map's own edge cuts in two "whole" or "clipped", if both halves are on the page? It's counted as clipped.
-- The spec names no input format. The program reads GeoJSON, which is what map sites export.
+- The spec names no input format. The program reads GeoJSON, which is what map sites export, and places from CSV.
 
 ## Rules that must always hold
 1. A shape that crosses the date line never streaks across the page.
@@ -11,3 +11,19 @@
 4. No shape is drawn outside the frame, and nothing from beyond the horizon shows through.
 5. A long segment follows its great circle, and the land is filled where the land is.
 6. The grid's labels, the scale bar and the ellipses tell the truth about the map.
+
+## Other rules
+- One GeoJSON Feature or CSV row is one feature, however many parts it has. If only some parts are in view, it's clipped. One with no geometry is out of view.
+- A line through a pole that the map stretches into an edge is drawn in two pieces, so it's clipped.
+- A ring encloses the smaller of its two sides, whichever way it runs. It needn't repeat its first corner.
+- An outline's edge along the date line or a pole is taken for a cut in the file, so no coast is drawn there.
+- A segment between opposite points goes by way of the equator, halfway between their longitudes.
+- Longitudes may be from -360 to 360. The Earth is a sphere with a radius of 6,371 km.
+- A region is wide if it's over 1.25 times as wide as it's tall, on the ground. It's near the equator if its middle is within 15° and it's at most 90° tall. A cone isn't used across the equator, or within 5° of a pole.
+- Mercator stops at 85° north and south, even on a map that's fitted to its features. An azimuthal map stops at the horizon, 90° from its center.
+- The frame is the smallest rectangle around `--region`, so it may show more at its corners. It's at least 4 cm each way, and the scale is at most 1:2,500.
+- With no `--region`, a lone place gets 5° of surroundings, and no features at all get the world.
+- A name that has no room is left off, and the report says how many were. Earlier features get first choice. Only places' names are printed, and the others are tooltips.
+- A name may also be in `NAME`, `Name` or `title`, and Natural Earth's `"featurecla": "Coastline"` marks a coast. A CSV's columns may be `lat` and `lon`, `long` or `lng`.
+- With no land in view, the globe is gray instead of blue.
+- `-o` refuses to overwrite an input.

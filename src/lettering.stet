@@ -64,7 +64,7 @@ pub fn Space.reserve(edit self, area: Rect) {
   }
 }
 
-fn Space.is_free(self, area: Rect) -> Bool {
+pub fn Space.is_free(self, area: Rect) -> Bool {
   paper = Rect {
     low: Point { x: 0, y: 0 },
     high: Point { x: @columns * cell - 1, y: @rows * cell - 1 },

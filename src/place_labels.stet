@@ -1,7 +1,8 @@
 // Writes each place's name by its dot, where there's room. Earlier features get first choice.
-import ./clip { Rect }
+import ./clip { Point, Rect }
 import ./drawing { Drawn }
 import ./lettering { Label, Space }
+import ./page { Page }
 
 pub const dot_radius = 80
 
@@ -22,21 +23,44 @@ const headings: List<(F64, F64)> = [
 
 pub data PlaceLabels { labels: List<Label> = [], left_off: Int = 0 }
 
-pub fn place(frame: Rect, features: [Drawn], edit space: Space) -> PlaceLabels {
+pub fn place(paper: Page, frame: Rect, features: [Drawn], edit space: Space) -> PlaceLabels {
   for feature in features {
     for dot in feature.marks.places { space.reserve(lettering.around(dot, dot_radius, dot_radius)) }
   }
 
+  routes = under_routes(paper, features)
   var named = PlaceLabels {}
   for feature in features {
     if feature.name.is_blank() { continue }
     dot = feature.marks.places.first() else continue
-    choices = headings.map(heading => lettering.beside(feature.name, size, dot, heading, gap))
-    match space.place(choices.filter(label => frame.has(label.center))) {
+    choices = headings
+      .map(heading => lettering.beside(feature.name, size, dot, heading, gap))
+      .filter(label => frame.has(label.center))
+
+    // A name goes across a route only if no other side has room.
+    match space.place(choices.filter(label => routes.is_free(label.bounds())) + choices) {
       some(label) => named.labels.push(label)
       none => named.left_off += 1
     }
   }
 
   named
+}
+
+// A route's steps are short, so a rectangle around each is close enough.
+fn under_routes(paper: Page, features: [Drawn]) -> Space {
+  var space = Space(paper)
+  for feature in features {
+    for run in feature.marks.routes {
+      for i in 1..run.size {
+        (from, to) = (run[i - 1], run[i])
+        space.reserve(Rect {
+          low: Point { x: min(from.x, to.x), y: min(from.y, to.y) },
+          high: Point { x: max(from.x, to.x), y: max(from.y, to.y) },
+        })
+      }
+    }
+  }
+
+  space
 }

@@ -1,16 +1,16 @@
-import ./clip { Point }
 import ./drawing { Marks }
 import ./page { Paper }
 import ./samples { overlap }
 
 const frame = Paper.a4.portrait().room()
 
-fn labeled(dots: [Point]) -> PlaceLabels {
+fn labeled(dots: [Point], routes: List<List<Point>> = []) -> PlaceLabels {
   var space = Space(Paper.a4.portrait())
   space.reserve_frame(frame)
   place(
+    Paper.a4.portrait(),
     frame,
-    dots.map(dot => Drawn { name: "São Paulo", marks: Marks { places: [dot] } }),
+    dots.map(dot => Drawn { name: "São Paulo", marks: Marks { places: [dot], routes } }),
     edit space,
   )
 }
@@ -18,6 +18,11 @@ fn labeled(dots: [Point]) -> PlaceLabels {
 test "a name goes to the right of its dot, unless the frame is in the way" {
   found = labeled([Point { x: 9000, y: 9000 }, Point { x: frame.high.x, y: 9000 }]).labels
   expect found[0].bounds().low.x > 9000 and found[1].bounds().high.x < frame.high.x
+}
+
+test "a name keeps off a route that leaves its dot" {
+  dot = Point { x: 9000, y: 9000 }
+  expect labeled([dot], [[dot, Point { x: 9500, y: 9000 }]]).labels[0].bounds().high.x < dot.x
 }
 
 test "in a crowd, names cover no dot and no other name, and the rest are counted" (

@@ -55,7 +55,7 @@ pub fn compose(features: [Feature], request: Request) -> Sheet {
   space.reserve_frame(view.frame)
 
   // The grid's labels make way for these.
-  names = place_labels.place(view.frame, drawn, edit space)
+  names = place_labels.place(view.page, view.frame, drawn, edit space)
   Sheet {
     title: request.title,
     view,

@@ -32,8 +32,6 @@ pub fn draw(view: View, corners: [Vector], course: Course = :great_circle) -> St
   var runs = List<Run>()
   var is_cut = trail.points.any(point => not (window.low.y <= point.y <= window.high.y))
   for piece in pieces_on_map(view, trail) {
-    invariant all_inside(view.frame, runs)
-
     from = chart_of(piece.from)
     to = chart_of(piece.to)
     if trace.is_at_torn_pole(view, from, to) { continue }

@@ -15,6 +15,7 @@
 ## Other rules
 - One GeoJSON Feature or CSV row is one feature, however many parts it has. If only some parts are in view, it's clipped. One with no geometry is out of view.
 - A line through a pole that the map stretches into an edge is drawn in two pieces, so it's clipped.
+- A place at such a pole is drawn at its own longitude, or in the middle of that edge if its longitude is outside the frame.
 - A ring encloses the smaller of its two sides, whichever way it runs. It needn't repeat its first corner.
 - An outline's edge along the date line or a pole is taken for a cut in the file, so no coast is drawn there.
 - A segment between opposite points goes by way of the equator, halfway between their longitudes.

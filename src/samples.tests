@@ -68,6 +68,35 @@ pub fn any_position(edit rng: random.Rng, near: Region) -> Position {
   Position { lon: sphere.wrapped(lon), lat: lat.clamp(-90.0, 90.0) }
 }
 
+// From the whole globe down to a few centimeters, and often at a pole or on the date line.
+pub fn any_neighborhood(edit rng: random.Rng) -> Region {
+  if rng.below(2) == 0 { return any_region(edit rng) }
+  size = 0.1.powi(rng.between(0, 7))
+  west = [180.0 - size / 2.0, 180.0, 360.0 * rng.float() - 180.0][rng.below(3)]
+  south = [-90.0, 90.0 - size, 0.0, 178.0 * rng.float() - 89.0][rng.below(4)]
+  Region { west, width: [size, 3.0 * size, 360.0][rng.below(3)], south, north: south + size }
+}
+
+pub fn any_shape(edit rng: random.Rng, near: Region) -> Shape {
+  corners = List.filled_by(rng.between(1, 4), _ => {
+    if rng.below(4) == 0 { any_position(edit rng, near) } else { inside(edit rng, near) }
+  })
+
+  if corners.size == 1 { return :place(corners[0]) }
+  if features.ring_through(corners) is some(shore) and rng.below(2) == 0 {
+    return :outline(Outline { shore })
+  }
+
+  :route(corners)
+}
+
+fn inside(edit rng: random.Rng, near: Region) -> Position {
+  Position {
+    lon: sphere.wrapped(near.west + near.width * rng.float()),
+    lat: min(near.south + near.height() * rng.float(), 90.0),
+  }
+}
+
 // Returns the point at this fraction of the great circle, by a formula that the program doesn't
 // use.
 pub fn along(from: Vector, to: Vector, fraction: F64) -> Vector {

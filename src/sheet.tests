@@ -1,45 +1,74 @@
 import random
-import ./features { Outline, Shape }
-import ./samples { any_position, any_region, feature }
-import ./sphere { Position }
+import ./features { Shape }
+import ./samples { along, any_neighborhood, any_shape, distance_to_ink, feature }
+import ./sphere { Vector }
 
-// From the whole globe down to a few centimeters, and often at a pole or on the date line.
-fn any_neighborhood(edit rng: random.Rng) -> Region {
-  if rng.below(2) == 0 { return any_region(edit rng) }
-  size = 0.1.powi(rng.between(0, 7))
-  west = [180.0 - size / 2.0, 180.0, 360.0 * rng.float() - 180.0][rng.below(3)]
-  south = [-90.0, 90.0 - size, 0.0, 178.0 * rng.float() - 89.0][rng.below(4)]
-  Region { west, width: [size, 3.0 * size, 360.0][rng.below(3)], south, north: south + size }
-}
-
-fn any_shape(edit rng: random.Rng, near: Region) -> Shape {
-  corners = List.filled_by(rng.between(1, 4), _ => {
-    if rng.below(4) == 0 { any_position(edit rng, near) } else { inside(edit rng, near) }
-  })
-
-  if corners.size == 1 { return :place(corners[0]) }
-  if features.ring_through(corners) is some(shore) and rng.below(2) == 0 {
-    return :outline(Outline { shore })
+// A shape's corners, and points all along the great circles between them.
+fn points_along(shape: Shape) -> List<Vector> {
+  corners = match shape {
+    :place(position) => sphere.corners([position])
+    :route(line) | :coast(line) => sphere.corners(line)
+    :outline(outline) => sphere.corners(outline.shore)
   }
 
-  :route(corners)
+  var points: List<Vector> = [corners[0]]
+  for i in 1..corners.size {
+    for part in 1..20 {
+      points.push(along(corners[i - 1], corners[i], F64(part) / 20.0))
+    }
+
+    points.push(corners[i])
+  }
+
+  points
 }
 
-fn inside(edit rng: random.Rng, near: Region) -> Position {
-  Position {
-    lon: sphere.wrapped(near.west + near.width * rng.float()),
-    lat: min(near.south + near.height() * rng.float(), 90.0),
+// Returns true if a path through these points may reach the map's own edge: Mercator's limit, a
+// pole that's stretched into a line, or the seam of a map that has to go right round the world.
+fn may_meet_edge(map: View, points: [Vector]) -> Bool {
+  if not map.projection.has_seam() { return false }
+  highest = if map.projection.method == :mercator { 85.0 } else { 89.9999 }
+  for i, to in points {
+    from = points[max(i - 1, 0)]
+    if max(from.lat().abs(), to.lat().abs()) + from.angle_to(to) / 2.0 > highest { return true }
+    jump = (map.projection.chart(to).lon - map.projection.chart(from).lon).abs()
+    if jump > 180.0 and map.region.width == 360.0 { return true }
+  }
+
+  false
+}
+
+fn is_off_mercator(map: View, place: Vector) -> Bool {
+  map.projection.method == :mercator and place.lat().abs() > 85.0 - 1e-9
+}
+
+fn expect_all_shown(shapes: [Shape], keep: Keep) {
+  made = compose(shapes.map(shape => feature([shape])), Request { keep })
+  map = made.view
+  for i, shape in shapes {
+    marks = made.features[i].marks
+    points = points_along(shape)
+    expect marks.fate() == :whole or may_meet_edge(map, points)
+
+    borders = marks.land.map(ring => ring + [ring[0]])
+    ink = marks.coasts + marks.routes + borders + marks.places.map(dot => [dot])
+    for place in points.filter(each => not is_off_mercator(map, each)) {
+      expect marks.fate() != :out_of_view
+      expect map.locate(place) is some(point)
+        and (samples.is_torn(map, place) or distance_to_ink(ink, point) <= 5.0)
+    }
   }
 }
 
-test "a map that's fitted to its features shows them all" (seed: u32, keep: Keep) {
+test "a map that's fitted to its features shows all of each" (seed: u32, keep: Keep) {
   var rng = random.new(seed)
   near = any_neighborhood(edit rng)
-  given = List.filled_by(rng.between(1, 3), _ => feature([any_shape(edit rng, near)]))
-  made = compose(given, Request { keep })
-  is_beyond_mercator = made.view.projection.method == :mercator
-    and max(-made.view.region.south, made.view.region.north) > 85.0
-  expect made.tally.out_of_view == 0 or is_beyond_mercator
+  expect_all_shown(List.filled_by(rng.between(1, 3), _ => any_shape(edit rng, near)), keep)
+}
+
+test "a fitted map shows a place at a pole, whatever longitude it's given" {
+  pole = samples.place(each(-100, 0, 140), each(-90, 90))
+  expect_all_shown([pole, samples.place(70, 60), samples.place(-130, -60)], :area)
 }
 
 test "any region gives a sheet with a grid and ellipses, and no streak" (seed: u32, keep: Keep) {

@@ -77,7 +77,14 @@ pub fn View.locate(self, place: Vector) -> Point? {
 
   chart = @projection.chart(place)
   (low, high) = @projection.limits()
-  point = @spot(chart).rounded()
+  var point = @spot(chart).rounded()
+
+  // A pole is at every longitude, so it's in view if any part of the edge that it's stretched into
+  // is.
+  if chart.lat.abs() == 90.0 and not @frame.has(point) {
+    point = @spot(Chart { lon: 0.0, lat: chart.lat }).rounded()
+  }
+
   if low - 1e-9 <= chart.lat <= high + 1e-9 and @frame.has(point) { point } else { none }
 }
 

@@ -1,26 +1,11 @@
 import random
 import ./projection { Keep }
 import ./region
-import ./samples { any_position, any_region, distance_to_ink, ring, view_for, view_of }
+import ./samples { any_position, any_region, distance_to_ink, ring, view_for, view_of, winding }
 import ./sphere { direction }
 import ./view { Framing }
 
 fn filled(map: View, degrees: [(Int, Int)]) -> Patch { inside(map, sphere.corners(ring(degrees))) }
-
-// How many times the rings wind counterclockwise around a point, as the page is looked at.
-fn winding(rings: [List<Point>], point: Point) -> Int {
-  var turns = 0
-  for each in rings {
-    for i, a in each {
-      b = each[(i + 1) % each.size]
-      side = (b.x - a.x) * (point.y - a.y) - (point.x - a.x) * (b.y - a.y)
-      if a.y <= point.y < b.y and side > 0 { turns -= 1 }
-      if b.y <= point.y < a.y and side < 0 { turns += 1 }
-    }
-  }
-
-  turns
-}
 
 fn Patch.depth_at(self, map: View, lon: Int, lat: Int) -> Int {
   winding(@rings, map.locate(direction(F64(lon), F64(lat))) else panic("that's out of view"))

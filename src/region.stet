@@ -1,4 +1,5 @@
 // The part of the world that the map has to show.
+import math { pi }
 import ./features { Feature, Ring }
 import ./sphere { Latitude, Longitude, Position, Vector }
 
@@ -39,10 +40,7 @@ pub fn around(features: [Feature]) -> Region {
       match shape {
         :place(position) => extent.add_path([position])
         :route(line) | :coast(line) => extent.add_path(line)
-        :outline(outline) => {
-          extent.add_path(outline.shore)
-          if enclosed_pole(outline.shore) is some(lat) { extent.add_latitude(lat) }
-        }
+        :outline(outline) => extent.add_outline(outline.shore)
       }
     }
   }
@@ -106,20 +104,34 @@ fn unrolled_longitudes(corners: [Vector]) -> List<F64> {
   longitudes
 }
 
-// A ring that goes right round the Earth's axis encloses the pole that it's nearer to on average.
-fn enclosed_pole(ring: Ring) -> F64? {
-  corners = sphere.corners(ring)
-  longitudes = unrolled_longitudes(corners)
-  if longitudes.size < corners.size { return none }  // It reaches its pole already.
-  turned = longitudes[longitudes.size - 1] - longitudes[0]
-  if turned.abs() < 180.0 { return none }
+fn Extent.add_outline(edit self, shore: Ring) {
+  var coast = Extent {}
+  coast.add_path(shore)
+  @add_latitude(coast.south)
+  @add_latitude(coast.north)
+  @spans.extend(coast.spans)
 
-  var height = 0.0
-  for i in 1..corners.size {
-    height += (corners[i - 1].z + corners[i].z) * (longitudes[i] - longitudes[i - 1]) / turned
+  // There's land at every longitude around a pole that's inside, but not around one on the coast.
+  corners = sphere.corners(shore)
+  for (pole, nearest) in [(-90.0, coast.south), (90.0, coast.north)] {
+    if not nearest.is_near(pole, 1e-9) and encloses_pole(corners, pole) {
+      @add_latitude(pole)
+      @spans.push(Span { west: -180.0, east: 180.0 })
+    }
+  }
+}
+
+// The triangles between each edge and the other pole add up to the side of the ring that this pole
+// isn't on. If that's over half of the globe, the pole is on the smaller side.
+fn encloses_pole(ring: [Vector], pole: F64) -> Bool {
+  var area = 0.0
+  for i in 1..ring.size {
+    (a, b) = (ring[i - 1], ring[i])
+    depths = (1.0 - pole.sign() * a.z) * (1.0 - pole.sign() * b.z)
+    area += 2.0 * (a.x * b.y - a.y * b.x).atan2(depths + a.x * b.x + a.y * b.y)
   }
 
-  if height > 0.0 { 90.0 } else { -90.0 }
+  area.abs() > 2.0 * pi
 }
 
 // Returns the west edge and the width of what's left when the widest gap is taken out.

@@ -30,6 +30,11 @@ test "an outline round a pole takes in the pole" {
   expect extent_of([land([(99, 90), (0, 60), (40, 60)])]) == "0 40 60 90"
 }
 
+test "an outline can take in both poles" {
+  strip = land([(10, 0), (180, 70), (-10, 0), (180, -70)])
+  expect extent_of([strip]) == "-180 360 -90 90"
+}
+
 test "one place gets some surroundings, and nothing at all gets the world" {
   expect extent_of([place(10, 50)]) == "5 10 45 55"
   expect extent_of([place(10, 90)]) == "-185 360 85 90"

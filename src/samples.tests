@@ -107,6 +107,31 @@ pub fn along(from: Vector, to: Vector, fraction: F64) -> Vector {
     .plus(to, (fraction * arc).sin() / arc.sin())
 }
 
+// Returns where a great circle leads. Both angles are in degrees, and a bearing of 90 is east.
+pub fn walk(from: Vector, bearing: F64, arc: F64) -> Vector {
+  east = sphere.direction(from.lon() + 90.0, 0.0)
+  away = arc.to_radians().sin()
+  Vector { x: 0.0, y: 0.0, z: 0.0 }
+    .plus(from, arc.to_radians().cos())
+    .plus(east, away * bearing.to_radians().sin())
+    .plus(from.cross(east), away * bearing.to_radians().cos())
+}
+
+// How many times the rings wind counterclockwise around a point, as the page is looked at.
+pub fn winding(rings: [List<Point>], point: Point) -> Int {
+  var turns = 0
+  for each in rings {
+    for i, a in each {
+      b = each[(i + 1) % each.size]
+      side = (b.x - a.x) * (point.y - a.y) - (point.x - a.x) * (b.y - a.y)
+      if a.y <= point.y < b.y and side > 0 { turns -= 1 }
+      if b.y <= point.y < a.y and side < 0 { turns += 1 }
+    }
+  }
+
+  turns
+}
+
 // In dots.
 pub fn distance_to_ink(runs: [List<Point>], point: Point) -> F64 {
   var nearest = F64.infinity()

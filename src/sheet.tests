@@ -1,7 +1,7 @@
 import random
-import ./features { Shape }
+import ./features { Outline, Shape }
 import ./samples { along, any_neighborhood, any_shape, distance_to_ink, feature }
-import ./sphere { Vector }
+import ./sphere { Position, Vector }
 
 // A shape's corners, and points all along the great circles between them.
 fn points_along(shape: Shape) -> List<Vector> {
@@ -69,6 +69,43 @@ test "a map that's fitted to its features shows all of each" (seed: u32, keep: K
 test "a fitted map shows a place at a pole, whatever longitude it's given" {
   pole = samples.place(each(-100, 0, 140), each(-90, 90))
   expect_all_shown([pole, samples.place(70, 60), samples.place(-130, -60)], :area)
+}
+
+// A diamond reaches `long` degrees each way from its middle, and `wide` to each side. It's less
+// than half of the globe just when those add up to less than 180.
+fn expect_diamond_shown(middle: Vector, bearing: F64, long: F64, wide: F64, keep: Keep) {
+  tips = List.filled_by(4, i => {
+    samples.walk(middle, bearing + 90.0 * F64(i), if i % 2 == 0 { long } else { wide })
+  })
+
+  shore = features.ring_through(tips.map(tip => Position { lon: tip.lon(), lat: tip.lat() }))
+    else panic("it has four corners")
+  made = compose([feature([:outline(Outline { shore })])], Request { keep })
+  land = made.features[0].marks.land
+  borders = land.map(ring => ring + [ring[0]])
+  for tip in tips {
+    for part in 0..50 {
+      place = along(middle, tip, F64(part) / 50.0)
+      if is_off_mercator(made.view, place) { continue }
+      expect made.view.locate(place) is some(point)
+        and (samples.winding(land, point) == 1 or distance_to_ink(borders, point) <= 5.0)
+    }
+  }
+}
+
+test "a fitted map shows the inside of an outline, up to half of the globe" (
+  seed: u32,
+  keep: Keep,
+) {
+  var rng = random.new(seed)
+  middle = samples.any_position(edit rng, region.world).vector()
+  long = 1.0 + 177.0 * rng.float()
+  wide = (179.5 - long) * [1.0, 0.01 + 0.99 * rng.float()][rng.below(2)]
+  expect_diamond_shown(middle, 360.0 * rng.float(), long, wide, keep)
+}
+
+test "a fitted map shows both poles, if an outline holds them" {
+  expect_diamond_shown(sphere.direction(20.0, 0.0), 0.0, 130.0, 45.0, each(Keep.all))
 }
 
 test "any region gives a sheet with a grid and ellipses, and no streak" (seed: u32, keep: Keep) {

@@ -112,18 +112,20 @@ fn Extent.add_outline(edit self, shore: Ring) {
   @spans.extend(coast.spans)
 
   // There's land at every longitude around a pole that's inside, but not around one on the coast.
+  // If the ring halves the globe, either side may be filled, so both are shown.
   corners = sphere.corners(shore)
   for (pole, nearest) in [(-90.0, coast.south), (90.0, coast.north)] {
-    if not nearest.is_near(pole, 1e-9) and encloses_pole(corners, pole) {
+    share = share_away_from(pole, corners)
+    if share.is_near(0.5, 1e-7) or (share > 0.5 and not nearest.is_near(pole, 1e-9)) {
       @add_latitude(pole)
       @spans.push(Span { west: -180.0, east: 180.0 })
     }
   }
 }
 
-// The triangles between each edge and the other pole add up to the side of the ring that this pole
-// isn't on. If that's over half of the globe, the pole is on the smaller side.
-fn encloses_pole(ring: [Vector], pole: F64) -> Bool {
+// Returns how much of the globe is on the far side of the ring from this pole, by adding up the
+// triangles between each edge and the other pole.
+fn share_away_from(pole: F64, ring: [Vector]) -> F64 {
   var area = 0.0
   for i in 1..ring.size {
     (a, b) = (ring[i - 1], ring[i])
@@ -131,7 +133,7 @@ fn encloses_pole(ring: [Vector], pole: F64) -> Bool {
     area += 2.0 * (a.x * b.y - a.y * b.x).atan2(depths + a.x * b.x + a.y * b.y)
   }
 
-  area.abs() > 2.0 * pi
+  area.abs() / (4.0 * pi)
 }
 
 // Returns the west edge and the width of what's left when the widest gap is taken out.

@@ -35,6 +35,11 @@ test "an outline can take in both poles" {
   expect extent_of([strip]) == "-180 360 -90 90"
 }
 
+test "an outline that halves the globe gets the world" {
+  expect extent_of([land([(0, 0), (120, 0), (-120, 0)])]) == "-180 360 -90 90"
+  expect extent_of([land([(-180, -90), (0, -90), (0, 90), (-180, 90)])]) == "-180 360 -90 90"
+}
+
 test "one place gets some surroundings, and nothing at all gets the world" {
   expect extent_of([place(10, 50)]) == "5 10 45 55"
   expect extent_of([place(10, 90)]) == "-185 360 85 90"

@@ -82,6 +82,16 @@ pub fn any_shape(edit rng: random.Rng, near: Region) -> Shape {
     if rng.below(4) == 0 { any_position(edit rng, near) } else { inside(edit rng, near) }
   })
 
+  shape_through(edit rng, corners)
+}
+
+pub fn any_round_shape(edit rng: random.Rng) -> Shape {
+  corners =
+    List.filled_by(rng.between(1, 3), _ => (45 * rng.between(-4, 4), 45 * rng.between(-1, 2)))
+  shape_through(edit rng, path(corners))
+}
+
+fn shape_through(edit rng: random.Rng, corners: List<Position>) -> Shape {
   if corners.size == 1 { return :place(corners[0]) }
   if features.ring_through(corners) is some(shore) and rng.below(2) == 0 {
     return :outline(Outline { shore })

@@ -66,6 +66,12 @@ test "a map that's fitted to its features shows all of each" (seed: u32, keep: K
   expect_all_shown(List.filled_by(rng.between(1, 3), _ => any_shape(edit rng, near)), keep)
 }
 
+// Round numbers put shapes exactly on the horizon, the seam and the poles.
+test "a fitted map shows all of shapes at round degrees" (seed: u32, keep: Keep) {
+  var rng = random.new(seed)
+  expect_all_shown(List.filled_by(rng.between(1, 3), _ => samples.any_round_shape(edit rng)), keep)
+}
+
 test "a fitted map shows a place at a pole, whatever longitude it's given" {
   pole = samples.place(each(-100, 0, 140), each(-90, 90))
   expect_all_shown([pole, samples.place(70, 60), samples.place(-130, -60)], :area)

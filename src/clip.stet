@@ -22,6 +22,11 @@ pub spec fn spans(segment: Segment, point: Point) -> Bool {
     and min(segment.from.y, segment.to.y) <= point.y <= max(segment.from.y, segment.to.y)
 }
 
+// Returns true if `part` reaches no farther than `whole` does, in any direction.
+pub spec fn is_within(part: Segment, whole: Segment) -> Bool {
+  spans(whole, part.from) and spans(whole, part.to)
+}
+
 // Returns true if the point is on the inner side of this edge.
 fn Rect.admits(self, side: Side, point: Point) -> Bool {
   match side {
@@ -57,7 +62,7 @@ fn share(from: Int, to: Int, part: Int, whole: Int) -> Int {
 // Returns the part of the segment that's inside. One that only touches the edge has no such part.
 pub fn Rect.clip_segment(self, segment: Segment) -> Segment? {
   claim if result is some(part) { @has(part.from) and @has(part.to) }
-  claim if result is some(part) { spans(segment, part.from) and spans(segment, part.to) }
+  claim if result is some(part) { is_within(part, segment) }
   claim if @has(segment.from) and @has(segment.to) { result == segment }
 
   if @has(segment.from) and @has(segment.to) { return segment }
@@ -68,7 +73,7 @@ pub fn Rect.clip_segment(self, segment: Segment) -> Segment? {
 
 fn Rect.trim(self, side: Side, segment: Segment) -> Segment? {
   claim if result is some(part) { @admits(side, part.from) and @admits(side, part.to) }
-  claim if result is some(part) { spans(segment, part.from) and spans(segment, part.to) }
+  claim if result is some(part) { is_within(part, segment) }
 
   Segment { from, to } = segment
   match (@admits(side, from), @admits(side, to)) {

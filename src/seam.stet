@@ -31,6 +31,40 @@ pub fn moved_back(point: Point, laps: Int) -> Point {
   Point { x: point.x - laps * turn, y: point.y }
 }
 
+// Returns true if the two are whole turns apart, and so one place on the globe.
+pub spec fn is_same_place(a: Point, b: Point) -> Bool { a.y == b.y and (a.x - b.x) % turn == 0 }
+
+// Returns true if the piece, moved `laps` turns east, lies between the two points.
+pub spec fn lies_between(piece: Segment, laps: Int, a: Point, b: Point) -> Bool {
+  min(a.x, b.x) <= min(piece.from.x, piece.to.x) + laps * turn
+    and max(piece.from.x, piece.to.x) + laps * turn <= max(a.x, b.x)
+    and min(a.y, b.y) <= min(piece.from.y, piece.to.y)
+    and max(piece.from.y, piece.to.y) <= max(a.y, b.y)
+}
+
+// Returns true if the piece lies within one step. A streak doesn't, as it goes the long way round.
+pub spec fn Trail.has_piece(self, piece: Segment) -> Bool {
+  any i in 1..@points.size {
+    any laps: Int { lies_between(piece, laps, @points[i - 1], @points[i]) }
+  }
+}
+
+// Returns true if some piece starts where this step does, and some piece ends where it does.
+pub spec fn has_ends(pieces: [Segment], from: Point, to: Point) -> Bool {
+  (any piece in pieces { is_same_place(piece.from, from) })
+    and (any piece in pieces { is_same_place(piece.to, to) })
+}
+
+pub spec fn is_in_latitudes(window: Rect, point: Point) -> Bool {
+  window.low.y <= point.y <= window.high.y
+}
+
+// How far a path travels east and west.
+spec fn travel(path: [Point]) -> Int {
+  if path.size < 2 { return 0 }
+  travel(path[..path.size - 1]) + (path[path.size - 1].x - path[path.size - 2].x).abs()
+}
+
 // Returns the pieces of a trail that are on the map, in order.
 pub fn Trail.cut(self, window: Rect) -> List<Segment> {
   require window.low.x == -half_turn, window.high.x == half_turn
@@ -42,18 +76,55 @@ pub fn Trail.cut(self, window: Rect) -> List<Segment> {
       and any i in 1..@points.size { width(piece) <= (@points[i].x - @points[i - 1].x).abs() }
   }
 
-  // A trail that begins along the seam is drawn at the edge that it leaves from.
-  start = @points.first_where(point => (point.x + half_turn) % turn != 0) else @points.first()
-  var pieces = List<Segment>(), lap = lap_of(start?.x else 0)
+  claim every piece in result { @has_piece(piece) }
+
+  // Nothing is lost, except beyond the map's latitudes.
+  claim every i in 1..@points.size {
+    if is_in_latitudes(window, @points[i - 1]) and is_in_latitudes(window, @points[i]) {
+      has_ends(result, @points[i - 1], @points[i])
+    }
+  }
+
+  claim if every point in @points { is_in_latitudes(window, point) } {
+    result.sum(piece => width(piece)) == travel(@points)
+  }
+
+  var pieces = List<Segment>(), lap = @first_lap()
   for i in 1..@points.size {
+    invariant @points.is_empty() or (@points[i - 1].x - lap * turn).abs() <= half_turn
+    invariant every piece in pieces { @has_piece(piece) }
+    invariant every j in 1..i {
+      if is_in_latitudes(window, @points[j - 1]) and is_in_latitudes(window, @points[j]) {
+        has_ends(pieces, @points[j - 1], @points[j])
+      }
+    }
+
+    invariant if every point in @points { is_in_latitudes(window, point) } {
+      pieces.sum(piece => width(piece)) == travel(@points.first_items(i))
+    }
+
     step = Segment { from: moved_back(@points[i - 1], lap), to: moved_back(@points[i], lap) }
     (before, after) = cut_step(step, window)
+    prove if before is some(piece) { lies_between(piece, lap, @points[i - 1], @points[i]) }
+    prove if after is some(piece) {
+      lies_between(piece, lap + laps_crossed(step), @points[i - 1], @points[i])
+    }
+
     if before is some(piece) { pieces.push(piece) }
     if after is some(piece) { pieces.push(piece) }
     lap += laps_crossed(step)
   }
 
   pieces
+}
+
+// A trail that begins along the seam is drawn at the edge that it leaves from.
+fn Trail.first_lap(self) -> Int {
+  claim if @points.first() is some(first) { (first.x - result * turn).abs() <= half_turn }
+
+  first = @points.first() else return 0
+  if (first.x + half_turn) % turn != 0 { return lap_of(first.x) }
+  lap_of((@points.first_where(point => point.x != first.x) else first).x)
 }
 
 fn laps_crossed(step: Segment) -> Int {
@@ -74,6 +145,10 @@ fn cut_step(step: Segment, window: Rect) -> (Segment?, Segment?) {
       and window.low.y <= step.to.y <= window.high.y
       and width(step) <= half_turn {
     width(result.0) + width(result.1) == width(step)
+      and (result.0 else result.1) is some(first)
+      and is_same_place(first.from, step.from)
+      and (result.1 else result.0) is some(last)
+      and is_same_place(last.to, step.to)
   }
 
   laps = laps_crossed(step)

@@ -1,8 +1,8 @@
 // Turns a path on the globe into runs of ink on the page.
-import ./clip { Point, Rect, Segment }
+import ./clip { Point, Rect, Segment, is_within }
 import ./seam { Trail }
 import ./sphere { Vector }
-import ./trace { Course, chart_of }
+import ./trace { Course, chart_of, dot_of }
 import ./view { View }
 
 // A line that's drawn without lifting the pen. If it's one point, the whole line is under a dot.
@@ -19,8 +19,37 @@ pub spec fn all_inside(frame: Rect, runs: [List<Point>]) -> Bool {
   }
 }
 
+// Returns true if a line on the page lies within the image of a piece of the chart.
+pub spec fn shows(view: View, piece: Segment, line: Segment) -> Bool {
+  dot_of(view, piece.from) returns _
+    and dot_of(view, piece.to) returns _
+    and is_within(line, Segment { from: dot_of(view, piece.from), to: dot_of(view, piece.to) })
+}
+
+// Returns true if the piece is all on the map, so that it crosses neither the seam nor the horizon.
+pub spec fn is_on_map(view: View, piece: Segment) -> Bool {
+  trace.window(view).has(piece.from) and trace.window(view).has(piece.to)
+}
+
+// Returns true if a line on the page shows a piece of one step of the trail.
+spec fn follows(view: View, trail: Trail, line: Segment) -> Bool {
+  any piece: Segment {
+    is_on_map(view, piece) and trail.has_piece(piece) and shows(view, piece, line)
+  }
+}
+
+// Rule 1, for a line: the pen only ever moves along the trail.
+pub spec fn has_no_streak(view: View, trail: Trail, run: [Point]) -> Bool {
+  every i in 1..run.size {
+    follows(view, trail, Segment { from: run[i - 1], to: run[i] })
+  }
+}
+
 pub fn draw(view: View, corners: [Vector], course: Course = :great_circle) -> Stroke {
   claim all_inside(view.frame, result.runs)
+  claim every run in result.runs {
+    has_no_streak(view, trace.follow(view, corners, course), run)
+  }
 
   trail = trace.follow(view, corners, course)
   if is_speck_at_torn_pole(view, trail) {
@@ -32,13 +61,17 @@ pub fn draw(view: View, corners: [Vector], course: Course = :great_circle) -> St
   var runs = List<Run>()
   var is_cut = trail.points.any(point => not (window.low.y <= point.y <= window.high.y))
   for piece in pieces_on_map(view, trail) {
-    from = chart_of(piece.from)
-    to = chart_of(piece.to)
-    if trace.is_at_torn_pole(view, from, to) { continue }
-    step = Segment { from: view.spot(from).rounded(), to: view.spot(to).rounded() }
+    invariant every run in runs { has_no_streak(view, trail, run) }
+
+    if trace.is_at_torn_pole(view, chart_of(piece.from), chart_of(piece.to)) { continue }
+    step = Segment { from: dot_of(view, piece.from), to: dot_of(view, piece.to) }
     visible = view.frame.clip_segment(step)
     if visible != step { is_cut = true }
-    if visible is some(part) { add_step(edit runs, part) }
+    if visible is some(part) {
+      prove is_on_map(view, piece) and trail.has_piece(piece) and shows(view, piece, part)
+      prove follows(view, trail, part)
+      add_step(edit runs, part)
+    }
   }
 
   Stroke { runs, is_cut: is_cut or runs.size > 1 }
@@ -51,13 +84,18 @@ fn is_speck_at_torn_pole(view: View, trail: Trail) -> Bool {
 }
 
 fn pieces_on_map(view: View, trail: Trail) -> List<Segment> {
+  claim every piece in result { is_on_map(view, piece) and trail.has_piece(piece) }
+
   window = trace.window(view)
   if view.projection.has_seam() { return trail.cut(window) }
 
   var pieces = List<Segment>()
   for i in 1..trail.points.size {
     step = Segment { from: trail.points[i - 1], to: trail.points[i] }
-    if window.clip_segment(step) is some(piece) { pieces.push(piece) }
+    if window.clip_segment(step) is some(piece) {
+      prove seam.lies_between(piece, 0, trail.points[i - 1], trail.points[i])
+      pieces.push(piece)
+    }
   }
 
   pieces

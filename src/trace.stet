@@ -27,6 +27,9 @@ pub fn chart_of(point: Point) -> Chart {
   Chart { lon: F64(point.x) / F64(degree), lat: F64(point.y) / F64(degree) }
 }
 
+// Returns where a point of the chart is on the page.
+pub fn dot_of(view: View, point: Point) -> Point { view.spot(chart_of(point)).rounded() }
+
 fn point_of(chart: Chart) -> Point {
   Point { x: page.nearest(chart.lon * F64(degree)), y: page.nearest(chart.lat * F64(degree)) }
 }

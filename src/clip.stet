@@ -27,6 +27,33 @@ pub spec fn is_within(part: Segment, whole: Segment) -> Bool {
   spans(whole, part.from) and spans(whole, part.to)
 }
 
+// The edge of a ring that ends at corner `i`. Edge 0 is the one that closes the ring.
+pub spec fn edge_to(ring: [Point], i: Int) -> Segment {
+  require 0 <= i < ring.size
+
+  Segment { from: ring[if i == 0 { ring.size - 1 } else { i - 1 }], to: ring[i] }
+}
+
+pub spec fn is_within_edge(part: Segment, ring: [Point]) -> Bool {
+  any i in 0..ring.size { is_within(part, edge_to(ring, i)) }
+}
+
+spec fn Rect.is_on(self, side: Side, point: Point) -> Bool {
+  match side {
+    :low_x => point.x == @low.x
+    :high_x => point.x == @high.x
+    :low_y => point.y == @low.y
+    :high_y => point.y == @high.y
+  }
+}
+
+// Returns true if the segment runs along one of the four sides.
+pub spec fn Rect.is_bordered_by(self, segment: Segment) -> Bool {
+  Segment { from, to } = segment
+  (from.x == to.x and (to.x == @low.x or to.x == @high.x))
+    or (from.y == to.y and (to.y == @low.y or to.y == @high.y))
+}
+
 // Returns true if the point is on the inner side of this edge.
 fn Rect.admits(self, side: Side, point: Point) -> Bool {
   match side {
@@ -41,7 +68,7 @@ fn Rect.admits(self, side: Side, point: Point) -> Bool {
 // shapes that share a border are cut at the same point.
 fn Rect.crossing(self, side: Side, a: Point, b: Point) -> Point {
   require @admits(side, a) != @admits(side, b)
-  claim @admits(side, result) and spans(Segment { from: a, to: b }, result)
+  claim @is_on(side, result) and @admits(side, result) and spans(Segment { from: a, to: b }, result)
 
   match side {
     :low_x => Point { x: @low.x, y: share(a.y, b.y, @low.x - a.x, b.x - a.x) }
@@ -88,9 +115,48 @@ fn Rect.trim(self, side: Side, segment: Segment) -> Segment? {
 // Whatever was outside is replaced by a run along the edges (Sutherland and Hodgman's method).
 pub fn Rect.clip_ring(self, ring: [Point]) -> List<Point> {
   claim every point in result { @has(point) }
+  claim if every point in ring { @has(point) } { result == ring }
+  claim @adds_only_borders(ring, result)
 
-  across = @trim_ring(:high_x, @trim_ring(:low_x, ring))
-  @trim_ring(:high_y, @trim_ring(:low_y, across))
+  left = @trim_ring(:low_x, ring)
+  across = @trim_ring(:high_x, left)
+  above = @trim_ring(:low_y, across)
+  clipped = @trim_ring(:high_y, above)
+  proof borders_add_up(self, ring, left, across)
+  proof borders_add_up(self, ring, across, above)
+  proof borders_add_up(self, ring, above, clipped)
+  clipped
+}
+
+// Returns true if each edge of `after` runs along a side, or lies within an edge of `before`.
+pub spec fn Rect.adds_only_borders(self, before: [Point], after: [Point]) -> Bool {
+  every i in 0..after.size {
+    @is_bordered_by(edge_to(after, i)) or is_within_edge(edge_to(after, i), before)
+  }
+}
+
+proof fn borders_add_up(rect: Rect, first: [Point], second: [Point], third: [Point]) {
+  require rect.adds_only_borders(first, second), rect.adds_only_borders(second, third)
+  claim rect.adds_only_borders(first, third)
+}
+
+spec fn Rect.is_trimmed_from(self, side: Side, ring: [Point], edge: Segment) -> Bool {
+  (@is_on(side, edge.from) and @is_on(side, edge.to)) or is_within_edge(edge, ring)
+}
+
+// Each end of what's kept so far is where the ring is, or is on the side if the ring is beyond it.
+spec fn Rect.has_open_ends(self, side: Side, ring: [Point], reached: Point, kept: [Point]) -> Bool {
+  require ring.size > 0
+
+  start = ring[ring.size - 1]
+  last = kept.last() else return not @admits(side, start) and not @admits(side, reached)
+  starts_well = if @admits(side, start) {
+    spans(edge_to(ring, 0), kept[0])
+  } else {
+    @is_on(side, kept[0])
+  }
+
+  starts_well and if @admits(side, reached) { last == reached } else { @is_on(side, last) }
 }
 
 fn Rect.trim_ring(self, side: Side, ring: [Point]) -> List<Point> {
@@ -99,8 +165,18 @@ fn Rect.trim_ring(self, side: Side, ring: [Point]) -> List<Point> {
     if ring.all(point => @admits(other, point)) { result.all(point => @admits(other, point)) }
   }
 
+  claim if every point in ring { @admits(side, point) } { result == ring }
+  claim @adds_only_borders(ring, result)
+
   var kept = List<Point>()
   for i, point in ring {
+    invariant if every each in ring { @admits(side, each) } { kept == ring[..i] }
+    invariant every j in 1..kept.size {
+      @is_trimmed_from(side, ring, Segment { from: kept[j - 1], to: kept[j] })
+    }
+
+    invariant if i == 0 { kept.is_empty() } else { @has_open_ends(side, ring, ring[i - 1], kept) }
+
     previous = ring[if i == 0 { ring.size - 1 } else { i - 1 }]
     if @admits(side, previous) != @admits(side, point) {
       kept.push(@crossing(side, previous, point))

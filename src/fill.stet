@@ -1,11 +1,11 @@
 // Turns a ring on the globe into rings on the page, to be filled by the nonzero rule. Between them
 // they wind once around each point of land, and a hole's wind the other way, to cancel that.
 import math { pi }
-import ./clip { Point, Rect }
-import ./seam { degree, half_turn, turn }
+import ./clip { Point, Rect, Segment, edge_to, is_within, is_within_edge }
+import ./seam { Trail, degree, half_turn, turn }
 import ./sphere { Vector }
-import ./stroke { all_inside }
-import ./trace { chart_of }
+import ./stroke { all_inside, is_on_map, shows }
+import ./trace { chart_of, dot_of }
 import ./view { View }
 
 pub data Patch {
@@ -16,11 +16,52 @@ pub data Patch {
 // The area of a sphere of radius 1.
 const globe_area = 4.0 * pi
 
+// Land that holds one of the chart's poles is closed by way of a meridian and that pole.
+spec fn is_closing(piece: Segment) -> Bool {
+  piece.from.x == piece.to.x or (piece.from.y == piece.to.y and piece.to.y.abs() == 90 * degree)
+}
+
+spec fn bounds_land(trail: Trail, piece: Segment) -> Bool {
+  trail.has_piece(piece) or is_closing(piece)
+}
+
+spec fn keeps_to(trail: Trail, ring: [Point]) -> Bool {
+  every i in 0..ring.size { bounds_land(trail, edge_to(ring, i)) }
+}
+
+// The map's rim is its seam, its horizon and its highest latitudes.
+spec fn bounds_visible_land(view: View, trail: Trail, piece: Segment) -> Bool {
+  is_on_map(view, piece) and (bounds_land(trail, piece) or trace.window(view).is_bordered_by(piece))
+}
+
+spec fn follows(view: View, trail: Trail, line: Segment) -> Bool {
+  any piece: Segment {
+    bounds_visible_land(view, trail, piece) and shows(view, piece, line)
+  }
+}
+
+// Rule 1, for land: on the page, its edge only leaves the trail to follow the frame or the map's
+// rim, or to close round a pole.
+pub spec fn has_no_streak(view: View, trail: Trail, ring: [Point]) -> Bool {
+  every i in 0..ring.size {
+    view.frame.is_bordered_by(edge_to(ring, i)) or follows(view, trail, edge_to(ring, i))
+  }
+}
+
 // Fills the smaller side of a ring, whose last corner repeats its first.
 pub fn inside(view: View, corners: [Vector], is_hole: Bool = false) -> Patch {
   claim all_inside(view.frame, result.rings)
+  claim every ring in result.rings {
+    has_no_streak(view, trace.follow(view, corners, :great_circle), ring)
+  }
 
-  (ring, area) = closed_on_chart(trace.follow(view, corners, :great_circle).points)
+  on_page(view, on_chart(trace.follow(view, corners, :great_circle), is_hole))
+}
+
+fn on_chart(trail: Trail, is_hole: Bool) -> List<List<Point>> {
+  claim every ring in result { keeps_to(trail, ring) }
+
+  (ring, area) = closed_on_chart(trail)
   var rings: List<List<Point>> = [ring]
   var enclosed = area
 
@@ -31,10 +72,37 @@ pub fn inside(view: View, corners: [Vector], is_hole: Bool = false) -> Patch {
   }
 
   if (enclosed < 0.0) != is_hole {
-    for edit each in rings { each.reverse() }
+    for edit each in rings {
+      proof reversed_keeps_to(trail, each)
+      each.reverse()
+    }
   }
 
-  on_page(view, rings)
+  rings
+}
+
+proof fn reversed_keeps_to(trail: Trail, ring: [Point]) {
+  claim if keeps_to(trail, ring) { keeps_to(trail, ring.reversed()) }
+
+  prove every i in 0..ring.size {
+    edge_to(ring.reversed(), i).from == edge_to(ring, if i == 0 { 0 } else { ring.size - i }).to
+      and edge_to(ring.reversed(), i).to
+        == edge_to(ring, if i == 0 { 0 } else { ring.size - i }).from
+  }
+}
+
+proof fn moved_keeps_to(trail: Trail, piece: Segment, moved: Segment, lap: Int) {
+  require bounds_land(trail, piece)
+  require seam.lies_between(moved, lap, piece.from, piece.to)
+  claim bounds_land(trail, moved)
+
+  prove every i in 1..trail.points.size {
+    every laps: Int {
+      if seam.lies_between(piece, laps, trail.points[i - 1], trail.points[i]) {
+        seam.lies_between(moved, laps + lap, trail.points[i - 1], trail.points[i])
+      }
+    }
+  }
 }
 
 // All of the globe that's in view.
@@ -53,7 +121,12 @@ fn whole_chart() -> List<Point> {
 
 // A ring that goes round the chart's axis ends a turn from where it began. This closes it by way of
 // the pole that gives the smaller area, and returns that too, positive if it's counterclockwise.
-fn closed_on_chart(take ring: List<Point>) -> (List<Point>, F64) {
+fn closed_on_chart(trail: Trail) -> (List<Point>, F64) {
+  claim keeps_to(trail, result.0)
+
+  var ring = trail.points
+  prove every i in 1..ring.size { seam.lies_between(edge_to(ring, i), 0, ring[i - 1], ring[i]) }
+  prove every i in 1..ring.size { trail.has_piece(Segment { from: ring[i - 1], to: ring[i] }) }
   first = ring[0]
   last = ring[ring.size - 1]
   to_north = area_to_north_pole(ring)
@@ -87,21 +160,50 @@ fn area_to_north_pole(path: [Point]) -> F64 {
 
 fn on_page(view: View, rings: [List<Point>]) -> Patch {
   claim all_inside(view.frame, result.rings)
+  claim every trail: Trail {
+    if every ring in rings { keeps_to(trail, ring) } {
+      every ring in result.rings { has_no_streak(view, trail, ring) }
+    }
+  }
 
-  window = trace.window(view)
   var patch = Patch { is_cut: rings.size > 1 }
   for ring in rings {
     (first_lap, last_lap) = if view.projection.has_seam() { laps_of(ring) } else { (0, 0) }
     for lap in first_lap..last_lap + 1 {
-      moved = ring.map(point => seam.moved_back(point, lap))
-      projected = project(view, window.clip_ring(moved))
-      if not has_all(window, moved) or not has_all(view.frame, projected) { patch.is_cut = true }
-      visible = view.frame.clip_ring(projected)
+      (visible, is_cut) = lap_on_page(view, ring, lap)
+      if is_cut { patch.is_cut = true }
       if visible.size >= 3 { patch.rings.push(visible) }
     }
   }
 
   patch
+}
+
+fn lap_on_page(view: View, ring: [Point], lap: Int) -> (List<Point>, Bool) {
+  claim every point in result.0 { view.frame.has(point) }
+  claim every trail: Trail {
+    if keeps_to(trail, ring) { has_no_streak(view, trail, result.0) }
+  }
+
+  window = trace.window(view)
+  moved = ring.map(point => seam.moved_back(point, lap))
+  on_map = window.clip_ring(moved)
+  bent = bent_along_rim(view, on_map)
+  projected = project(view, bent)
+  visible = view.frame.clip_ring(projected)
+  prove every trail: Trail {
+    if keeps_to(trail, ring) { has_no_streak(view, trail, visible) }
+  } by {
+    prove every i in 0..ring.size { bounds_land(trail, edge_to(moved, i)) } by {
+      moved_keeps_to(trail, edge_to(ring, i), edge_to(moved, i), lap)
+    }
+
+    prove every i in 0..on_map.size { bounds_visible_land(view, trail, edge_to(on_map, i)) }
+    prove every i in 0..bent.size { bounds_visible_land(view, trail, edge_to(bent, i)) }
+    prove every i in 0..projected.size { follows(view, trail, edge_to(projected, i)) }
+  }
+
+  (visible, not has_all(window, moved) or not has_all(view.frame, projected))
 }
 
 fn has_all(rect: Rect, points: [Point]) -> Bool { points.all(point => rect.has(point)) }
@@ -117,28 +219,77 @@ fn laps_of(ring: [Point]) -> (Int, Int) {
   (seam.lap_of(west), seam.lap_of(east - 1))
 }
 
-fn project(view: View, ring: [Point]) -> List<Point> {
-  var projected = List<Point>()
+// Adds corners to the edges that are curved on the page.
+fn bent_along_rim(view: View, ring: [Point]) -> List<Point> {
+  claim every i in 0..result.size { is_within_edge(edge_to(result, i), ring) }
+
+  var bent = List<Point>()
   for i, from in ring {
-    add_corner(edit projected, view.spot(chart_of(from)).rounded())
+    invariant every j in 1..bent.size {
+      is_within_edge(Segment { from: bent[j - 1], to: bent[j] }, ring)
+    }
+
+    invariant if i == 0 {
+      bent.is_empty()
+    } else {
+      bent.size > 0
+        and bent[0] == ring[0]
+        and clip.spans(edge_to(ring, i % ring.size), bent[bent.size - 1])
+    }
+
+    bent.push(from)
     to = ring[(i + 1) % ring.size]
-    if not follows_curved_rim(view, from, to) { continue }
-
-    // Whole degrees give every ring the same corners, so that a run there and back cancels.
-    var degrees = List<Int>()
-    for lon in min(from.x, to.x).floor_div(degree) + 1..max(from.x, to.x).ceil_div(degree) {
-      degrees.push(lon)
-    }
-
-    if to.x < from.x { degrees.reverse() }
-    for lon in degrees {
-      add_corner(
-        edit projected,
-        view.spot(chart_of(Point { x: lon * degree, y: from.y })).rounded(),
-      )
-    }
+    prove edge_to(ring, (i + 1) % ring.size) == Segment { from, to }
+    if follows_curved_rim(view, from, to) { bent.extend(whole_degrees_between(from, to)) }
   }
 
+  bent
+}
+
+// Whole degrees give every ring the same corners, so that a run there and back cancels.
+fn whole_degrees_between(from: Point, to: Point) -> List<Point> {
+  claim every point in result { clip.spans(Segment { from, to }, point) }
+
+  var points = List<Point>()
+  for lon in min(from.x, to.x).floor_div(degree) + 1..max(from.x, to.x).ceil_div(degree) {
+    points.push(Point { x: lon * degree, y: from.y })
+  }
+
+  if to.x < from.x { points.reverse() }
+  points
+}
+
+spec fn shows_edge(view: View, ring: [Point], line: Segment) -> Bool {
+  any i in 0..ring.size { shows(view, edge_to(ring, i), line) }
+}
+
+fn project(view: View, ring: [Point]) -> List<Point> {
+  claim every i in 0..result.size { shows_edge(view, ring, edge_to(result, i)) }
+
+  var projected = List<Point>()
+  for i, corner in ring {
+    invariant every j in 1..projected.size {
+      shows_edge(view, ring, Segment { from: projected[j - 1], to: projected[j] })
+    }
+
+    invariant if i == 0 {
+      projected.is_empty()
+    } else {
+      dot_of(view, ring[0]) returns _
+        and dot_of(view, ring[i - 1]) returns _
+        and projected.first() == dot_of(view, ring[0])
+        and projected.last() == dot_of(view, ring[i - 1])
+    }
+
+    dot = dot_of(view, corner)
+    prove if projected.last() is some(last) {
+      shows(view, edge_to(ring, i), Segment { from: last, to: dot })
+    }
+
+    add_corner(edit projected, dot)
+  }
+
+  prove if projected.size > 0 { shows(view, edge_to(ring, 0), edge_to(projected, 0)) }
   projected
 }
 

@@ -1,11 +1,15 @@
 // Draws each feature, and decides what became of it.
+part drawing_rules
+
 import ./clip { Point, Rect }
 import ./features { Feature, Outline, Ring, Shape }
 import ./page { mm }
+import ./seam { Trail }
 import ./sphere { Position }
 import ./stroke { Run, all_inside }
 import ./view { View }
 import ./fill
+import ./trace
 
 pub table Fate | description: Str {
   whole        | "drawn whole"
@@ -28,6 +32,14 @@ pub fn Marks.is_blank(self) -> Bool {
   @land.is_empty() and @coasts.is_empty() and @routes.is_empty() and @places.is_empty()
 }
 
+fn Marks.add(edit self, part: Marks) {
+  @land.extend(part.land)
+  @coasts.extend(part.coasts)
+  @routes.extend(part.routes)
+  @places.extend(part.places)
+  if part.is_cut { @is_cut = true }
+}
+
 pub fn Marks.fate(self) -> Fate {
   claim (result == :out_of_view) == (@land.size + @coasts.size + @routes.size + @places.size == 0)
   claim if result == :whole { not @is_cut }
@@ -35,19 +47,21 @@ pub fn Marks.fate(self) -> Fate {
   if @is_blank() { :out_of_view } else if @is_cut { :clipped } else { :whole }
 }
 
-pub spec fn fits(frame: Rect, marks: Marks) -> Bool {
-  all_inside(frame, marks.land)
-    and all_inside(frame, marks.coasts)
-    and all_inside(frame, marks.routes)
-    and every point in marks.places { frame.has(point) }
-}
-
 pub fn draw_all(view: View, features: [Feature]) -> List<Drawn> {
   claim result.size == features.size
   claim every i in 0..features.size { result[i].name == features[i].name }
   claim every drawn in result { fits(view.frame, drawn.marks) }
+  claim every i, feature in features { has_no_streak(view, feature.shapes, result[i].marks) }
 
-  features.map(feature => Drawn { name: feature.name, marks: draw(view, feature.shapes) })
+  var drawn = List<Drawn>()
+  for i, feature in features {
+    invariant drawn.size == i
+    invariant every j in 0..i { has_no_streak(view, features[j].shapes, drawn[j].marks) }
+
+    drawn.push(Drawn { name: feature.name, marks: draw(view, feature.shapes) })
+  }
+
+  drawn
 }
 
 pub data Tally { whole: Int, clipped: Int, out_of_view: Int }
@@ -77,33 +91,39 @@ pub fn Tally.summary(self) -> Text {
 
 fn draw(view: View, shapes: [Shape]) -> Marks {
   claim fits(view.frame, result)
+  claim has_no_streak(view, shapes, result)
 
   var marks = Marks {}
   for shape in shapes {
+    invariant has_no_streak(view, shapes, marks)
+
     part = draw_shape(view, shape)
-    if part.is_cut or part.is_blank() { marks.is_cut = true }
-    marks.land.extend(part.land)
-    marks.coasts.extend(part.coasts)
-    marks.routes.extend(part.routes)
-    marks.places.extend(part.places)
+    if part.is_blank() { marks.is_cut = true }
+    marks.add(part)
   }
 
   marks
 }
 
+// A line's way across the chart, with its segments bent.
+fn trail_of(view: View, line: [Position]) -> Trail {
+  trace.follow(view, sphere.corners(line), :great_circle)
+}
+
 fn draw_shape(view: View, shape: Shape) -> Marks {
   claim fits(view.frame, result)
+  claim has_no_streak(view, [shape], result)
 
   match shape {
     :place(position) => Marks {
       places: if view.locate(position.vector()) is some(point) { [point] } else { [] },
     }
     :route(line) => {
-      ink = stroke.draw(view, sphere.corners(line))
+      ink = stroke.of_trail(view, trail_of(view, line))
       Marks { routes: ink.runs, is_cut: ink.is_cut }
     }
     :coast(line) => {
-      ink = stroke.draw(view, sphere.corners(line))
+      ink = stroke.of_trail(view, trail_of(view, line))
       Marks { coasts: ink.runs, is_cut: ink.is_cut }
     }
     :outline(outline) => draw_outline(view, outline)
@@ -115,27 +135,39 @@ const sliver_area = F64(10 * mm * mm)
 
 fn draw_outline(view: View, outline: Outline) -> Marks {
   claim fits(view.frame, result)
+  claim has_no_streak(view, [:outline(outline)], result)
 
-  var marks = Marks {}
-  marks.add_ring(view, outline.shore, is_hole: false)
-  for hole in outline.holes { marks.add_ring(view, hole, is_hole: true) }
+  var marks = draw_ring(view, outline.shore, is_hole: false)
+  for hole in outline.holes {
+    invariant marks.routes.is_empty()
+    invariant every run in marks.coasts { is_line_of(view, :outline(outline), run) }
+    invariant every patch in marks.land { is_land_of(view, :outline(outline), patch) }
+
+    part = draw_ring(view, hole, is_hole: true)
+    prove every run in part.coasts { is_line_of(view, :outline(outline), run) }
+    prove every patch in part.land { is_land_of(view, :outline(outline), patch) }
+    marks.add(part)
+  }
 
   // With no coast in view, the map is all land or all sea, and at sea the rings cancel out.
   area = marks.land.map(ring => clip.signed_area(ring)).sum().abs()
   if marks.coasts.is_empty() and area < sliver_area { Marks {} } else { marks }
 }
 
-fn Marks.add_ring(edit self, view: View, ring: Ring, is_hole: Bool) {
-  claim if fits(view.frame, old self) { fits(view.frame, self) }
+fn draw_ring(view: View, ring: Ring, is_hole: Bool) -> Marks {
+  claim fits(view.frame, result) and result.routes.is_empty()
+  claim every patch in result.land { is_fill_of(view, ring, patch) }
+  claim every run in result.coasts { is_coast_of(view, ring, run) }
 
-  patch = fill.inside(view, sphere.corners(ring), is_hole)
-  @land.extend(patch.rings)
-  if patch.is_cut { @is_cut = true }
+  filled = fill.inside(view, trail_of(view, ring), is_hole)
+  var marks = Marks { land: filled.rings, is_cut: filled.is_cut }
   for coast in coasts_of(ring) {
-    ink = stroke.draw(view, sphere.corners(coast))
-    @coasts.extend(ink.runs)
-    if ink.is_cut { @is_cut = true }
+    ink = stroke.of_trail(view, trail_of(view, coast))
+    marks.coasts.extend(ink.runs)
+    if ink.is_cut { marks.is_cut = true }
   }
+
+  marks
 }
 
 // Returns the stretches of a ring that are real coast. Map files cut their land open along the date

@@ -3,7 +3,6 @@
 import math { pi }
 import ./clip { Point, Rect, Segment, edge_to, is_within, is_within_edge }
 import ./seam { Trail, degree, half_turn, turn }
-import ./sphere { Vector }
 import ./stroke { all_inside, is_on_map, shows }
 import ./trace { chart_of, dot_of }
 import ./view { View }
@@ -43,19 +42,18 @@ spec fn follows(view: View, trail: Trail, line: Segment) -> Bool {
 // Rule 1, for land: on the page, its edge only leaves the trail to follow the frame or the map's
 // rim, or to close round a pole.
 pub spec fn has_no_streak(view: View, trail: Trail, ring: [Point]) -> Bool {
+  opaque
   every i in 0..ring.size {
     view.frame.is_bordered_by(edge_to(ring, i)) or follows(view, trail, edge_to(ring, i))
   }
 }
 
-// Fills the smaller side of a ring, whose last corner repeats its first.
-pub fn inside(view: View, corners: [Vector], is_hole: Bool = false) -> Patch {
+// Fills the smaller side of a trail that ends where it began.
+pub fn inside(view: View, trail: Trail, is_hole: Bool = false) -> Patch {
   claim all_inside(view.frame, result.rings)
-  claim every ring in result.rings {
-    has_no_streak(view, trace.follow(view, corners, :great_circle), ring)
-  }
+  claim every ring in result.rings { has_no_streak(view, trail, ring) }
 
-  on_page(view, on_chart(trace.follow(view, corners, :great_circle), is_hole))
+  on_page(view, on_chart(trail, is_hole))
 }
 
 fn on_chart(trail: Trail, is_hole: Bool) -> List<List<Point>> {

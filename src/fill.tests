@@ -2,10 +2,16 @@ import random
 import ./projection { Keep }
 import ./region
 import ./samples { any_position, any_region, distance_to_ink, ring, view_for, view_of, winding }
-import ./sphere { direction }
+import ./sphere { Vector, direction }
 import ./view { Framing }
 
-fn filled(map: View, degrees: [(Int, Int)]) -> Patch { inside(map, sphere.corners(ring(degrees))) }
+fn patch_of(map: View, corners: [Vector], is_hole: Bool = false) -> Patch {
+  inside(map, trace.follow(map, corners, :great_circle), is_hole)
+}
+
+fn filled(map: View, degrees: [(Int, Int)]) -> Patch {
+  patch_of(map, sphere.corners(ring(degrees)))
+}
 
 fn Patch.depth_at(self, map: View, lon: Int, lat: Int) -> Int {
   winding(@rings, map.locate(direction(F64(lon), F64(lat))) else panic("that's out of view"))
@@ -77,7 +83,7 @@ test "any triangle keeps its area on the equal-area world map" (seed: u32) {
   volume = a.cross(b).dot(c).abs()
   if volume < 1e-6 { return }  // The corners are on one great circle, so neither side is smaller.
   excess = 2.0 * volume.atan2(1.0 + a.dot(b) + b.dot(c) + c.dot(a))
-  expect inside(map, [a, b, c, a]).area(map).is_near(excess, 0.005)
+  expect patch_of(map, [a, b, c, a]).area(map).is_near(excess, 0.005)
 }
 
 test "any triangle on any map is filled just where it is" (
@@ -94,7 +100,7 @@ test "any triangle on any map is filled just where it is" (
 
   // The corners are on one great circle, so neither side is smaller.
   if volume.abs() < 1e-9 { return }
-  patch = inside(map, [a, b, c, a], is_hole)
+  patch = patch_of(map, [a, b, c, a], is_hole)
   edges = stroke.draw(map, [a, b, c, a]).runs + globe(map).rings.map(rim => rim + [rim[0]])
   for _ in 0..100 {
     place = any_position(edit rng, map.region).vector()

@@ -45,6 +45,10 @@ pub fn compose(features: [Feature], request: Request) -> Sheet {
   claim result.tally.whole + result.tally.clipped + result.tally.out_of_view == features.size
   claim result.tally.out_of_view == result.features.count(drawn => drawn.marks.is_blank())
   claim every drawn in result.features { drawing.fits(result.view.frame, drawn.marks) }
+  claim result.features.size == features.size
+  claim every i, feature in features {
+    drawing.has_no_streak(result.view, feature.shapes, result.features[i].marks)
+  }
 
   shown = request.region else region.around(features)
   framing: Framing = if request.region is none { :roomy } else { :exact }

@@ -28,7 +28,9 @@ pub spec fn shows(view: View, piece: Segment, line: Segment) -> Bool {
 
 // Returns true if the piece is all on the map, so that it crosses neither the seam nor the horizon.
 pub spec fn is_on_map(view: View, piece: Segment) -> Bool {
-  trace.window(view).has(piece.from) and trace.window(view).has(piece.to)
+  trace.window(view) returns _
+    and trace.window(view).has(piece.from)
+    and trace.window(view).has(piece.to)
 }
 
 // Returns true if a line on the page shows a piece of one step of the trail.
@@ -40,20 +42,23 @@ spec fn follows(view: View, trail: Trail, line: Segment) -> Bool {
 
 // Rule 1, for a line: the pen only ever moves along the trail.
 pub spec fn has_no_streak(view: View, trail: Trail, run: [Point]) -> Bool {
+  opaque
   every i in 1..run.size {
     follows(view, trail, Segment { from: run[i - 1], to: run[i] })
   }
 }
 
 pub fn draw(view: View, corners: [Vector], course: Course = :great_circle) -> Stroke {
-  claim all_inside(view.frame, result.runs)
-  claim every run in result.runs {
-    has_no_streak(view, trace.follow(view, corners, course), run)
-  }
+  of_trail(view, trace.follow(view, corners, course))
+}
 
-  trail = trace.follow(view, corners, course)
+pub fn of_trail(view: View, trail: Trail) -> Stroke {
+  claim all_inside(view.frame, result.runs)
+  claim every run in result.runs { has_no_streak(view, trail, run) }
+
   if is_speck_at_torn_pole(view, trail) {
-    point = view.locate(corners[0]) else return Stroke { runs: [], is_cut: true }
+    point = view.locate_on_chart(chart_of(trail.points[0]))
+      else return Stroke { runs: [], is_cut: true }
     return Stroke { runs: [[point]], is_cut: false }
   }
 

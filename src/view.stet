@@ -75,7 +75,12 @@ pub fn View.spot(self, chart: Chart) -> Spot {
 pub fn View.locate(self, place: Vector) -> Point? {
   claim if result is some(point) { @frame.has(point) }
 
-  chart = @projection.chart(place)
+  @locate_on_chart(@projection.chart(place))
+}
+
+pub fn View.locate_on_chart(self, chart: Chart) -> Point? {
+  claim if result is some(point) { @frame.has(point) }
+
   (low, high) = @projection.limits()
   var point = @spot(chart).rounded()
 

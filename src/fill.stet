@@ -48,10 +48,29 @@ pub spec fn has_no_streak(view: View, trail: Trail, ring: [Point]) -> Bool {
   }
 }
 
+spec fn fits_lap(view: View, ring: [Point], lap: Int) -> Bool {
+  moved_ring(ring, lap) returns _
+    and trace.window(view) returns _
+    and (every point in moved_ring(ring, lap) { trace.window(view).has(point) })
+    and flattened(view, moved_ring(ring, lap)) returns _
+    and (every dot in flattened(view, moved_ring(ring, lap)) { view.frame.has(dot) })
+}
+
+spec fn fits_map(view: View, ring: [Point]) -> Bool {
+  laps_of(view, ring) returns _
+    and every lap in laps_of(view, ring).0..laps_of(view, ring).1 + 1 { fits_lap(view, ring, lap) }
+}
+
+// Returns true if the land is one ring, and none of it is over the map's rim or outside the frame.
+pub spec fn stays_in_view(view: View, trail: Trail, is_hole: Bool) -> Bool {
+  on_chart(trail, is_hole) returns _ and on_chart(trail, is_hole) is [ring] and fits_map(view, ring)
+}
+
 // Fills the smaller side of a trail that ends where it began.
 pub fn inside(view: View, trail: Trail, is_hole: Bool = false) -> Patch {
   claim all_inside(view.frame, result.rings)
   claim every ring in result.rings { has_no_streak(view, trail, ring) }
+  claim result.is_cut == not stays_in_view(view, trail, is_hole)
 
   on_page(view, on_chart(trail, is_hole))
 }
@@ -164,9 +183,11 @@ fn on_page(view: View, rings: [List<Point>]) -> Patch {
     }
   }
 
+  claim result.is_cut == (rings.size > 1 or any ring in rings { not fits_map(view, ring) })
+
   var patch = Patch { is_cut: rings.size > 1 }
   for ring in rings {
-    (first_lap, last_lap) = if view.projection.has_seam() { laps_of(ring) } else { (0, 0) }
+    (first_lap, last_lap) = laps_of(view, ring)
     for lap in first_lap..last_lap + 1 {
       (visible, is_cut) = lap_on_page(view, ring, lap)
       if is_cut { patch.is_cut = true }
@@ -177,17 +198,21 @@ fn on_page(view: View, rings: [List<Point>]) -> Patch {
   patch
 }
 
+// Returns what shows of the ring, `lap` turns west of where it is, and true if that isn't all of
+// it.
 fn lap_on_page(view: View, ring: [Point], lap: Int) -> (List<Point>, Bool) {
   claim every point in result.0 { view.frame.has(point) }
   claim every trail: Trail {
     if keeps_to(trail, ring) { has_no_streak(view, trail, result.0) }
   }
 
+  claim result.1 == not fits_lap(view, ring, lap)
+
   window = trace.window(view)
-  moved = ring.map(point => seam.moved_back(point, lap))
+  moved = moved_ring(ring, lap)
   on_map = window.clip_ring(moved)
-  bent = bent_along_rim(view, on_map)
-  projected = project(view, bent)
+  projected = flattened(view, on_map)
+  spec bent = bent_along_rim(view, on_map)
   visible = view.frame.clip_ring(projected)
   prove every trail: Trail {
     if keeps_to(trail, ring) { has_no_streak(view, trail, visible) }
@@ -204,10 +229,17 @@ fn lap_on_page(view: View, ring: [Point], lap: Int) -> (List<Point>, Bool) {
   (visible, not has_all(window, moved) or not has_all(view.frame, projected))
 }
 
+fn moved_ring(ring: [Point], laps: Int) -> List<Point> {
+  ring.map(point => seam.moved_back(point, laps))
+}
+
+fn flattened(view: View, ring: [Point]) -> List<Point> { project(view, bent_along_rim(view, ring)) }
+
 fn has_all(rect: Rect, points: [Point]) -> Bool { points.all(point => rect.has(point)) }
 
 // Returns the first and the last lap that a ring enters. Touching a seam doesn't count.
-fn laps_of(ring: [Point]) -> (Int, Int) {
+fn laps_of(view: View, ring: [Point]) -> (Int, Int) {
+  if not view.projection.has_seam() { return (0, 0) }
   var west = ring[0].x, east = ring[0].x
   for point in ring {
     west = min(west, point.x)

@@ -59,6 +59,11 @@ pub fn Vector.halfway_to(self, other: Vector) -> Vector {
 // Returns the corners of a path. Every great circle joins two opposite points, so between such a
 // pair this adds a corner on the equator, halfway between their longitudes, to pick one.
 pub fn corners(path: [Position]) -> List<Vector> {
+  claim result.size >= path.size
+  claim every position in path {
+    any vector in result { identical(vector, position.vector()) }
+  }
+
   var vectors = List<Vector>()
   for i, position in path {
     vector = position.vector()

@@ -1,6 +1,6 @@
 // Turns a path on the globe into runs of ink on the page.
 import ./clip { Point, Rect, Segment, is_within }
-import ./seam { Trail }
+import ./seam { Trail, has_ends, is_in_latitudes, is_same_place }
 import ./sphere { Vector }
 import ./trace { Course, chart_of, dot_of }
 import ./view { View }
@@ -48,6 +48,38 @@ pub spec fn has_no_streak(view: View, trail: Trail, run: [Point]) -> Bool {
   }
 }
 
+// Returns true if the place is beyond the map's latitudes or outside the frame. One on the seam has
+// to be outside at both edges. A torn pole is a whole edge, so it's never said to be outside.
+pub spec fn is_out_of_view(view: View, place: Point) -> Bool {
+  if not (trace.window(view) returns _) { return false }
+  not is_in_latitudes(trace.window(view), place)
+    or (not is_torn(view, Segment { from: place, to: place }) and every point: Point {
+      if is_same_place(point, place) and trace.window(view).has(point) {
+        not is_framed(view, point)
+      }
+    })
+}
+
+spec fn is_framed(view: View, point: Point) -> Bool {
+  dot_of(view, point) returns _ and view.frame.has(dot_of(view, point))
+}
+
+spec fn fits_frame(view: View, piece: Segment) -> Bool {
+  is_torn(view, piece) or (is_framed(view, piece.from) and is_framed(view, piece.to))
+}
+
+// Returns true if the trail keeps within the map's latitudes and the frame.
+pub spec fn stays_in_view(view: View, trail: Trail) -> Bool {
+  trace.window(view) returns _
+    and pieces_on_map(view, trail) returns _
+    and (every point in trail.points { is_in_latitudes(trace.window(view), point) })
+    and (every piece in pieces_on_map(view, trail) { fits_frame(view, piece) })
+}
+
+spec fn has_ink_at(runs: [Run], dot: Point) -> Bool {
+  any run in runs { run.has(dot) }
+}
+
 pub fn draw(view: View, corners: [Vector], course: Course = :great_circle) -> Stroke {
   of_trail(view, trace.follow(view, corners, course))
 }
@@ -56,30 +88,82 @@ pub fn of_trail(view: View, trail: Trail) -> Stroke {
   claim all_inside(view.frame, result.runs)
   claim every run in result.runs { has_no_streak(view, trail, run) }
 
-  if is_speck_at_torn_pole(view, trail) {
-    point = view.locate_on_chart(chart_of(trail.points[0]))
-      else return Stroke { runs: [], is_cut: true }
-    return Stroke { runs: [[point]], is_cut: false }
+  claim if trail.points.size >= 2 and any point in trail.points { is_out_of_view(view, point) } {
+    result.is_cut
   }
 
-  window = trace.window(view)
-  var runs = List<Run>()
-  var is_cut = trail.points.any(point => not (window.low.y <= point.y <= window.high.y))
-  for piece in pieces_on_map(view, trail) {
-    invariant every run in runs { has_no_streak(view, trail, run) }
+  claim result.is_cut == not (stays_in_view(view, trail) and result.runs.size == 1)
 
-    if trace.is_at_torn_pole(view, chart_of(piece.from), chart_of(piece.to)) { continue }
+  window = trace.window(view)
+  pieces = pieces_on_map(view, trail)
+  (runs, leaves_frame) = ink(view, pieces)
+  is_partial =
+    leaves_frame or trail.points.any(point => not (window.low.y <= point.y <= window.high.y))
+  prove if not is_partial and trail.points.size >= 2 {
+    every i in 0..trail.points.size { not is_out_of_view(view, trail.points[i]) }
+  } by {
+    prove every i in 1..trail.points.size { has_ends(pieces, trail.points[i - 1], trail.points[i]) }
+    prove every i in 1..trail.points.size { not is_out_of_view(view, trail.points[i]) }
+    prove has_ends(pieces, trail.points[0], trail.points[1])
+    prove not is_out_of_view(view, trail.points[0])
+  }
+
+  if is_speck_at_torn_pole(view, trail) {
+    dot = view.locate_on_chart(chart_of(trail.points[0]))
+      else return Stroke { runs: [], is_cut: true }
+    return Stroke { runs: [[dot]], is_cut: is_partial }
+  }
+
+  Stroke { runs, is_cut: is_partial or runs.size != 1 }
+}
+
+// Also returns true if the frame cuts anything off.
+fn ink(view: View, pieces: [Segment]) -> (List<Run>, Bool) {
+  claim all_inside(view.frame, result.0)
+  claim every run in result.0 { keeps_to(view, pieces, run) }
+  claim result.1 == any piece in pieces { not fits_frame(view, piece) }
+
+  // What's in the frame is inked, and the pen is only lifted where there's a gap.
+  claim every piece in pieces { is_inked(view, piece, result.0) }
+  claim every i in 1..result.0.size { result.0[i - 1].last() != result.0[i].first() }
+
+  var runs = List<Run>(), leaves_frame = false
+  for i, piece in pieces {
+    invariant all_inside(view.frame, runs)
+    invariant every run in runs { keeps_to(view, pieces, run) }
+    invariant leaves_frame == any j in 0..i { not fits_frame(view, pieces[j]) }
+    invariant every j in 0..i { is_inked(view, pieces[j], runs) }
+    invariant every j in 1..runs.size { runs[j - 1].last() != runs[j].first() }
+
+    if is_torn(view, piece) { continue }
     step = Segment { from: dot_of(view, piece.from), to: dot_of(view, piece.to) }
     visible = view.frame.clip_segment(step)
-    if visible != step { is_cut = true }
+    if visible != step { leaves_frame = true }
     if visible is some(part) {
-      prove is_on_map(view, piece) and trail.has_piece(piece) and shows(view, piece, part)
-      prove follows(view, trail, part)
+      prove shows(view, piece, part)
       add_step(edit runs, part)
     }
   }
 
-  Stroke { runs, is_cut: is_cut or runs.size > 1 }
+  (runs, leaves_frame)
+}
+
+spec fn keeps_to(view: View, pieces: [Segment], run: [Point]) -> Bool {
+  every i in 1..run.size {
+    any piece in pieces { shows(view, piece, Segment { from: run[i - 1], to: run[i] }) }
+  }
+}
+
+spec fn is_inked(view: View, piece: Segment, runs: [Run]) -> Bool {
+  if not is_torn(view, piece) and is_framed(view, piece.from) and is_framed(view, piece.to) {
+    has_ink_at(runs, dot_of(view, piece.from)) and has_ink_at(runs, dot_of(view, piece.to))
+  } else {
+    true
+  }
+}
+
+fn is_torn(view: View, piece: Segment) -> Bool {
+  trace.is_at_torn_pole(view, chart_of(piece.from), chart_of(piece.to))
 }
 
 // Steps along a torn pole aren't drawn, so a path with no others would vanish.
@@ -90,6 +174,9 @@ fn is_speck_at_torn_pole(view: View, trail: Trail) -> Bool {
 
 fn pieces_on_map(view: View, trail: Trail) -> List<Segment> {
   claim every piece in result { is_on_map(view, piece) and trail.has_piece(piece) }
+  claim if every point in trail.points { is_in_latitudes(trace.window(view), point) } {
+    every i in 1..trail.points.size { has_ends(result, trail.points[i - 1], trail.points[i]) }
+  }
 
   window = trace.window(view)
   if view.projection.has_seam() { return trail.cut(window) }
@@ -108,6 +195,11 @@ fn pieces_on_map(view: View, trail: Trail) -> List<Segment> {
 
 // The pen is lifted unless the step starts where the last one ended, so no gap is ever bridged.
 fn add_step(edit runs: List<Run>, step: Segment) {
+  claim has_ink_at(runs, step.from) and has_ink_at(runs, step.to)
+  claim every dot: Point {
+    if has_ink_at(old runs, dot) { has_ink_at(runs, dot) }
+  }
+
   if runs.last()?.last() != step.from { runs.push([step.from]) }
   if step.to != step.from { runs[runs.size - 1].push(step.to) }
 }

@@ -2,7 +2,7 @@
 import ./clip { Point, Rect }
 import ./page { Spot, mm }
 import ./projection { Chart }
-import ./seam { Trail, degree, half_turn }
+import ./seam { Trail, degree, half_turn, is_same_place }
 import ./sphere { Vector }
 import ./view { View }
 
@@ -37,10 +37,15 @@ fn point_of(chart: Chart) -> Point {
 // The part of the chart that can be drawn. An azimuthal map has no seam, so no limit to its sides.
 pub fn window(view: View) -> Rect {
   (low, high) = view.projection.limits()
-  side = if view.projection.has_seam() { half_turn } else { Int.max_value() }
+  (west, east) = if view.projection.has_seam() {
+    (-half_turn, half_turn)
+  } else {
+    (Int.min_value(), Int.max_value())
+  }
+
   Rect {
-    low: Point { x: -side, y: page.nearest(low) * degree },
-    high: Point { x: side, y: page.nearest(high) * degree },
+    low: Point { x: west, y: page.nearest(low) * degree },
+    high: Point { x: east, y: page.nearest(high) * degree },
   }
 }
 
@@ -56,30 +61,47 @@ fn sample(view: View, place: Vector) -> Sample {
   Sample { place, chart: view.projection.chart(place) }
 }
 
+// Returns where a place is on the chart.
+pub fn charted(view: View, place: Vector) -> Point { point_of(view.projection.chart(place)) }
+
+pub spec fn passes(view: View, trail: Trail, place: Vector) -> Bool {
+  charted(view, place) returns _
+    and any point in trail.points { is_same_place(point, charted(view, place)) }
+}
+
 pub fn follow(view: View, corners: [Vector], course: Course) -> Trail {
+  claim result.points.size >= corners.size
+  claim every corner in corners { passes(view, result, corner) }
+
   var trail = Trail()
   var previous = sample(view, corners.first() else return trail)
-  trail.add(point_of(previous.chart))
-  for corner in corners[1..] {
+  for i, corner in corners {
+    invariant trail.points.size >= i
+    invariant every j in 0..i { passes(view, trail, corners[j]) }
+
     next = sample(view, corner)
-    add_arc(edit trail, view, previous, next, course)
+    if i > 0 { add_between(edit trail, view, previous, next, course) }
+    trail.add(point_of(next.chart))
     previous = next
   }
 
   trail
 }
 
-// Adds everything after `from`, up to and including `to`.
-fn add_arc(edit trail: Trail, view: View, from: Sample, to: Sample, course: Course) {
+// Adds the points of the arc that are between its ends.
+fn add_between(edit trail: Trail, view: View, from: Sample, to: Sample, course: Course) {
+  claim (old trail).points.is_prefix_of(trail.points)
+
   halfway = from.place.halfway_to(to.place)
   middle = sample(view, match course {
     :great_circle => halfway
     :parallel => sphere.direction(halfway.lon(), from.place.lat())
   })
 
-  if is_one_step(view, from, middle, to) { return trail.add(point_of(to.chart)) }
-  add_arc(edit trail, view, from, middle, course)
-  add_arc(edit trail, view, middle, to, course)
+  if is_one_step(view, from, middle, to) { return }
+  add_between(edit trail, view, from, middle, course)
+  trail.add(point_of(middle.chart))
+  add_between(edit trail, view, middle, to, course)
 }
 
 fn is_one_step(view: View, from: Sample, middle: Sample, to: Sample) -> Bool {

@@ -42,7 +42,7 @@ fn Marks.add(edit self, part: Marks) {
 
 pub fn Marks.fate(self) -> Fate {
   claim (result == :out_of_view) == (@land.size + @coasts.size + @routes.size + @places.size == 0)
-  claim if result == :whole { not @is_cut }
+  claim if result != :out_of_view { (result == :clipped) == @is_cut }
 
   if @is_blank() { :out_of_view } else if @is_cut { :clipped } else { :whole }
 }
@@ -52,11 +52,13 @@ pub fn draw_all(view: View, features: [Feature]) -> List<Drawn> {
   claim every i in 0..features.size { result[i].name == features[i].name }
   claim every drawn in result { fits(view.frame, drawn.marks) }
   claim every i, feature in features { has_no_streak(view, feature.shapes, result[i].marks) }
+  claim every i, feature in features { is_fair(view, feature.shapes, result[i].marks.fate()) }
 
   var drawn = List<Drawn>()
   for i, feature in features {
     invariant drawn.size == i
     invariant every j in 0..i { has_no_streak(view, features[j].shapes, drawn[j].marks) }
+    invariant every j in 0..i { is_fair(view, features[j].shapes, drawn[j].marks.fate()) }
 
     drawn.push(Drawn { name: feature.name, marks: draw(view, feature.shapes) })
   }
@@ -70,6 +72,7 @@ pub fn tally(drawn: [Drawn]) -> Tally {
   // Every feature is counted once, under what became of it.
   claim result.whole + result.clipped + result.out_of_view == drawn.size
   claim result.whole == drawn.count(each => each.marks.fate() == :whole)
+  claim result.clipped == drawn.count(each => each.marks.fate() == :clipped)
   claim result.out_of_view == drawn.count(each => each.marks.is_blank())
 
   var counts = Tally { whole: 0, clipped: 0, out_of_view: 0 }
@@ -92,10 +95,15 @@ pub fn Tally.summary(self) -> Text {
 fn draw(view: View, shapes: [Shape]) -> Marks {
   claim fits(view.frame, result)
   claim has_no_streak(view, shapes, result)
+  claim is_fair(view, shapes, result.fate())
 
   var marks = Marks {}
-  for shape in shapes {
+  for i, shape in shapes {
     invariant has_no_streak(view, shapes, marks)
+    invariant marks.is_blank() == every j in 0..i { leaves_no_mark(view, shapes[j]) }
+    invariant marks.is_cut == any j in 0..i { not is_whole(view, shapes[j]) }
+    invariant marks.is_cut or every j in 0..i { not has_hidden_corner(view, shapes[j]) }
+    invariant marks.is_cut or i == 0 or not marks.is_blank()
 
     part = draw_shape(view, shape)
     if part.is_blank() { marks.is_cut = true }
@@ -107,12 +115,20 @@ fn draw(view: View, shapes: [Shape]) -> Marks {
 
 // A line's way across the chart, with its segments bent.
 fn trail_of(view: View, line: [Position]) -> Trail {
+  claim result.points.size >= line.size
+  claim if any corner in line { is_hidden(view, corner) } {
+    any point in result.points { stroke.is_out_of_view(view, point) }
+  }
+
   trace.follow(view, sphere.corners(line), :great_circle)
 }
 
 fn draw_shape(view: View, shape: Shape) -> Marks {
   claim fits(view.frame, result)
   claim has_no_streak(view, [shape], result)
+  claim (result.fate() == :whole) == is_whole(view, shape)
+  claim result.is_blank() == leaves_no_mark(view, shape)
+  claim if has_hidden_corner(view, shape) { result.fate() != :whole }
 
   match shape {
     :place(position) => Marks {
@@ -136,9 +152,18 @@ const sliver_area = F64(10 * mm * mm)
 fn draw_outline(view: View, outline: Outline) -> Marks {
   claim fits(view.frame, result)
   claim has_no_streak(view, [:outline(outline)], result)
+  claim (result.fate() == :whole) == is_whole(view, :outline(outline))
+  claim if has_hidden_corner(view, :outline(outline)) { result.fate() != :whole }
 
   var marks = draw_ring(view, outline.shore, is_hole: false)
-  for hole in outline.holes {
+  for i, hole in outline.holes {
+    invariant marks.is_cut
+      == (not is_whole_ring(view, outline.shore, false)
+        or any j in 0..i { not is_whole_ring(view, outline.holes[j], true) })
+    invariant marks.is_cut
+      or (not marks.coasts.is_empty()
+        and not has_hidden_coast(view, outline.shore)
+        and every j in 0..i { not has_hidden_coast(view, outline.holes[j]) })
     invariant marks.routes.is_empty()
     invariant every run in marks.coasts { is_line_of(view, :outline(outline), run) }
     invariant every patch in marks.land { is_land_of(view, :outline(outline), patch) }
@@ -158,10 +183,20 @@ fn draw_ring(view: View, ring: Ring, is_hole: Bool) -> Marks {
   claim fits(view.frame, result) and result.routes.is_empty()
   claim every patch in result.land { is_fill_of(view, ring, patch) }
   claim every run in result.coasts { is_coast_of(view, ring, run) }
+  claim result.is_cut == not is_whole_ring(view, ring, is_hole)
+  claim if result.coasts.is_empty() or has_hidden_coast(view, ring) { result.is_cut }
 
   filled = fill.inside(view, trail_of(view, ring), is_hole)
+  spec is_fill_cut = filled.is_cut
   var marks = Marks { land: filled.rings, is_cut: filled.is_cut }
-  for coast in coasts_of(ring) {
+  coasts = coasts_of(ring)
+  for i, coast in coasts {
+    invariant marks.is_cut == (is_fill_cut or any j in 0..i { not is_whole_line(view, coasts[j]) })
+    invariant marks.is_cut or marks.coasts.size == i
+    invariant marks.is_cut or every j in 0..i {
+      every corner in coasts[j] { not is_hidden(view, corner) }
+    }
+
     ink = stroke.of_trail(view, trail_of(view, coast))
     marks.coasts.extend(ink.runs)
     if ink.is_cut { marks.is_cut = true }
@@ -173,14 +208,40 @@ fn draw_ring(view: View, ring: Ring, is_hole: Bool) -> Marks {
 // Returns the stretches of a ring that are real coast. Map files cut their land open along the date
 // line, and close Antarctica along the pole, and those edges would show as lines across the land.
 fn coasts_of(ring: Ring) -> List<List<Position>> {
+  claim result.size > 0 and every coast in result { coast.size >= 2 }
+  claim every i in 1..ring.size {
+    is_file_cut(ring[i - 1], ring[i]) or has_edge(result, ring[i - 1], ring[i])
+  }
+
   var coasts = List<List<Position>>(), start = 0
-  for end in 1..=ring.size {
+  for end in 1..ring.size + 1 {
+    invariant 0 <= start < end and (end <= ring.size or start == ring.size)
+    invariant every i in 1..min(start + 1, ring.size) {
+      is_file_cut(ring[i - 1], ring[i]) or has_edge(coasts, ring[i - 1], ring[i])
+    }
+
     if end < ring.size and not is_file_cut(ring[end - 1], ring[end]) { continue }
-    if end - start >= 2 { coasts.push(ring[start..end]) }
+    if end - start >= 2 {
+      coasts.push(ring[start..end])
+      prove every i in start + 1..end {
+        is_edge_at(coasts[coasts.size - 1], i - start, ring[i - 1], ring[i])
+      }
+    }
+
     start = end
   }
 
   if coasts.is_empty() { [ring] } else { coasts }
+}
+
+spec fn is_edge_at(line: [Position], i: Int, from: Position, to: Position) -> Bool {
+  1 <= i < line.size and identical(line[i - 1], from) and identical(line[i], to)
+}
+
+spec fn has_edge(lines: [List<Position>], from: Position, to: Position) -> Bool {
+  any line in lines {
+    any i in 1..line.size { is_edge_at(line, i, from, to) }
+  }
 }
 
 // Files put such edges a hair short of 180 and of 90 as often as on them.

@@ -1,6 +1,7 @@
 import random
 import ./projection { Keep }
 import ./samples { any_position, any_region, feature, land, place, ring, route, view_for, view_of }
+import ./view { Framing }
 
 // An equal-area cylinder, whose frame is just these meridians and parallels.
 const tropics = "-40,-20,40,20"
@@ -78,5 +79,26 @@ test "a triangle's fate agrees with which of its points are in view" (seed: u32,
   for _ in 0..100 {
     inner = samples.along(a, samples.along(b, c, rng.float()), rng.float())
     expect fate != if map.locate(inner) is none { :whole } else { :out_of_view }
+  }
+}
+
+test "any shape's fate agrees with which of its points are in view" (
+  seed: u32,
+  keep: Keep,
+  framing: Framing,
+) {
+  var rng = random.new(seed)
+  map = view_for(samples.any_neighborhood(edit rng), keep, framing)
+  for _ in 0..5 {
+    shape = samples.any_shape(edit rng, map.region)
+    fate = draw(map, [shape]).fate()
+    for point in samples.points_along(shape).filter(each => not samples.is_torn(map, each)) {
+      match map.locate(point) {
+        none => expect fate != :whole
+        some(dot) => expect fate != :out_of_view
+          or samples.is_on_frame(map, dot)
+          or samples.is_on_horizon(map, point)
+      }
+    }
   }
 }

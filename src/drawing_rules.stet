@@ -58,3 +58,83 @@ pub spec fn has_no_streak(view: View, shapes: [Shape], marks: Marks) -> Bool {
     and are_lines_of(view, shapes, marks.coasts)
     and are_land_of(view, shapes, marks.land)
 }
+
+spec fn has_runs(view: View, line: [Position], count: Int) -> Bool {
+  trail_of(view, line) returns _
+    and stroke.of_trail(view, trail_of(view, line)) returns _
+    and stroke.of_trail(view, trail_of(view, line)).runs.size == count
+}
+
+spec fn is_whole_line(view: View, line: [Position]) -> Bool {
+  opaque
+  has_runs(view, line, 1) and stroke.stays_in_view(view, trail_of(view, line))
+}
+
+spec fn is_whole_ring(view: View, ring: Ring, is_hole: Bool) -> Bool {
+  opaque
+  trail_of(view, ring) returns _
+    and fill.stays_in_view(view, trail_of(view, ring), is_hole)
+    and coasts_of(ring) returns _
+    and every coast in coasts_of(ring) { is_whole_line(view, coast) }
+}
+
+// Rule 3: a shape is whole if all of it is in view, and each of its lines is in one piece.
+spec fn is_whole(view: View, shape: Shape) -> Bool {
+  opaque
+  match shape {
+    :place(position) => is_located(view, position)
+    :route(line) | :coast(line) => is_whole_line(view, line)
+    :outline(outline) => is_whole_ring(view, outline.shore, false)
+      and every hole in outline.holes { is_whole_ring(view, hole, true) }
+  }
+}
+
+spec fn are_whole(view: View, shapes: [Shape]) -> Bool {
+  shapes.size > 0 and every shape in shapes { is_whole(view, shape) }
+}
+
+spec fn is_located(view: View, position: Position) -> Bool {
+  view.locate(position.vector()) returns _ and view.locate(position.vector()) is not none
+}
+
+spec fn is_hidden(view: View, corner: Position) -> Bool {
+  trace.charted(view, corner.vector()) returns _
+    and stroke.is_out_of_view(view, trace.charted(view, corner.vector()))
+}
+
+spec fn has_hidden_coast(view: View, ring: Ring) -> Bool {
+  any i in 1..ring.size {
+    not is_file_cut(ring[i - 1], ring[i])
+      and (is_hidden(view, ring[i - 1]) or is_hidden(view, ring[i]))
+  }
+}
+
+// The harm that rule 3 guards against, in terms of the positions that the teacher gave: a feature
+// is reported as whole, though one of them isn't on her map.
+spec fn has_hidden_corner(view: View, shape: Shape) -> Bool {
+  opaque
+  match shape {
+    :place(position) => not is_located(view, position)
+    :route(line) | :coast(line) => any corner in line { is_hidden(view, corner) }
+    :outline(outline) => has_hidden_coast(view, outline.shore)
+      or any hole in outline.holes { has_hidden_coast(view, hole) }
+  }
+}
+
+spec fn leaves_no_mark(view: View, shape: Shape) -> Bool {
+  opaque
+  match shape {
+    :place(position) => not is_located(view, position)
+    :route(line) | :coast(line) => has_runs(view, line, 0)
+    :outline(outline) =>
+      draw_outline(view, outline) returns _ and draw_outline(view, outline).is_blank()
+  }
+}
+
+// Rule 3, for one feature.
+pub spec fn is_fair(view: View, shapes: [Shape], fate: Fate) -> Bool {
+  opaque
+  (fate == :whole) == are_whole(view, shapes)
+    and (fate == :out_of_view) == (every shape in shapes { leaves_no_mark(view, shape) })
+    and (fate != :whole or every shape in shapes { not has_hidden_corner(view, shape) })
+}

@@ -117,6 +117,26 @@ pub fn along(from: Vector, to: Vector, fraction: F64) -> Vector {
     .plus(to, (fraction * arc).sin() / arc.sin())
 }
 
+// A shape's corners, and points all along the great circles between them.
+pub fn points_along(shape: Shape) -> List<Vector> {
+  corners = match shape {
+    :place(position) => sphere.corners([position])
+    :route(line) | :coast(line) => sphere.corners(line)
+    :outline(outline) => sphere.corners(outline.shore)
+  }
+
+  var points: List<Vector> = [corners[0]]
+  for i in 1..corners.size {
+    for part in 1..20 {
+      points.push(along(corners[i - 1], corners[i], F64(part) / 20.0))
+    }
+
+    points.push(corners[i])
+  }
+
+  points
+}
+
 // Returns where a great circle leads. Both angles are in degrees, and a bearing of 90 is east.
 pub fn walk(from: Vector, bearing: F64, arc: F64) -> Vector {
   east = sphere.direction(from.lon() + 90.0, 0.0)

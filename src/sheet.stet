@@ -43,11 +43,17 @@ pub fn compose(features: [Feature], request: Request) -> Sheet {
   }
 
   claim result.tally.whole + result.tally.clipped + result.tally.out_of_view == features.size
+  claim result.tally.whole == result.features.count(drawn => drawn.marks.fate() == :whole)
+  claim result.tally.clipped == result.features.count(drawn => drawn.marks.fate() == :clipped)
   claim result.tally.out_of_view == result.features.count(drawn => drawn.marks.is_blank())
   claim every drawn in result.features { drawing.fits(result.view.frame, drawn.marks) }
   claim result.features.size == features.size
   claim every i, feature in features {
     drawing.has_no_streak(result.view, feature.shapes, result.features[i].marks)
+  }
+
+  claim every i, feature in features {
+    drawing.is_fair(result.view, feature.shapes, result.features[i].marks.fate())
   }
 
   shown = request.region else region.around(features)

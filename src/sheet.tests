@@ -3,26 +3,6 @@ import ./features { Outline, Shape }
 import ./samples { along, any_neighborhood, any_shape, distance_to_ink, feature }
 import ./sphere { Position, Vector }
 
-// A shape's corners, and points all along the great circles between them.
-fn points_along(shape: Shape) -> List<Vector> {
-  corners = match shape {
-    :place(position) => sphere.corners([position])
-    :route(line) | :coast(line) => sphere.corners(line)
-    :outline(outline) => sphere.corners(outline.shore)
-  }
-
-  var points: List<Vector> = [corners[0]]
-  for i in 1..corners.size {
-    for part in 1..20 {
-      points.push(along(corners[i - 1], corners[i], F64(part) / 20.0))
-    }
-
-    points.push(corners[i])
-  }
-
-  points
-}
-
 // Returns true if a path through these points may reach the map's own edge: Mercator's limit, a
 // pole that's stretched into a line, or the seam of a map that has to go right round the world.
 fn may_meet_edge(map: View, points: [Vector]) -> Bool {
@@ -47,7 +27,7 @@ fn expect_all_shown(shapes: [Shape], keep: Keep) {
   map = made.view
   for i, shape in shapes {
     marks = made.features[i].marks
-    points = points_along(shape)
+    points = samples.points_along(shape)
     expect marks.fate() == :whole or may_meet_edge(map, points)
 
     borders = marks.land.map(ring => ring + [ring[0]])

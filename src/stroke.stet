@@ -94,6 +94,11 @@ pub fn of_trail(view: View, trail: Trail) -> Stroke {
 
   claim result.is_cut == not (stays_in_view(view, trail) and result.runs.size == 1)
 
+  // What's in the frame is inked, and the pen is only lifted where there's a gap.
+  claim is_speck_at_torn_pole(view, trail)
+    or every piece in pieces_on_map(view, trail) { is_inked(view, piece, result.runs) }
+  claim every i in 1..result.runs.size { result.runs[i - 1].last() != result.runs[i].first() }
+
   window = trace.window(view)
   pieces = pieces_on_map(view, trail)
   (runs, leaves_frame) = ink(view, pieces)
@@ -123,7 +128,6 @@ fn ink(view: View, pieces: [Segment]) -> (List<Run>, Bool) {
   claim every run in result.0 { keeps_to(view, pieces, run) }
   claim result.1 == any piece in pieces { not fits_frame(view, piece) }
 
-  // What's in the frame is inked, and the pen is only lifted where there's a gap.
   claim every piece in pieces { is_inked(view, piece, result.0) }
   claim every i in 1..result.0.size { result.0[i - 1].last() != result.0[i].first() }
 

@@ -1,4 +1,6 @@
 import ./features
+import ./printout { Printout, any_sheet }
+import ./projection { Keep }
 import ./samples { feature, place, region_at }
 import ./sheet { Request }
 
@@ -45,4 +47,43 @@ test "an ellipse is turned counterclockwise" {
   expect ellipse(Ellipse { center: Point { x: 5, y: 6 }, long: 30.0, short: 20.0, angle: 15.0 })
       .text()
     == `<ellipse rx="30.0" ry="20.0" transform="translate(5 6) rotate(-15.0)"/>` + "\n"
+}
+
+test "the frame, the grid and every feature read back just as they were drawn" (
+  seed: u32,
+  keep: Keep,
+) {
+  made = any_sheet(seed, keep)
+  paper = Printout(write(made))
+  frame = paper.only("frame", "rect")
+  expect frame.position().rounded() == made.view.frame.low
+  expect frame.number("width") == F64(made.view.frame.width())
+  expect frame.number("height") == F64(made.view.frame.height())
+  for id in ["globe", "rim"] {
+    expect paper.only(id, "path").runs(is_closed: true) == made.globe
+  }
+
+  expect paper.only("grid", "path").runs()
+    == (made.grid.meridians + made.grid.parallels).flat_map(line => line.runs)
+
+  for i, drawn in made.features {
+    marks = drawn.marks
+    dots: List<List<Point>> = marks.places.map(dot => [dot])
+    for (id, runs) in [
+      ("land", marks.land),
+      ("coasts", marks.coasts),
+      ("routes", marks.routes),
+      ("places", dots),
+    ] {
+      paths = paper.find(id, "path").filter(path => path.number("data-feature") == F64(i + 1))
+      expect paths.flat_map(path => path.runs(is_closed: id == "land")) == runs
+      for path in paths {
+        expect path.attribute("class") == marks.fate().name
+
+        // A filled line would streak between its ends, and stroked land where it's closed.
+        expect (path.style("fill") == "none") == (id != "land")
+        expect (path.style("stroke") is none) == (id == "land")
+      }
+    }
+  }
 }

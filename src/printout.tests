@@ -1,0 +1,106 @@
+// Reads a written sheet back as a viewer would, so that tests can measure what's on the paper.
+import html { Tag }
+import random
+import ./clip { Point }
+import ./projection { Keep }
+import ./page { Paper, Spot }
+import ./samples
+import ./sheet { Request, Sheet }
+
+pub data Element {
+  tags: List<Tag>,  // Its own, and then those of the elements around it.
+  text: Text = "",
+}
+
+pub data Printout { elements: List<Element> }
+
+// A few shapes on any paper, on a map that's either given or fitted to them.
+pub fn any_sheet(seed: Int, keep: Keep) -> Sheet {
+  var rng = random.new(seed)
+  near = samples.any_neighborhood(edit rng)
+  given = List.filled_by(3, _ => samples.feature([samples.any_shape(edit rng, near)]))
+  paper = Paper.all[rng.below(3)]
+  sheet.compose(given, Request { keep, paper, region: if rng.below(4) == 0 { none } else { near } })
+}
+
+pub fn Printout.new(source: Str) -> Printout {
+  var elements = List<Element>(), open = List<Int>()
+  for token in html.tokens(source) {
+    match token {
+      :start(tag) => {
+        var tags: List<Tag> = [tag]
+        if open.last() is some(parent) { tags.extend(elements[parent].tags) }
+        if not tag.is_self_closing { open.push(elements.size) }
+        elements.push(Element { tags })
+      }
+      :end(name) => expect open.pop() is some(closed) and elements[closed].tags[0].name == name
+      :text(text) => if open.last() is some(inner) { elements[inner].text.add(text) }
+      :comment(_) => {}
+    }
+  }
+
+  expect open.is_empty()
+  Printout { elements }
+}
+
+// Returns the elements with this name that have this id, or are inside one that has.
+pub fn Printout.find(self, id: Str, name: Str) -> List<Element> {
+  @elements.filter(each => each.tags[0].name == name and each.tags.any(tag => tag.get("id") == id))
+}
+
+pub fn Printout.only(self, id: Str, name: Str) -> Element {
+  [found] = @find(id, name) else panic("expected just one such element")
+  found
+}
+
+// Styles come from the nearest element that sets them.
+pub fn Element.style(self, name: Str) -> Text? {
+  @tags.first_where(tag => tag.get(name) is not none)?.get(name)
+}
+
+pub fn Element.attribute(self, name: Str) -> Str? { @tags[0].get(name) }
+
+// A position that's left out is 0.
+pub fn Element.number(self, name: Str) -> F64 { number_in(@attribute(name) else "0") }
+
+pub fn number_in(text: Str) -> F64 {
+  text.replace(",", "").to_float() else panic("expected a number")
+}
+
+// Returns where a point of the element is on the page, after every transform around it.
+pub fn Element.on_page(self, x: F64, y: F64) -> Spot {
+  var spot = Spot { x, y }
+  for tag in @tags {
+    steps = (tag.get("transform") else "").split(')').filter(step => not step.is_blank())
+    for step in reverse steps {
+      (name, some(arguments)) = step.trim().cut('(') else panic("expected a transform")
+      spot = match (name, arguments.words().map(word => number_in(word))) {
+        ("translate", [right, down]) => Spot { x: spot.x + right, y: spot.y + down }
+        ("rotate", [degrees]) => {
+          (sine, cosine) = (degrees.to_radians().sin(), degrees.to_radians().cos())
+          Spot { x: spot.x * cosine - spot.y * sine, y: spot.x * sine + spot.y * cosine }
+        }
+        else => panic("this reader doesn't know that transform")
+      }
+    }
+  }
+
+  spot
+}
+
+// A rectangle's top left, or the point of a text's baseline that it's anchored by.
+pub fn Element.position(self) -> Spot { @on_page(@number("x"), @number("y")) }
+
+// Returns the points of a path, with a list for each time that the pen is put down.
+pub fn Element.runs(self, is_closed: Bool = false) -> List<List<Point>> {
+  moves = (@attribute("d") else panic("expected a path")).split('M').list()
+  expect moves[0] == ""
+  moves[1..].map(move => {
+    expect move.ends_with("Z") == is_closed
+    expect move.contains("L") != move.ends_with("h0")  // A move alone would leave no mark.
+    move.trim_suffix("Z").trim_suffix("h0").split('L').map(pair => {
+      [x, y] = pair.words().map(word => number_in(word)) else panic("expected a point")
+      @on_page(x, y).rounded()
+    })
+  })
+}

@@ -104,3 +104,29 @@ pub fn Element.runs(self, is_closed: Bool = false) -> List<List<Point>> {
     })
   })
 }
+
+// Reads a distance such as "2,000 km".
+pub fn meters_in(text: Str) -> F64 {
+  match text.words().list() {
+    [number, "m"] => number_in(number)
+    [number, "km"] => 1000.0 * number_in(number)
+    else => panic("expected a distance")
+  }
+}
+
+// Reads an angle such as "28.5°N" or "122°25′W". South and west are negative.
+pub fn degrees_in(text: Str) -> F64 {
+  var degrees = 0.0, rest = text
+  for (mark, share) in [("°", 1.0), ("′", 60.0), ("\u{2033}", 3600.0)] {
+    (number, some(after)) = rest.cut_text(mark) else break
+    degrees += number_in(number) / share
+    rest = after
+  }
+
+  match rest {
+    "N" | "E" => degrees
+    "S" | "W" => -degrees
+    "" if degrees == 0.0 or degrees == 180.0 => degrees
+    else => panic("expected an angle")
+  }
+}

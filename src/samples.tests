@@ -3,7 +3,7 @@ import random
 import ./choice
 import ./clip { Point, Rect }
 import ./features { Feature, Line, Outline, Ring, Shape }
-import ./page { spot_at }
+import ./page { Spot, spot_at }
 import ./projection { Keep }
 import ./region { Region }
 import ./sphere { Position, Vector }
@@ -145,6 +145,17 @@ pub fn walk(from: Vector, bearing: F64, arc: F64) -> Vector {
     .plus(from, arc.to_radians().cos())
     .plus(east, away * bearing.to_radians().sin())
     .plus(from.cross(east), away * bearing.to_radians().cos())
+}
+
+// Returns how far right and down the page a walk from `place` goes, in dots for each meter.
+pub fn pace(map: View, place: Vector, bearing: F64) -> Spot {
+  lon = map.projection.chart(place).lon
+  [from, to] = [-0.5, 0.5].map(meters => {
+    end = walk(place, bearing, (meters / 6_371_000.0).to_degrees())
+    map.spot(map.projection.chart(end).beside(lon))
+  }) else panic("two")
+
+  Spot { x: to.x - from.x, y: to.y - from.y }
 }
 
 // How many times the rings wind counterclockwise around a point, as the page is looked at.

@@ -1,6 +1,9 @@
 import random
 import ./projection { Keep }
-import ./samples { any_position, any_region, feature, land, place, ring, route, view_for, view_of }
+import ./samples {
+  any_position, any_region, distance_to_ink, feature, land, place, ring, route, view_for, view_of,
+}
+import ./sphere { Vector }
 import ./view { Framing }
 
 // An equal-area cylinder, whose frame is just these meridians and parallels.
@@ -100,5 +103,64 @@ test "any shape's fate agrees with which of its points are in view" (
           or samples.is_on_horizon(map, point)
       }
     }
+  }
+}
+
+// Its corners are at even bearings from the middle, each so many degrees away.
+fn star(middle: Vector, reaches: [F64], is_reversed: Bool) -> Ring {
+  var corners = List.filled_by(reaches.size, i => {
+    tip = samples.walk(middle, 360.0 * F64(i) / F64(reaches.size), reaches[i])
+    Position { lon: tip.lon(), lat: tip.lat() }
+  })
+
+  if is_reversed { corners.reverse() }
+  features.ring_through(corners) else panic("a star has three corners")
+}
+
+// Looks in each triangle between the middle and an edge.
+fn star_has(middle: Vector, shore: Ring, point: Vector) -> Bool {
+  corners = sphere.corners(shore)
+  for i in 1..corners.size {
+    [a, b, c] = [middle, corners[i], corners[i - 1]].map(corner => corner.plus(point, -1.0))
+      else panic("three")
+    sides = [a.cross(b), b.cross(c), c.cross(a)].map(axis => axis.dot(point))
+    if sides.all(side => side >= 0.0) or sides.all(side => side <= 0.0) {
+      return middle.dot(point) > 0.0
+    }
+  }
+
+  false
+}
+
+// A streak in the land would show here as sea that's filled, or land that isn't.
+test "any jagged island with a lake is filled just where it is" (
+  seed: u32,
+  keep: Keep,
+  framing: Framing,
+) {
+  var rng = random.new(seed)
+  map = view_for(samples.any_neighborhood(edit rng), keep, framing)
+  middle = any_position(edit rng, map.region).vector()
+  size = map.region.height().clamp(0.001, 80.0)
+  reaches = List.filled_by(rng.between(4, 12), _ => size * (0.2 + 0.8 * rng.float()))
+  shore = star(middle, reaches, rng.below(2) == 0)
+  lake = star(middle, reaches.map(reach => 0.4 * reach), rng.below(2) == 0)
+  marks = draw(map, [:outline(Outline { shore, holes: [lake] })])
+  expect samples.longest_step(marks.coasts) <= 502.0
+
+  // The coasts won't do for this, since they leave out an edge that's by a pole.
+  shores = [shore, lake].flat_map(each => stroke.draw(map, sphere.corners(each)).runs)
+  edges = shores + fill.globe(map).rings.map(rim => rim + [rim[0]])
+  for i in 0..200 {
+    point = if i % 2 == 0 {
+      any_position(edit rng, map.region).vector()
+    } else {
+      samples.walk(middle, 360.0 * rng.float(), size * rng.float())
+    }
+
+    dot = map.locate(point) else continue
+    if distance_to_ink(edges, dot) <= 5.0 { continue }
+    is_land = star_has(middle, shore, point) and not star_has(middle, lake, point)
+    expect samples.winding(marks.land, dot) == if is_land { 1 } else { 0 }
   }
 }

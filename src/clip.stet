@@ -118,14 +118,8 @@ pub fn Rect.clip_ring(self, ring: [Point]) -> List<Point> {
   claim if every point in ring { @has(point) } { result == ring }
   claim @adds_only_borders(ring, result)
 
-  left = @trim_ring(:low_x, ring)
-  across = @trim_ring(:high_x, left)
-  above = @trim_ring(:low_y, across)
-  clipped = @trim_ring(:high_y, above)
-  proof borders_add_up(self, ring, left, across)
-  proof borders_add_up(self, ring, across, above)
-  proof borders_add_up(self, ring, above, clipped)
-  clipped
+  across = @trim_ring(:high_x, @trim_ring(:low_x, ring))
+  @trim_ring(:high_y, @trim_ring(:low_y, across))
 }
 
 // Returns true if each edge of `after` runs along a side, or lies within an edge of `before`.
@@ -133,11 +127,6 @@ pub spec fn Rect.adds_only_borders(self, before: [Point], after: [Point]) -> Boo
   every i in 0..after.size {
     @is_bordered_by(edge_to(after, i)) or is_within_edge(edge_to(after, i), before)
   }
-}
-
-proof fn borders_add_up(rect: Rect, first: [Point], second: [Point], third: [Point]) {
-  require rect.adds_only_borders(first, second), rect.adds_only_borders(second, third)
-  claim rect.adds_only_borders(first, third)
 }
 
 spec fn Rect.is_trimmed_from(self, side: Side, ring: [Point], edge: Segment) -> Bool {
@@ -170,7 +159,6 @@ fn Rect.trim_ring(self, side: Side, ring: [Point]) -> List<Point> {
 
   var kept = List<Point>()
   for i, point in ring {
-    invariant if every each in ring { @admits(side, each) } { kept == ring[..i] }
     invariant every j in 1..kept.size {
       @is_trimmed_from(side, ring, Segment { from: kept[j - 1], to: kept[j] })
     }

@@ -54,16 +54,7 @@ pub fn draw_all(view: View, features: [Feature]) -> List<Drawn> {
   claim every i, feature in features { has_no_streak(view, feature.shapes, result[i].marks) }
   claim every i, feature in features { is_fair(view, feature.shapes, result[i].marks.fate()) }
 
-  var drawn = List<Drawn>()
-  for i, feature in features {
-    invariant drawn.size == i
-    invariant every j in 0..i { has_no_streak(view, features[j].shapes, drawn[j].marks) }
-    invariant every j in 0..i { is_fair(view, features[j].shapes, drawn[j].marks.fate()) }
-
-    drawn.push(Drawn { name: feature.name, marks: draw(view, feature.shapes) })
-  }
-
-  drawn
+  features.map(feature => Drawn { name: feature.name, marks: draw(view, feature.shapes) })
 }
 
 pub data Tally { whole: Int, clipped: Int, out_of_view: Int }
@@ -99,11 +90,9 @@ fn draw(view: View, shapes: [Shape]) -> Marks {
 
   var marks = Marks {}
   for i, shape in shapes {
-    invariant has_no_streak(view, shapes, marks)
+    // A feature is blank while all its shapes are, and cut as soon as one isn't whole.
     invariant marks.is_blank() == every j in 0..i { leaves_no_mark(view, shapes[j]) }
     invariant marks.is_cut == any j in 0..i { not is_whole(view, shapes[j]) }
-    invariant marks.is_cut or every j in 0..i { not has_hidden_corner(view, shapes[j]) }
-    invariant marks.is_cut or i == 0 or not marks.is_blank()
 
     part = draw_shape(view, shape)
     if part.is_blank() { marks.is_cut = true }
@@ -165,12 +154,8 @@ fn draw_outline(view: View, outline: Outline) -> Marks {
         and not has_hidden_coast(view, outline.shore)
         and every j in 0..i { not has_hidden_coast(view, outline.holes[j]) })
     invariant marks.routes.is_empty()
-    invariant every run in marks.coasts { is_line_of(view, :outline(outline), run) }
-    invariant every patch in marks.land { is_land_of(view, :outline(outline), patch) }
 
     part = draw_ring(view, hole, is_hole: true)
-    prove every run in part.coasts { is_line_of(view, :outline(outline), run) }
-    prove every patch in part.land { is_land_of(view, :outline(outline), patch) }
     marks.add(part)
   }
 
@@ -221,13 +206,7 @@ fn coasts_of(ring: Ring) -> List<List<Position>> {
     }
 
     if end < ring.size and not is_file_cut(ring[end - 1], ring[end]) { continue }
-    if end - start >= 2 {
-      coasts.push(ring[start..end])
-      prove every i in start + 1..end {
-        is_edge_at(coasts[coasts.size - 1], i - start, ring[i - 1], ring[i])
-      }
-    }
-
+    if end - start >= 2 { coasts.push(ring[start..end]) }
     start = end
   }
 

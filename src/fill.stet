@@ -142,7 +142,6 @@ fn closed_on_chart(trail: Trail) -> (List<Point>, F64) {
   claim keeps_to(trail, result.0)
 
   var ring = trail.points
-  prove every i in 1..ring.size { seam.lies_between(edge_to(ring, i), 0, ring[i - 1], ring[i]) }
   prove every i in 1..ring.size { trail.has_piece(Segment { from: ring[i - 1], to: ring[i] }) }
   first = ring[0]
   last = ring[ring.size - 1]
@@ -269,7 +268,6 @@ fn bent_along_rim(view: View, ring: [Point]) -> List<Point> {
 
     bent.push(from)
     to = ring[(i + 1) % ring.size]
-    prove edge_to(ring, (i + 1) % ring.size) == Segment { from, to }
     if follows_curved_rim(view, from, to) { bent.extend(whole_degrees_between(from, to)) }
   }
 

@@ -92,7 +92,6 @@ pub fn Trail.cut(self, window: Rect) -> List<Segment> {
   var pieces = List<Segment>(), lap = @first_lap()
   for i in 1..@points.size {
     invariant @points.is_empty() or (@points[i - 1].x - lap * turn).abs() <= half_turn
-    invariant every piece in pieces { @has_piece(piece) }
     invariant every j in 1..i {
       if is_in_latitudes(window, @points[j - 1]) and is_in_latitudes(window, @points[j]) {
         has_ends(pieces, @points[j - 1], @points[j])

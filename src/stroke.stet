@@ -188,10 +188,7 @@ fn pieces_on_map(view: View, trail: Trail) -> List<Segment> {
   var pieces = List<Segment>()
   for i in 1..trail.points.size {
     step = Segment { from: trail.points[i - 1], to: trail.points[i] }
-    if window.clip_segment(step) is some(piece) {
-      prove seam.lies_between(piece, 0, trail.points[i - 1], trail.points[i])
-      pieces.push(piece)
-    }
+    if window.clip_segment(step) is some(piece) { pieces.push(piece) }
   }
 
   pieces

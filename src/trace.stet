@@ -76,7 +76,6 @@ pub fn follow(view: View, corners: [Vector], course: Course) -> Trail {
   var trail = Trail()
   var previous = sample(view, corners.first() else return trail)
   for i, corner in corners {
-    invariant trail.points.size >= i
     invariant every j in 0..i { passes(view, trail, corners[j]) }
 
     next = sample(view, corner)

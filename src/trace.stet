@@ -36,6 +36,13 @@ fn point_of(chart: Chart) -> Point {
 
 // The part of the chart that can be drawn. An azimuthal map has no seam, so no limit to its sides.
 pub fn window(view: View) -> Rect {
+  // The claims against streaks go by this, so it has to end at the horizon, or else at the seam.
+  claim if view.projection.method is :lambert_azimuthal | :stereographic {
+    result.low.y == 0
+  } else {
+    result.low.x == -180 * degree and result.high.x == 180 * degree
+  }
+
   (low, high) = view.projection.limits()
   (west, east) = if view.projection.has_seam() {
     (-half_turn, half_turn)

@@ -80,6 +80,9 @@ pub fn View.locate(self, place: Vector) -> Point? {
 
 pub fn View.locate_on_chart(self, chart: Chart) -> Point? {
   claim if result is some(point) { @frame.has(point) }
+  claim if @projection.method is :lambert_azimuthal | :stereographic and chart.lat < -1e-8 {
+    result is none
+  }
 
   (low, high) = @projection.limits()
   var point = @spot(chart).rounded()

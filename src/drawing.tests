@@ -45,6 +45,16 @@ test "a feature with one part in view and one out is clipped" {
   expect fate_on(tropics, [place(0, 0), place(90, 0)]) == :clipped
 }
 
+test "a feature with many parts has the marks of them all" {
+  parts = [
+    place(0, 0),
+    route([(170, 0), (-170, 9)]),
+    :outline(Outline { shore: box(10), holes: [box(5)] }),
+  ]
+  marks = draw(view_of("world"), [0, 1, 2, 0, 1, 2].map(i => parts[i]))
+  expect [marks.places.size, marks.routes.size, marks.land.size, marks.coasts.size] == [2, 4, 4, 4]
+}
+
 test "a shape that the map's edge cuts in two is clipped" {
   island = land([(175, -20), (-175, -20), (-175, -10), (175, -10)])
   expect fate_on("world", [island]) == :clipped

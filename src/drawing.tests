@@ -70,6 +70,22 @@ test "no coast is drawn where a file has cut its land along the date line" {
     and samples.distance_to_ink(marks.coasts, cut) > F64(10 * mm)
 }
 
+test "land shows in a corner of the frame, though its only edge there is the file's cut" {
+  map = view_of("-174.9,60,-150,70")
+  marks = draw(map, [land([(150, 30), (180, 30), (180, 80), (150, 80)])])
+  expect marks.fate() == :clipped and marks.coasts.is_empty()
+  expect samples.winding(marks.land, Point { x: map.frame.low.x + mm, y: map.frame.low.y + mm })
+    == 1
+}
+
+test "a spit along the date line is in view, though it's too thin to fill" {
+  map = view_of("175,-5,-175,5")
+  marks = draw(map, [land([(180, 20), (180, 0), (180, 20), (170, 30), (170, 20)])])
+  expect marks.fate() == :clipped
+  expect map.locate(sphere.direction(180.0, 2.0)) is some(dot)
+    and distance_to_ink(marks.coasts, dot) <= 5.0
+}
+
 test "the summary counts each feature once" {
   features = [
     feature([place(0, 0), place(1, 1)]),

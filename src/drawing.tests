@@ -1,5 +1,6 @@
 import random
 import ./projection { Keep }
+import ./region { Region }
 import ./samples {
   any_position, any_region, distance_to_ink, feature, land, place, ring, route, view_for, view_of,
 }
@@ -130,6 +131,53 @@ test "any shape's fate agrees with which of its points are in view" (
       }
     }
   }
+}
+
+// Returns about the farthest longitude that's in view, to the west for -1 or the east for 1.
+fn farthest_lon(map: View, side: F64) -> F64 {
+  middle = map.region.middle_lon()
+  var reach = 0.0
+  for step in -20..=120 {
+    lat = map.region.south + map.region.height() * F64(step) / 100.0
+    for halvings in 0..20 {
+      farther = reach + 45.0 * 0.5.powi(halvings)
+      if map.locate(sphere.direction(middle + side * farther, lat)) is not none { reach = farther }
+    }
+  }
+
+  middle + side * reach
+}
+
+// Draws land that lies to one side of a meridian, with its other edges far away.
+fn draw_beyond(map: View, lon: F64, side: F64) -> Marks {
+  far = sphere.wrapped(lon + side * 60.0)
+  corners = [(lon, -85.0), (lon, 85.0), (far, 85.0), (far, -85.0)]
+  shore = features.ring_through(corners.map(((x, y)) => Position { lon: x, lat: y }))
+    else panic("it has four corners")
+  draw(map, [:outline(Outline { shore })])
+}
+
+test "land that barely enters the frame shows as much at the date line as anywhere else" (
+  seed: u32,
+  keep: Keep,
+  is_west: Bool,
+) {
+  var rng = random.new(seed)
+  side = if is_west { -1.0 } else { 1.0 }
+  south = 80.0 * rng.float() - 50.0
+  north = south + 1.0 + 19.0 * rng.float()
+  here = Region { west: 0.0, width: 1.0 + 40.0 * rng.float(), south, north }
+  map = view_for(here, keep)
+  coast_lon = farthest_lon(map, side) - side * here.width * 0.1.pow(1.0 + 2.0 * rng.float())
+  with_coast = draw_beyond(map, coast_lon, side)
+
+  // This is the same map and the same land, turned until that coast is on the date line.
+  with_cut = draw_beyond(view_for(Region { ..here, west: 180.0 - coast_lon }, keep), 180.0, side)
+  expect with_coast.fate() == :clipped and with_cut.fate() == :clipped
+  [area, expected] = [with_cut, with_coast].map(
+    marks => marks.land.map(each => clip.signed_area(each)).sum()
+  ) else panic("two")
+  expect area.is_near(expected, F64(map.frame.height()))  // Its edge may be rounded by a dot.
 }
 
 // Its corners are at even bearings from the middle, each so many degrees away.

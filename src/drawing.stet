@@ -159,9 +159,32 @@ fn draw_outline(view: View, outline: Outline) -> Marks {
     marks.add(part)
   }
 
-  // With no coast in view, the map is all land or all sea, and at sea the rings cancel out.
+  if not marks.coasts.is_empty() { return marks }
+  var cuts = cuts_in_view(view, outline.shore)
+  for hole in outline.holes { cuts.extend(cuts_in_view(view, hole)) }
   area = marks.land.map(ring => clip.signed_area(ring)).sum().abs()
-  if marks.coasts.is_empty() and area < sliver_area { Marks {} } else { marks }
+
+  // With no edge in view, the map is all land or all sea, and at sea the rings cancel out.
+  if cuts.is_empty() and area < sliver_area { return Marks {} }
+
+  // An edge with no land beside it wasn't a cut after all, but a spit that's too thin to fill.
+  if area == 0.0 { marks.coasts = cuts }
+  marks
+}
+
+// Returns the lines that the file's cuts would make, for those that come inside the map.
+fn cuts_in_view(view: View, ring: Ring) -> List<Run> {
+  claim all_inside(view.frame, result)
+  claim every run in result { is_coast_of(view, ring, run) }
+
+  var runs = List<Run>()
+  for i in 1..ring.size {
+    if not is_file_cut(ring[i - 1], ring[i]) { continue }
+    trail = trail_of(view, [ring[i - 1], ring[i]])
+    if stroke.comes_inside(view, trail) { runs.extend(stroke.of_trail(view, trail).runs) }
+  }
+
+  runs
 }
 
 fn draw_ring(view: View, ring: Ring, is_hole: Bool) -> Marks {

@@ -87,6 +87,12 @@ test "a spit along the date line is in view, though it's too thin to fill" {
     and distance_to_ink(marks.coasts, dot) <= 5.0
 }
 
+test "land whose cut only touches the frame or the horizon is out of view" {
+  beyond = land([(-180, -7), (-170, -7), (-170, 33), (-180, 33)])
+  map = view_of(each("100,-5,180,5", "0,-90,180,90"), each(Keep.all))
+  expect draw(map, [beyond]).fate() == :out_of_view
+}
+
 test "the summary counts each feature once" {
   features = [
     feature([place(0, 0), place(1, 1)]),

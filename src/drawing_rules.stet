@@ -15,7 +15,8 @@ spec fn is_ink_of(view: View, line: [Position], run: [Point]) -> Bool {
 
 spec fn is_coast_of(view: View, ring: Ring, run: [Point]) -> Bool {
   opaque
-  coasts_of(ring) returns _ and any coast in coasts_of(ring) { is_ink_of(view, coast, run) }
+  (coasts_of(ring) returns _ and any coast in coasts_of(ring) { is_ink_of(view, coast, run) })
+    or any i in 1..ring.size { is_ink_of(view, [ring[i - 1], ring[i]], run) }
 }
 
 spec fn is_line_of(view: View, shape: Shape, run: [Point]) -> Bool {

@@ -57,6 +57,22 @@ pub fn of_trail(view: View, trail: Trail) -> Stroke {
   Stroke { runs, is_cut: is_partial or runs.size != 1 }
 }
 
+// Returns true if the trail does more than touch the frame, the horizon or a torn pole.
+pub fn comes_inside(view: View, trail: Trail) -> Bool {
+  window = trace.window(view)
+  Rect { low, high } = view.frame
+  inside = Rect {
+    low: Point { x: low.x + 1, y: low.y + 1 },
+    high: Point { x: high.x - 1, y: high.y - 1 },
+  }
+
+  pieces_on_map(view, trail).any(piece => {
+    step = Segment { from: dot_of(view, piece.from), to: dot_of(view, piece.to) }
+    is_on_horizon = max(piece.from.y, piece.to.y) == window.low.y
+    not is_on_horizon and not is_torn(view, piece) and inside.clip_segment(step) is not none
+  })
+}
+
 // Also returns true if the frame cuts anything off.
 fn ink(view: View, pieces: [Segment]) -> (List<Run>, Bool) {
   claim all_inside(view.frame, result.0)

@@ -69,6 +69,12 @@ test "a strip of land can hold both poles" {
     == [1, 1, 1, 0]
 }
 
+test "the northern hemisphere is the same half of the globe on every map" {
+  map = view_of(each("world", "-180,0,180,90", "10,10,50,40", "10,10,30,40"), each(Keep.all))
+  north = filled(map, [(-180, 0), (-90, 0), (0, 0), (90, 0), (180, 0), (180, 90), (-180, 90)])
+  expect north.depth_at(map, 25, 25) == 1
+}
+
 test "the globe on an equal-area map has the globe's area" {
   expect globe(view_of("world")).area(view_of("world")).is_near(globe_area, 0.002)
   hemisphere = view_of("-90,-90,90,90")

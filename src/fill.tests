@@ -116,3 +116,27 @@ test "any triangle on any map is filled just where it is" (
     expect winding(patch.rings, point) == if not is_land { 0 } else if is_hole { -1 } else { 1 }
   }
 }
+
+test "any ring that halves the globe has its land on its left, on any map" (
+  seed: u32,
+  keep: Keep,
+  framing: Framing,
+) {
+  var rng = random.new(seed)
+  map = view_for(any_region(edit rng), keep, framing)
+  middle = any_position(edit rng, region.world).vector()
+  count = rng.between(3, 6)
+  start = [0.0, 360.0 * rng.float()][rng.below(2)]
+  corners = List.filled_by(count + 1, i => {
+    samples.walk(middle, start - 360.0 * F64(i % count) / F64(count), 90.0)
+  })
+
+  patch = patch_of(map, corners)
+  edges = stroke.draw(map, corners).runs + globe(map).rings.map(rim => rim + [rim[0]])
+  for _ in 0..50 {
+    place = any_position(edit rng, map.region).vector()
+    point = map.locate(place) else continue
+    if distance_to_ink(edges, point) <= 5.0 { continue }
+    expect winding(patch.rings, point) == if place.dot(middle) > 0.0 { 1 } else { 0 }
+  }
+}

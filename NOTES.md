@@ -2,7 +2,7 @@
 
 ## Open questions
 - Is a shape that the map's own edge cuts in two "whole" or "clipped", if both halves are on the page? It's counted as clipped.
-- Which side of a ring is land, if it exactly halves the globe, as the equator does? Rounding decides, and a fitted map shows both sides.
+- Which side of a ring is land, if it exactly halves the globe, as the equator does? It's the side on its left, as GeoJSON asks, so a hemisphere that's written clockwise shades the other one. A fitted map shows both sides.
 - The spec names no input format. The program reads GeoJSON, which is what map sites export, and places from CSV.
 
 ## Rules that must always hold

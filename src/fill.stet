@@ -17,7 +17,11 @@ pub data Patch {
 // The area of a sphere of radius 1.
 const globe_area = 4.0 * pi
 
-// Fills the smaller side of a trail that ends where it began.
+// Returns an area's size, less a little if it's counterclockwise. So a ring that halves the globe
+// encloses its left side, however each map rounds it.
+fn size_of(area: F64) -> F64 { (area - 1e-7).abs() }
+
+// Fills the smaller side of a trail that ends where it began, or its left if neither is smaller.
 pub fn inside(view: View, trail: Trail, is_hole: Bool = false) -> Patch {
   claim all_inside(view.frame, result.rings)
   claim every ring in result.rings { has_no_streak(view, trail, ring) }
@@ -34,7 +38,7 @@ fn on_chart(trail: Trail, is_hole: Bool) -> List<List<Point>> {
   var enclosed = area
 
   // No ring on the chart can enclose both poles, so such land is the globe less what it encloses.
-  if area.abs() > globe_area / 2.0 {
+  if size_of(area) > globe_area / 2.0 {
     rings.push(if area > 0.0 { whole_chart().reversed() } else { whole_chart() })
     enclosed -= globe_area.copysign(area)
   }
@@ -76,7 +80,7 @@ fn closed_on_chart(trail: Trail) -> (List<Point>, F64) {
   if first == last { return (ring, to_north) }
 
   to_south = to_north - globe_area * F64((last.x - first.x) / turn)
-  (pole, area) = if to_north.abs() <= to_south.abs() {
+  (pole, area) = if size_of(to_north) <= size_of(to_south) {
     (90 * degree, to_north)
   } else {
     (-90 * degree, to_south)

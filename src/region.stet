@@ -112,7 +112,7 @@ fn Extent.add_outline(edit self, shore: Ring) {
   @spans.extend(coast.spans)
 
   // There's land at every longitude around a pole that's inside, but not around one on the coast.
-  // If the ring halves the globe, either side may be filled, so both are shown.
+  // If the ring halves the globe, both sides are shown.
   corners = sphere.corners(shore)
   for (pole, nearest) in [(-90.0, coast.south), (90.0, coast.north)] {
     share = share_away_from(pole, corners)

@@ -71,6 +71,22 @@ test "no coast is drawn where a file has cut its land along the date line" {
     and samples.distance_to_ink(marks.coasts, cut) > F64(10 * mm)
 }
 
+fn outline_at(degrees: [(F64, F64)]) -> Shape {
+  shore = features.ring_through(degrees.map(((lon, lat)) => Position { lon, lat }))
+    else panic("a sample ring has three corners")
+  :outline(Outline { shore })
+}
+
+test "an outline beside the South Pole has all of its edges" {
+  map = view_of("-180,-90,180,-89.996")
+  station = outline_at([(0.0, -89.999), (80.0, -89.9985), (90.0, -89.997), (0.0, -89.997)])
+  marks = draw(map, [station])
+  expect marks.fate() == :whole
+  for point in samples.points_along(station) {
+    expect map.locate(point) is some(dot) and distance_to_ink(marks.coasts, dot) <= 5.0
+  }
+}
+
 test "land shows in a corner of the frame, though its only edge there is the file's cut" {
   map = view_of("-174.9,60,-150,70")
   marks = draw(map, [land([(150, 30), (180, 30), (180, 80), (150, 80)])])
@@ -157,10 +173,7 @@ fn farthest_lon(map: View, side: F64) -> F64 {
 // Draws land that lies to one side of a meridian, with its other edges far away.
 fn draw_beyond(map: View, lon: F64, side: F64) -> Marks {
   far = sphere.wrapped(lon + side * 60.0)
-  corners = [(lon, -85.0), (lon, 85.0), (far, 85.0), (far, -85.0)]
-  shore = features.ring_through(corners.map(((x, y)) => Position { lon: x, lat: y }))
-    else panic("it has four corners")
-  draw(map, [:outline(Outline { shore })])
+  draw(map, [outline_at([(lon, -85.0), (lon, 85.0), (far, 85.0), (far, -85.0)])])
 }
 
 test "land that barely enters the frame shows as much at the date line as anywhere else" (

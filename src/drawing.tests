@@ -210,6 +210,20 @@ fn star(middle: Vector, reaches: [F64], is_reversed: Bool) -> Ring {
   features.ring_through(corners) else panic("a star has three corners")
 }
 
+test "any island that a file hasn't cut has ink all along its coast" (seed: u32, keep: Keep) {
+  var rng = random.new(seed)
+  size = [0.001, 0.002, 0.003, 0.1, 10.0][rng.below(5)]
+  lat = [90.0, -90.0, 160.0 * rng.float() - 80.0][rng.below(3)]
+  middle = samples.walk(sphere.direction(0.0, lat), 360.0 * rng.float(), 2.0 * size * rng.float())
+  reaches = List.filled_by(rng.between(3, 12), _ => size * (0.2 + 0.8 * rng.float()))
+  island = Shape.outline(Outline { shore: star(middle, reaches, rng.below(2) == 0) })
+  map = view_for(region.around([feature([island])]), keep, :roomy)
+  coasts = draw(map, [island]).coasts
+  for point in samples.points_along(island) {
+    expect map.locate(point) is some(dot) and distance_to_ink(coasts, dot) <= 5.0
+  }
+}
+
 // Looks in each triangle between the middle and an edge.
 fn star_has(middle: Vector, shore: Ring, point: Vector) -> Bool {
   corners = sphere.corners(shore)

@@ -18,7 +18,7 @@
 - A line through a pole that the map stretches into an edge is drawn in two pieces, so it's clipped.
 - A place at such a pole is drawn at its own longitude, or in the middle of that edge if its longitude is outside the frame.
 - A ring encloses the smaller of its two sides, whichever way it runs. It needn't repeat its first corner.
-- An outline's edge along the date line or a pole is taken for a cut in the file, so no coast is drawn there. But if it's all that shows of the outline, with no land beside it, it's drawn.
+- An outline's edge along the date line or a pole is taken for a cut in the file, so no coast is drawn there. That means within 1 m of a pole, or 220 m if the ring goes through all 360° of longitude there. A cut with no land beside it is drawn after all, if nothing else of the outline shows.
 - A segment between opposite points goes by way of the equator, halfway between their longitudes.
 - Longitudes may be from -360 to 360. The Earth is a sphere with a radius of 6,371 km.
 - A region is wide if it's over 1.25 times as wide as it's tall, on the ground. It's near the equator if its middle is within 15° and it's at most 90° tall. A cone isn't used across the equator, or within 5° of a pole.

@@ -177,9 +177,10 @@ fn cuts_in_view(view: View, ring: Ring) -> List<Run> {
   claim all_inside(view.frame, result)
   claim every run in result { is_coast_of(view, ring, run) }
 
+  polar = polar_latitude(ring)
   var runs = List<Run>()
   for i in 1..ring.size {
-    if not is_file_cut(ring[i - 1], ring[i]) { continue }
+    if not is_file_cut(ring[i - 1], ring[i], polar) { continue }
     trail = trail_of(view, [ring[i - 1], ring[i]])
     if stroke.comes_inside(view, trail) { runs.extend(stroke.of_trail(view, trail).runs) }
   }
@@ -218,17 +219,19 @@ fn draw_ring(view: View, ring: Ring, is_hole: Bool) -> Marks {
 fn coasts_of(ring: Ring) -> List<List<Position>> {
   claim result.size > 0 and every coast in result { coast.size >= 2 }
   claim every i in 1..ring.size {
-    is_file_cut(ring[i - 1], ring[i]) or has_edge(result, ring[i - 1], ring[i])
+    is_file_cut(ring[i - 1], ring[i], polar_latitude(ring))
+      or has_edge(result, ring[i - 1], ring[i])
   }
 
+  polar = polar_latitude(ring)
   var coasts = List<List<Position>>(), start = 0
   for end in 1..ring.size + 1 {
     invariant 0 <= start < end and (end <= ring.size or start == ring.size)
     invariant every i in 1..min(start + 1, ring.size) {
-      is_file_cut(ring[i - 1], ring[i]) or has_edge(coasts, ring[i - 1], ring[i])
+      is_file_cut(ring[i - 1], ring[i], polar) or has_edge(coasts, ring[i - 1], ring[i])
     }
 
-    if end < ring.size and not is_file_cut(ring[end - 1], ring[end]) { continue }
+    if end < ring.size and not is_file_cut(ring[end - 1], ring[end], polar) { continue }
     if end - start >= 2 { coasts.push(ring[start..end]) }
     start = end
   }
@@ -246,9 +249,22 @@ spec fn has_edge(lines: [List<Position>], from: Position, to: Position) -> Bool 
   }
 }
 
-// Files put such edges a hair short of 180 and of 90 as often as on them.
-fn is_file_cut(from: Position, to: Position) -> Bool {
-  [from, to].all(end => end.lon.abs().is_near(180.0, 1e-5))
-    or min(from.lat, to.lat) > 89.998
-    or max(from.lat, to.lat) < -89.998
+// In degrees. Files put their cuts this far short of 180 and of 90 as often as on them.
+const hair = 1e-5
+
+// Returns the latitude beyond which the ring's edges run along a pole. A file may close Antarctica
+// up to 220 m short of the pole, but then that edge goes right round, from one side of the file to
+// the other.
+fn polar_latitude(ring: Ring) -> F64 {
+  near_pole = 89.998
+  lons = ring.filter(corner => corner.lat.abs() > near_pole).map(corner => corner.lon)
+  goes_round =
+    lons.min() is some(west) and lons.max() is some(east) and east - west >= 360.0 - 2.0 * hair
+  if goes_round { near_pole } else { 90.0 - hair }
+}
+
+fn is_file_cut(from: Position, to: Position, polar: F64) -> Bool {
+  [from, to].all(end => end.lon.abs().is_near(180.0, hair))
+    or min(from.lat, to.lat) > polar
+    or max(from.lat, to.lat) < -polar
 }

@@ -87,6 +87,16 @@ test "an outline beside the South Pole has all of its edges" {
   }
 }
 
+test "no coast is drawn where a file closes Antarctica, even if that's short of the pole" {
+  pole = each(-90.0, -89.9989)
+  shore = [-180.0, -90.0, 0.0, 90.0, 180.0].map(lon => (lon, -70.0))
+  closure = [180.0, 90.0, 0.0, -90.0, -180.0].map(lon => (lon, pole))
+  antarctica = outline_at(shore + closure)
+  marks = draw(view_of(each("world", "-180,-90,180,-60")), [antarctica])
+  expect marks.fate() == :whole and marks.coasts.size == 1
+  expect draw(view_of("-180,-90,180,-89.99"), [antarctica]).coasts.is_empty()
+}
+
 test "land shows in a corner of the frame, though its only edge there is the file's cut" {
   map = view_of("-174.9,60,-150,70")
   marks = draw(map, [land([(150, 30), (180, 30), (180, 80), (150, 80)])])

@@ -105,7 +105,7 @@ spec fn is_hidden(view: View, corner: Position) -> Bool {
 
 spec fn has_hidden_coast(view: View, ring: Ring) -> Bool {
   any i in 1..ring.size {
-    not is_file_cut(ring[i - 1], ring[i])
+    not is_file_cut(ring[i - 1], ring[i], polar_latitude(ring))
       and (is_hidden(view, ring[i - 1]) or is_hidden(view, ring[i]))
   }
 }

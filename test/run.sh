@@ -26,5 +26,10 @@ python3 -c 'import xml.etree.ElementTree as tree; tree.parse("out")'
 expect_exit 2 "$PROGRAM" missing --keep area
 expect_text err 'no such file or folder'
 
+cp flight.json only_copy.json
+expect_exit 2 "$PROGRAM" - --keep area -o only_copy.json < only_copy.json
+expect_text err 'would overwrite the input'
+cmp flight.json only_copy.json
+
 expect_exit 0 "$PROGRAM" --help
 expect_text out usage

@@ -31,5 +31,19 @@ expect_exit 2 "$PROGRAM" - --keep area -o only_copy.json < only_copy.json
 expect_text err 'would overwrite the input'
 cmp flight.json only_copy.json
 
+# However the input and the output are named, the input survives, and another file is replaced.
+ln -s only_copy.json symbolic.json
+ln only_copy.json hard.json
+names='only_copy.json ./only_copy.json symbolic.json hard.json'
+for input in $names - /dev/stdin; do
+  for output in $names; do
+    expect_exit 2 "$PROGRAM" flight.json "$input" --keep area -o "$output" < only_copy.json
+    cmp flight.json "$output"
+  done
+  echo old > map.svg
+  expect_exit 0 "$PROGRAM" flight.json "$input" --keep area -o map.svg < only_copy.json
+  expect_text map.svg '2 features: 2 drawn whole'
+done
+
 expect_exit 0 "$PROGRAM" --help
 expect_text out usage

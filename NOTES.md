@@ -28,4 +28,4 @@
 - A name that has no room is left off, and the report says how many were. Earlier features get first choice. Only places' names are printed, and the others are tooltips.
 - A name may also be in `NAME`, `Name` or `title`, and Natural Earth's `"featurecla": "Coastline"` marks a coast. A CSV's columns may be `lat` and `lon`, `long` or `lng`.
 - With no land in view, the globe is gray instead of blue.
-- `-o` refuses to overwrite an input.
+- `-o` refuses to overwrite an input, even one that comes by `- < FILE`. It can't tell where a pipe's data came from.

@@ -60,11 +60,22 @@ fn read_features(file: cli.FileOrDash, out: cli.File?) -> List<Feature> {
 }
 
 fn read_source(file: cli.FileOrDash, out: cli.File?) -> List<u8> {
-  if file.path() is some(path) and out is some(named) and io.is_same_file(path, named.path()) {
-    fail Failure.cannot_start("--out would overwrite the input {file.text()}")
+  if file.path() is some(path) {
+    refuse_to_overwrite(file, io.stat(path), out)
+    return io.reader(path).read_all()
   }
 
-  io.reader_or_stdin(file.path()).read_all()
+  // Standard input is a file too, after `< FILE`.
+  redirected = io.open_stdin() else return io.read_stdin()
+  refuse_to_overwrite(file, redirected.stat(), out)
+  redirected.read_all()
+}
+
+fn refuse_to_overwrite(file: cli.FileOrDash, stat: system.Stat?, out: cli.File?) {
+  input = stat else return
+  if out is some(named) and io.stat(named.path()) is some(output) and output.is_same_file(input) {
+    fail Failure.cannot_start("--out would overwrite the input {file.text()}")
+  }
 }
 
 fn report(sheet: Sheet, lists_features: Bool) -> Text {

@@ -24,3 +24,7 @@ test "a bad or missing number is reported with its line and column" {
 
   expect read("name,lat\nA,1") fails csv.RecordError { column: "longitude", .. }
 }
+
+test "a place isn't taken for the headings" {
+  expect read("Paris,48.86,2.35\n") fails csv.RecordError { line: 1, column: "latitude", .. }
+}

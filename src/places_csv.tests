@@ -28,3 +28,15 @@ test "a bad or missing number is reported with its line and column" {
 test "a place isn't taken for the headings" {
   expect read("Paris,48.86,2.35\n") fails csv.RecordError { line: 1, column: "latitude", .. }
 }
+
+test "every row of places is read, or else the file is refused" {
+  good = "name,lat,lon\n"
+  headings = each(good, "", "\n", "name,lat,x\n", "name,y,lon\n")
+  count = each(0..4)
+  found = read(headings + "Suva,-18.125,178.442\n".repeat(count)) catch _ {
+    expect headings != good
+    return
+  }
+
+  expect found == List.filled(count, suva)
+}

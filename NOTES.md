@@ -26,6 +26,6 @@
 - The frame is the smallest rectangle around `--region`, so it may show more at its corners. It's at least 4 cm each way, and the scale is at most 1:2,500.
 - With no `--region`, a lone place gets 5° of surroundings, and no features at all get the world.
 - A name that has no room is left off, and the report says how many were. Earlier features get first choice. Only places' names are printed, and the others are tooltips.
-- A name may also be in `NAME`, `Name` or `title`, and Natural Earth's `"featurecla": "Coastline"` marks a coast. A CSV's columns may be `lat` and `lon`, `long` or `lng`.
+- A name may also be in `NAME`, `Name` or `title`, and Natural Earth's `"featurecla": "Coastline"` marks a coast. A CSV's columns may be `lat` and `lon`, `long` or `lng`. One without those headings is refused, even if it's empty.
 - With no land in view, the globe is gray instead of blue.
 - `-o` refuses to overwrite an input, even one that comes by `- < FILE`. It can't tell where a pipe's data came from.

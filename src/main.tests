@@ -60,6 +60,14 @@ test "--list says what became of each feature, in every file" with scenarios {
   })
 }
 
+test "a name can't send codes to the terminal" with scenarios {
+  with_tool(() => {
+    write_file("towns.csv", "name,lat,lon\n\"Apia\n\u{1B}[8m\",-13.8,-171.8\n")
+    expect run_command("towns.csv -k area --list").stderr.lines()[0]
+      == "1\tdrawn whole\tApia \u{FFFD}[8m"
+  })
+}
+
 test "names that don't fit are reported, and their places still count" with scenarios {
   point = `{"type": "Feature", "properties": {"name": "Twin"}, "geometry": {"type": "Point", "coordinates": [0, 0]}}`
   crowd = `{"type": "FeatureCollection", "features": [` + List.filled(20, point).join(",") + "]}"

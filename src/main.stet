@@ -1,6 +1,7 @@
 // The mapsheet command. Only this file reads or writes anything.
 import cli
 import io
+import printf
 import system
 import ./features { Feature }
 import ./geojson
@@ -82,9 +83,8 @@ fn report(sheet: Sheet, lists_features: Bool) -> Text {
   var lines = List<Text>()
   if lists_features {
     for index, feature in sheet.features {
-      lines.push(
-        "{index + 1}\t{feature.marks.fate().description}\t{feature.name.words().list().join(" ")}"
-      )
+      name = printf.replace_control_chars(feature.name.words().list().join(" "))
+      lines.push("{index + 1}\t{feature.marks.fate().description}\t{name}")
     }
   }
 

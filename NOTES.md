@@ -3,6 +3,9 @@
 ## Open questions
 - Is a shape that the map's own edge cuts in two "whole" or "clipped", if both halves are on the page? It's counted as clipped.
 - Which side of a ring is land, if it exactly halves the globe, as the equator does? It's the side on its left, as GeoJSON asks, so a hemisphere that's written clockwise shades the other one. A fitted map shows both sides.
+- Should a segment from -180 to 180 go right round the world? It takes the shortest way, which has no length. So the equator as two points is a dot, and a band or the world as a four-cornered box has no land, though each counts as whole. It could follow its parallel instead, or be refused.
+- What's meant by a lake that lies outside its shore? It's filled as land, so a belt round the equator that's given as a shore and a hole comes out as the two caps. It could be refused, or the shore could enclose whichever side has the lakes.
+- Should an edge along 0° or 360° be taken for a cut, in a file that counts from 0 to 360? It's drawn as a coast, so such an Antarctica has a line to the pole. But a real edge along Greenwich would then go missing, as one along the date line does.
 - The spec names no input format. The program reads GeoJSON, which is what map sites export, and places from CSV.
 
 ## Rules that must always hold

@@ -1,6 +1,10 @@
 // These tests run the real main on a simulated machine.
 import tasks
 import server/scenarios { CommandResult, read_file, run_command, write_file }
+import ./clip { Point }
+import ./printout { Printout }
+import ./samples
+import ./sphere
 
 const pacific = `
   {"type": "FeatureCollection", "features": [
@@ -87,6 +91,54 @@ test "places can come from a spreadsheet" with scenarios {
     write_file("towns.CSV", "name,lat,lon\nApia,-171.8,-13.8\n")
     expect run_command("towns.CSV -k area")
       == refusal(1, "towns.CSV: latitude: must be -90.0 to 90.0, on line 2")
+  })
+}
+
+// Runs the command on one geometry, and reads back the map that it saves.
+fn saved_map(kind: Str, coordinates: Str, options: Str, reported: Str) -> Printout {
+  write_file("in.geojson", "\{\"type\": \"{kind}\", \"coordinates\": {coordinates}}")
+  run = run_command("in.geojson {options} -o map.svg")
+  expect run.exit_code == 0 and run.stdout == "" and run.stderr.contains(reported)
+  Printout(read_file("map.svg") else panic("expected a map"))
+}
+
+fn Printout.layer(self, id: Str) -> List<List<Point>> {
+  @find(id, "path").flat_map(path => path.runs(is_closed: id == "land"))
+}
+
+const africa = "-20,-35,55,38"
+
+test "the Tropic of Cancer crosses Africa from side to side" with scenarios {
+  with_tool(() => {
+    paper = saved_map("LineString", "[[-180,23.5],[180,23.5]]", "-k area -r {africa}", "1 clipped")
+    map = samples.view_of(africa)
+    [tropic] = paper.layer("routes") else panic("expected one run")
+    expect tropic[0].x == map.frame.low.x and tropic.last()?.x == map.frame.high.x
+    for lon in -20..=55 {
+      expect map.locate(sphere.direction(F64(lon), 23.5)) is some(dot)
+        and samples.distance_to_ink([tropic], dot) <= 5.0
+    }
+  })
+}
+
+test "the Arctic Circle gets a map of the pole, and goes right round it" with scenarios {
+  with_tool(() => {
+    paper = saved_map("LineString", "[[360,66.5],[0,66.5]]", "-k area", "around a pole")
+    expect paper.only("routes", "path").attribute("class") == "whole"
+    [circle] = paper.layer("routes") else panic("expected one run")
+    map = samples.view_for(samples.region_at("-180,66.5,180,90"), :area, :roomy)
+    pole = page.spot_at(map.locate(sphere.direction(0.0, 90.0)) else panic("it's in view"))
+    radius = pole.distance_to(page.spot_at(circle[0]))
+    expect circle.last() == circle[0] and clip.signed_area(circle).abs() > 3.14 * radius * radius
+    expect circle.all(dot => pole.distance_to(page.spot_at(dot)).is_near(radius, 2.0))
+  })
+}
+
+test "a route's step from 180 to -180 doesn't cross Africa" with scenarios {
+  with_tool(() => {
+    crossing = "[[170,10],[180,10],[-180,10],[-170,10]]"
+    paper = saved_map("LineString", crossing, "-k area -r {africa}", "1 out of view")
+    expect paper.layer("routes").is_empty()
   })
 }
 

@@ -3,7 +3,6 @@
 ## Open questions
 - Is a shape that the map's own edge cuts in two "whole" or "clipped", if both halves are on the page? It's counted as clipped.
 - Which side of a ring is land, if it exactly halves the globe, as the equator does? It's the side on its left, as GeoJSON asks, so a hemisphere that's written clockwise shades the other one. A fitted map shows both sides.
-- Should a segment from -180 to 180 go right round the world? It takes the shortest way, which has no length. So the equator as two points is a dot, and a band or the world as a four-cornered box has no land, though each counts as whole. It could follow its parallel instead, or be refused.
 - What's meant by a lake that lies outside its shore? It's filled as land, so a belt round the equator that's given as a shore and a hole comes out as the two caps. It could be refused, or the shore could enclose whichever side has the lakes.
 - Should an edge along 0° or 360° be taken for a cut, in a file that counts from 0 to 360? It's drawn as a coast, so such an Antarctica has a line to the pole. But a real edge along Greenwich would then go missing, as one along the date line does.
 - The spec names no input format. The program reads GeoJSON, which is what map sites export, and places from CSV.
@@ -13,11 +12,13 @@
 2. Asking for true area always gets an equal-area projection, and asking for true shape a conformal one.
 3. Every feature that I give it is counted exactly once: drawn whole, clipped or out of view.
 4. No shape is drawn outside the frame, and nothing from beyond the horizon shows through.
-5. A long segment follows its great circle, and the land is filled where the land is.
+5. A long segment follows its great circle, except under rule 7, and the land is filled where the land is.
 6. The grid's labels, the scale bar and the ellipses tell the truth about the map.
+7. A parallel that's given by its two ends is drawn at its own latitude all the way round, wherever it's in view, on every projection.
 
 ## Other rules
 - One GeoJSON Feature or CSV row is one feature, however many parts it has. If only some parts are in view, it's clipped. One with no geometry is out of view.
+- A parallel starts and ends at its own longitude. So one from 0 to 360 is cut in two by the world map's edge, and is clipped.
 - A line through a pole that the map stretches into an edge is drawn in two pieces, so it's clipped.
 - A place at such a pole is drawn at its own longitude, or in the middle of that edge if its longitude is outside the frame.
 - A ring encloses the smaller of its two sides, whichever way it runs. It needn't repeat its first corner.

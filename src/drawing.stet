@@ -2,14 +2,15 @@
 part drawing_rules
 
 import ./clip { Point, Rect }
-import ./features { Feature, Outline, Ring, Shape }
+import ./features { Feature, Line, Outline, Ring, Shape }
 import ./page { mm }
 import ./seam { Trail }
 import ./sphere { Position }
 import ./stroke { Run, all_inside }
+import ./trace { Course }
 import ./view { View }
 import ./fill
-import ./trace
+import ./parallels
 
 pub table Fate | description: Str {
   whole        | "drawn whole"
@@ -102,14 +103,22 @@ fn draw(view: View, shapes: [Shape]) -> Marks {
   marks
 }
 
+fn course_of(line: Line) -> Course {
+  if parallels.is_parallel(line) { :parallel } else { :great_circle }
+}
+
 // A line's way across the chart, with its segments bent.
-fn trail_of(view: View, line: [Position]) -> Trail {
+fn trail_of(view: View, line: [Position], course: Course = :great_circle) -> Trail {
   claim result.points.size >= line.size
   claim if any corner in line { is_hidden(view, corner) } {
     any point in result.points { stroke.is_out_of_view(view, point) }
   }
 
-  trace.follow(view, sphere.corners(line), :great_circle)
+  if course == :parallel and line is [from, to] {
+    trace.follow(view, parallels.once_round(from, to), :parallel)
+  } else {
+    trace.follow(view, sphere.corners(line), :great_circle)
+  }
 }
 
 fn draw_shape(view: View, shape: Shape) -> Marks {
@@ -124,11 +133,11 @@ fn draw_shape(view: View, shape: Shape) -> Marks {
       places: if view.locate(position.vector()) is some(point) { [point] } else { [] },
     }
     :route(line) => {
-      ink = stroke.of_trail(view, trail_of(view, line))
+      ink = stroke.of_trail(view, trail_of(view, line, course_of(line)))
       Marks { routes: ink.runs, is_cut: ink.is_cut }
     }
     :coast(line) => {
-      ink = stroke.of_trail(view, trail_of(view, line))
+      ink = stroke.of_trail(view, trail_of(view, line, course_of(line)))
       Marks { coasts: ink.runs, is_cut: ink.is_cut }
     }
     :outline(outline) => draw_outline(view, outline)
@@ -200,7 +209,8 @@ fn draw_ring(view: View, ring: Ring, is_hole: Bool) -> Marks {
   var marks = Marks { land: filled.rings, is_cut: filled.is_cut }
   coasts = coasts_of(ring)
   for i, coast in coasts {
-    invariant marks.is_cut == (is_fill_cut or any j in 0..i { not is_whole_line(view, coasts[j]) })
+    invariant marks.is_cut
+      == (is_fill_cut or any j in 0..i { not is_whole_line(view, coasts[j], :great_circle) })
     invariant marks.is_cut or marks.coasts.size == i
     invariant marks.is_cut or every j in 0..i {
       every corner in coasts[j] { not is_hidden(view, corner) }

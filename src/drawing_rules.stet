@@ -9,20 +9,22 @@ pub spec fn fits(frame: Rect, marks: Marks) -> Bool {
     and every point in marks.places { frame.has(point) }
 }
 
-spec fn is_ink_of(view: View, line: [Position], run: [Point]) -> Bool {
-  trail_of(view, line) returns _ and stroke.has_no_streak(view, trail_of(view, line), run)
+spec fn is_ink_of(view: View, line: [Position], course: Course, run: [Point]) -> Bool {
+  trail_of(view, line, course) returns _
+    and stroke.has_no_streak(view, trail_of(view, line, course), run)
 }
 
 spec fn is_coast_of(view: View, ring: Ring, run: [Point]) -> Bool {
   opaque
-  (coasts_of(ring) returns _ and any coast in coasts_of(ring) { is_ink_of(view, coast, run) })
-    or any i in 1..ring.size { is_ink_of(view, [ring[i - 1], ring[i]], run) }
+  (coasts_of(ring) returns _
+      and any coast in coasts_of(ring) { is_ink_of(view, coast, :great_circle, run) })
+    or any i in 1..ring.size { is_ink_of(view, [ring[i - 1], ring[i]], :great_circle, run) }
 }
 
 spec fn is_line_of(view: View, shape: Shape, run: [Point]) -> Bool {
   match shape {
     :place(_) => false
-    :route(line) | :coast(line) => is_ink_of(view, line, run)
+    :route(line) | :coast(line) => is_ink_of(view, line, course_of(line), run)
     :outline(outline) => is_coast_of(view, outline.shore, run)
       or any hole in outline.holes { is_coast_of(view, hole, run) }
   }
@@ -60,15 +62,15 @@ pub spec fn has_no_streak(view: View, shapes: [Shape], marks: Marks) -> Bool {
     and are_land_of(view, shapes, marks.land)
 }
 
-spec fn has_runs(view: View, line: [Position], count: Int) -> Bool {
-  trail_of(view, line) returns _
-    and stroke.of_trail(view, trail_of(view, line)) returns _
-    and stroke.of_trail(view, trail_of(view, line)).runs.size == count
+spec fn has_runs(view: View, line: [Position], course: Course, count: Int) -> Bool {
+  trail_of(view, line, course) returns _
+    and stroke.of_trail(view, trail_of(view, line, course)) returns _
+    and stroke.of_trail(view, trail_of(view, line, course)).runs.size == count
 }
 
-spec fn is_whole_line(view: View, line: [Position]) -> Bool {
+spec fn is_whole_line(view: View, line: [Position], course: Course) -> Bool {
   opaque
-  has_runs(view, line, 1) and stroke.stays_in_view(view, trail_of(view, line))
+  has_runs(view, line, course, 1) and stroke.stays_in_view(view, trail_of(view, line, course))
 }
 
 spec fn is_whole_ring(view: View, ring: Ring, is_hole: Bool) -> Bool {
@@ -76,7 +78,7 @@ spec fn is_whole_ring(view: View, ring: Ring, is_hole: Bool) -> Bool {
   trail_of(view, ring) returns _
     and fill.stays_in_view(view, trail_of(view, ring), is_hole)
     and coasts_of(ring) returns _
-    and every coast in coasts_of(ring) { is_whole_line(view, coast) }
+    and every coast in coasts_of(ring) { is_whole_line(view, coast, :great_circle) }
 }
 
 // Rule 3: a shape is whole if all of it is in view, and each of its lines is in one piece.
@@ -84,7 +86,7 @@ spec fn is_whole(view: View, shape: Shape) -> Bool {
   opaque
   match shape {
     :place(position) => is_located(view, position)
-    :route(line) | :coast(line) => is_whole_line(view, line)
+    :route(line) | :coast(line) => is_whole_line(view, line, course_of(line))
     :outline(outline) => is_whole_ring(view, outline.shore, false)
       and every hole in outline.holes { is_whole_ring(view, hole, true) }
   }
@@ -126,7 +128,7 @@ spec fn leaves_no_mark(view: View, shape: Shape) -> Bool {
   opaque
   match shape {
     :place(position) => not is_located(view, position)
-    :route(line) | :coast(line) => has_runs(view, line, 0)
+    :route(line) | :coast(line) => has_runs(view, line, course_of(line), 0)
     :outline(outline) =>
       draw_outline(view, outline) returns _ and draw_outline(view, outline).is_blank()
   }

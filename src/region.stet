@@ -1,6 +1,7 @@
 // The part of the world that the map has to show.
 import math { pi }
-import ./features { Feature, Ring }
+import ./features { Feature, Line, Ring }
+import ./parallels
 import ./sphere { Latitude, Longitude, Position, Vector }
 
 // It runs `width` degrees east from `west`, across the date line if need be.
@@ -39,7 +40,7 @@ pub fn around(features: [Feature]) -> Region {
     for shape in feature.shapes {
       match shape {
         :place(position) => extent.add_path([position])
-        :route(line) | :coast(line) => extent.add_path(line)
+        :route(line) | :coast(line) => extent.add_line(line)
         :outline(outline) => extent.add_outline(outline.shore)
       }
     }
@@ -68,6 +69,15 @@ data Extent { spans: List<Span> = [], south: F64 = 90.0, north: F64 = -90.0 }
 fn Extent.add_latitude(edit self, lat: F64) {
   @south = min(@south, lat)
   @north = max(@north, lat)
+}
+
+fn Extent.add_parallel(edit self, lat: F64) {
+  @add_latitude(lat)
+  @spans.push(Span { west: -180.0, east: 180.0 })
+}
+
+fn Extent.add_line(edit self, line: Line) {
+  if parallels.is_parallel(line) { @add_parallel(line[0].lat) } else { @add_path(line) }
 }
 
 fn Extent.add_path(edit self, path: [Position]) {
@@ -117,8 +127,7 @@ fn Extent.add_outline(edit self, shore: Ring) {
   for (pole, nearest) in [(-90.0, coast.south), (90.0, coast.north)] {
     share = share_away_from(pole, corners)
     if share.is_near(0.5, 1e-7) or (share > 0.5 and not nearest.is_near(pole, 1e-9)) {
-      @add_latitude(pole)
-      @spans.push(Span { west: -180.0, east: 180.0 })
+      @add_parallel(pole)
     }
   }
 }

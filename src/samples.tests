@@ -117,8 +117,14 @@ pub fn along(from: Vector, to: Vector, fraction: F64) -> Vector {
     .plus(to, (fraction * arc).sin() / arc.sin())
 }
 
-// A shape's corners, and points all along the great circles between them.
+// A shape's corners, and points all along the great circles or the parallel between them.
 pub fn points_along(shape: Shape) -> List<Vector> {
+  if shape is :route([from, to]) | :coast([from, to])
+      and from.lat == to.lat
+      and (to.lon - from.lon).abs() == 360.0 {
+    return List.filled_by(73, i => sphere.direction(from.lon + 5.0 * F64(i), from.lat))
+  }
+
   corners = match shape {
     :place(position) => sphere.corners([position])
     :route(line) | :coast(line) => sphere.corners(line)

@@ -106,6 +106,12 @@ fn Printout.layer(self, id: Str) -> List<List<Point>> {
   @find(id, "path").flat_map(path => path.runs(is_closed: id == "land"))
 }
 
+fn Printout.share_of_land(self) -> F64 {
+  frame = @only("frame", "rect")
+  area = @layer("land").map(ring => clip.signed_area(ring)).sum().abs()
+  area / (frame.number("width") * frame.number("height"))
+}
+
 const africa = "-20,-35,55,38"
 
 test "the Tropic of Cancer crosses Africa from side to side" with scenarios {
@@ -139,6 +145,33 @@ test "a route's step from 180 to -180 doesn't cross Africa" with scenarios {
     crossing = "[[170,10],[180,10],[-180,10],[-170,10]]"
     paper = saved_map("LineString", crossing, "-k area -r {africa}", "1 out of view")
     expect paper.layer("routes").is_empty()
+  })
+}
+
+test "the tropics are a band of land across the world, with two coasts" with scenarios {
+  with_tool(() => {
+    tropics = "[[[-180,-23.5],[180,-23.5],[180,23.5],[-180,23.5]]]"
+    paper = saved_map("Polygon", tropics, "-k area -r world", "1 drawn whole")
+    expect paper.share_of_land().is_near(23.5.to_radians().sin(), 0.001)
+    expect paper.layer("coasts").size == 2
+    for coast in paper.layer("coasts") { expect coast.all(dot => dot.y == coast[0].y) }
+  })
+}
+
+test "a band of over half the globe fills a map that's inside it" with scenarios {
+  with_tool(() => {
+    band = "[[[-180,-60],[-180,60],[180,60],[180,-60],[-180,-60]]]"
+    paper = saved_map("Polygon", band, "-k shape -r 0,-10,20,10", "1 clipped")
+    expect paper.share_of_land() == 1.0 and paper.layer("coasts").is_empty()
+  })
+}
+
+test "a lake in the world's box stays water" with scenarios {
+  with_tool(() => {
+    world = "[[-180,-90],[180,-90],[180,90],[-180,90],[-180,-90]]"
+    lake = "[[-30,-30],[30,-30],[30,30],[-30,30],[-30,-30]]"
+    paper = saved_map("Polygon", "[{world},{lake}]", "-k area -r -5,-5,5,5", "1 out of view")
+    expect paper.layer("land").is_empty()
   })
 }
 

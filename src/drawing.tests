@@ -72,9 +72,7 @@ test "no coast is drawn where a file has cut its land along the date line" {
 }
 
 fn outline_at(degrees: [(F64, F64)]) -> Shape {
-  shore = features.ring_through(degrees.map(((lon, lat)) => Position { lon, lat }))
-    else panic("a sample ring has three corners")
-  :outline(Outline { shore })
+  :outline(Outline { shore: samples.ring_at(degrees) })
 }
 
 test "an outline beside the South Pole has all of its edges" {

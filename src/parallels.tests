@@ -1,13 +1,14 @@
 import random
 import ./drawing { Marks }
-import ./features { Shape }
+import ./features { Outline, Ring, Shape }
 import ./projection { Keep }
-import ./samples { any_position, any_region, distance_to_ink, feature, view_for, view_of }
+import ./samples { any_position, any_region, distance_to_ink, feature, ring_at, view_for, view_of }
 import ./sphere { Position }
 import ./view { Framing, View }
 import ./region
 import ./clip
 import ./page
+import ./fill
 
 fn marks_of(map: View, shapes: [Shape]) -> Marks {
   drawing.draw_all(map, [feature(shapes)])[0].marks
@@ -101,4 +102,131 @@ test "no other line goes round the world, however like a parallel it is" {
   for run in marks.routes + marks.coasts {
     expect run.all(dot => (dot.x - run[0].x).abs() <= page.mm)
   }
+}
+
+// It starts from any corner, and runs either way.
+fn any_box(edit rng: random.Rng, ends: (F64, F64), south: F64, north: F64) -> Ring {
+  var corners = [(ends.0, south), (ends.1, south), (ends.1, north), (ends.0, north)]
+  if rng.below(2) == 0 { corners.reverse() }
+  start = rng.below(4)
+  ring_at(corners[start..] + corners[..start])
+}
+
+fn any_latitudes(edit rng: random.Rng, map: View) -> (F64, F64)? {
+  (one, other) = (any_latitude(edit rng, map), any_latitude(edit rng, map))
+  south = if rng.below(4) == 0 { -90.0 } else { min(one, other) }
+  north = if rng.below(4) == 0 { 90.0 } else { max(one, other) }
+  if south < north { (south, north) } else { none }
+}
+
+// Also checks that the count agrees with what's in view.
+fn expect_land(edit rng: random.Rng, map: View, marks: Marks, is_land: fn(Position) -> Bool) {
+  edges = marks.coasts + fill.globe(map).rings.map(rim => rim + [rim[0]])
+  for i in 0..100 {
+    place = any_position(edit rng, if i % 4 == 0 { region.world } else { map.region })
+    dot = map.locate(place.vector()) else {
+      expect marks.fate() != :whole or not is_land(place)
+      continue
+    }
+
+    if distance_to_ink(edges, dot) <= 5.0 { continue }
+    expect samples.winding(marks.land, dot) == if is_land(place) { 1 } else { 0 }
+    expect (marks.fate() == :out_of_view) == (marks.coasts.is_empty() and not is_land(place))
+  }
+}
+
+test "any band, as a shore or a lake, lies just between its parallels, which are its coasts" (
+  seed: u32,
+  keep: Keep,
+  framing: Framing,
+  is_lake: Bool,
+) {
+  var rng = random.new(seed)
+  map = view_for(samples.any_neighborhood(edit rng), keep, framing)
+  (south, north) = any_latitudes(edit rng, map) else return
+  ends = any_ends(edit rng)
+  box = any_box(edit rng, ends, south, north)
+  world = any_box(edit rng, (-180.0, 180.0), -90.0, 90.0)
+  outline = if is_lake { Outline { shore: world, holes: [box] } } else { Outline { shore: box } }
+  marks = marks_of(map, [:outline(outline)])
+  expect_land(edit rng, map, marks, place => (south <= place.lat <= north) != is_lake)
+
+  lats = [south, north].filter(lat => lat.abs() < 90.0)
+  for lat in lats { expect_ink_along(map, marks.coasts, lat) }
+  lines = marks_of(map, lats.map(lat => Shape.coast(spelled_out(ends.0, ends.1, lat, 1)))).coasts
+  for run in marks.coasts { expect run.all(dot => distance_to_ink(lines, dot) <= 5.0) }
+}
+
+// An azimuthal map's middle has no longitude on the chart, and nor has the point opposite.
+test "a band is filled though its side or its corner is at the map's middle, seam or horizon" {
+  var rng = random.new(0)
+  edges = each("-20,10,20,50", "-90,-90,90,90", "-180,0,180,90", "-180,-90,180,-20", "-60,20,60,50")
+  map = view_of(edges, each(Keep.all))
+  west = each(-180.0, -90.0, 0.0)
+  lats = [-90.0, -30.0, 0.0, 30.0, 90.0]
+  for i, north in lats {
+    for south in lats[..i] {
+      shore = any_box(edit rng, (west, west + 360.0), south, north)
+      marks = marks_of(map, [:outline(Outline { shore })])
+      expect_land(edit rng, map, marks, place => south <= place.lat <= north)
+    }
+  }
+}
+
+test "any lake in a band stays water" (seed: u32, keep: Keep, framing: Framing) {
+  var rng = random.new(seed)
+  map = view_for(any_region(edit rng), keep, framing)
+  (south, north) = any_latitudes(edit rng, map) else return
+  middle = sphere.direction(map.region.middle_lon(), (south + north) / 2.0)
+  [a, b, c] = [250.0, 130.0, 10.0].map(
+    bearing => samples.walk(middle, bearing, 0.4 * (north - south))
+  ) else panic("three")
+  lake = ring_at([a, b, c].map(corner => (corner.lon(), corner.lat())))
+  ends = any_ends(edit rng)
+  shore = any_box(edit rng, ends, south, north)
+  expect_land(edit rng, map, marks_of(map, [:outline(Outline { shore, holes: [lake] })]), place => {
+    is_wet = [a.cross(b), b.cross(c), c.cross(a)].all(axis => axis.dot(place.vector()) > 0.0)
+    south <= place.lat <= north and not is_wet
+  })
+}
+
+test "a fitted map shows all of any band, and so does the world" (seed: u32, keep: Keep) {
+  var rng = random.new(seed)
+  near = view_for(samples.any_neighborhood(edit rng), keep)
+  (south, north) = any_latitudes(edit rng, near) else return
+  band = Shape.outline(Outline { shore: any_box(edit rng, (-180.0, 180.0), south, north) })
+  expect marks_of(view_of("world"), [band]).fate() == :whole
+
+  fitted = region.around([feature([band])])
+  expect fitted == region.Region { west: -180.0, width: 360.0, south, north }
+  map = view_for(fitted, keep, :roomy)
+  is_off_mercator = map.projection.method == :mercator and max(-south, north) > 85.0
+  expect marks_of(map, [band]).fate() == if is_off_mercator { :clipped } else { :whole }
+}
+
+test "a band is counted as other outlines are" {
+  var rng = random.new(0)
+  tropics = Shape.outline(Outline { shore: any_box(edit rng, (0.0, 360.0), -23.5, 23.5) })
+  fates = ["0,-30,360,30", "world", "-20,-35,55,38", "-10,35,40,70", "-180,0,180,90"].map(
+    edges => marks_of(view_of(edges), [tropics]).fate()
+  )
+  expect fates == [:whole, :clipped, :clipped, :out_of_view, :clipped]
+}
+
+test "no other ring goes round the world, however like a band it is" {
+  degrees: List<(F64, F64)> = each(
+    [(-180.0, -20.0), (180.0, 20.0), (180.0, -20.0), (-180.0, 20.0)],
+    [(-180.0, -20.0), (180.0, -20.0), (-180.0, 20.0), (180.0, 20.0)],
+    [(-180.0, -20.0), (180.0, -20.0), (180.0, 20.0), (-180.0, 20.001)],
+    [(-180.0, -20.0), (179.999, -20.0), (179.999, 20.0), (-180.0, 20.0)],
+    [(-180.0, -20.0), (180.0, -20.0), (181.0, 20.0), (-179.0, 20.0)],
+    [(-180.0, -20.0), (180.0, -20.0), (180.0, 20.0), (-180.0, 20.0), (-180.0, 0.0)],
+    [(-180.0, 20.0), (180.0, 20.0), (180.0, 20.0), (-180.0, 20.0), (-180.0, 20.0)],
+    [(-180.0, -20.0), (180.0, -20.0), (180.0, 20.0), (180.0, -20.0)],
+    [(-180.0, -20.0), (180.0, -20.0), (180.0, 20.0)],
+  )
+  start = each(0..3)
+  shore = ring_at(degrees[start..] + degrees[..start])
+  marks = marks_of(view_of("-20,-35,55,38"), [:outline(Outline { shore })])
+  expect marks.fate() == :out_of_view
 }

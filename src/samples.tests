@@ -18,6 +18,11 @@ pub fn ring(degrees: [(Int, Int)]) -> Ring {
   features.ring_through(path(degrees)) else panic("a sample ring has three corners")
 }
 
+pub fn ring_at(degrees: [(F64, F64)]) -> Ring {
+  features.ring_through(degrees.map(((lon, lat)) => Position { lon, lat }))
+    else panic("a sample ring has three corners")
+}
+
 pub fn place(lon: Int, lat: Int) -> Shape { :place(path([(lon, lat)])[0]) }
 pub fn route(degrees: [(Int, Int)]) -> Shape { :route(path(degrees)) }
 pub fn land(degrees: [(Int, Int)]) -> Shape { :outline(Outline { shore: ring(degrees) }) }

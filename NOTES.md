@@ -14,15 +14,15 @@
 4. No shape is drawn outside the frame, and nothing from beyond the horizon shows through.
 5. A long segment follows its great circle, except under rule 7, and the land is filled where the land is.
 6. The grid's labels, the scale bar and the ellipses tell the truth about the map.
-7. A parallel that's given by its two ends is drawn at its own latitude all the way round, wherever it's in view, on every projection.
+7. A parallel that's given by its two ends, or a band by its four corners, is drawn at its own latitudes all the way round, wherever it's in view, on every projection.
 
 ## Other rules
 - One GeoJSON Feature or CSV row is one feature, however many parts it has. If only some parts are in view, it's clipped. One with no geometry is out of view.
-- A parallel starts and ends at its own longitude. So one from 0 to 360 is cut in two by the world map's edge, and is clipped.
+- A parallel or a band starts and ends at its own longitude. So one from 0 to 360 is cut in two by the world map's edge, and is clipped.
 - A line through a pole that the map stretches into an edge is drawn in two pieces, so it's clipped.
 - A place at such a pole is drawn at its own longitude, or in the middle of that edge if its longitude is outside the frame.
-- A ring encloses the smaller of its two sides, whichever way it runs. It needn't repeat its first corner.
-- An outline's edge along the date line or a pole is taken for a cut in the file, so no coast is drawn there. That means within 1 m of a pole, or 220 m if the ring goes through all 360° of longitude there. A cut with no land beside it is drawn after all, if nothing else of the outline shows.
+- Any ring but a band encloses the smaller of its two sides, whichever way it runs. It needn't repeat its first corner.
+- Except in a band, an outline's edge along the date line or a pole is taken for a cut in the file, so no coast is drawn there. That means within 1 m of a pole, or 220 m if the ring goes through all 360° of longitude there. A cut with no land beside it is drawn after all, if nothing else of the outline shows.
 - A segment between opposite points goes by way of the equator, halfway between their longitudes.
 - Longitudes may be from -360 to 360. The Earth is a sphere with a radius of 6,371 km.
 - A region is wide if it's over 1.25 times as wide as it's tall, on the ground. It's near the equator if its middle is within 15° and it's at most 90° tall. A cone isn't used across the equator, or within 5° of a pole.

@@ -104,7 +104,7 @@ fn draw(view: View, shapes: [Shape]) -> Marks {
 }
 
 fn course_of(line: Line) -> Course {
-  if parallels.is_parallel(line) { :parallel } else { :great_circle }
+  if parallels.is_parallel(line) { :grid_line } else { :great_circle }
 }
 
 // A line's way across the chart, with its segments bent.
@@ -114,8 +114,8 @@ fn trail_of(view: View, line: [Position], course: Course = :great_circle) -> Tra
     any point in result.points { stroke.is_out_of_view(view, point) }
   }
 
-  if course == :parallel and line is [from, to] {
-    trace.follow(view, parallels.once_round(from, to), :parallel)
+  if course == :grid_line and line is [from, to] {
+    trace.follow(view, parallels.once_round(from, to), :grid_line)
   } else {
     trace.follow(view, sphere.corners(line), :great_circle)
   }
@@ -159,7 +159,7 @@ fn draw_outline(view: View, outline: Outline) -> Marks {
       == (not is_whole_ring(view, outline.shore, false)
         or any j in 0..i { not is_whole_ring(view, outline.holes[j], true) })
     invariant marks.is_cut
-      or (not marks.coasts.is_empty()
+      or (not marks.is_blank()
         and not has_hidden_coast(view, outline.shore)
         and every j in 0..i { not has_hidden_coast(view, outline.holes[j]) })
     invariant marks.routes.is_empty()
@@ -168,7 +168,7 @@ fn draw_outline(view: View, outline: Outline) -> Marks {
     marks.add(part)
   }
 
-  if not marks.coasts.is_empty() { return marks }
+  if not marks.is_cut or not marks.coasts.is_empty() { return marks }
   var cuts = cuts_in_view(view, outline.shore)
   for hole in outline.holes { cuts.extend(cuts_in_view(view, hole)) }
   area = marks.land.map(ring => clip.signed_area(ring)).sum().abs()
@@ -186,6 +186,7 @@ fn cuts_in_view(view: View, ring: Ring) -> List<Run> {
   claim all_inside(view.frame, result)
   claim every run in result { is_coast_of(view, ring, run) }
 
+  if is_band(ring) { return [] }
   polar = polar_latitude(ring)
   var runs = List<Run>()
   for i in 1..ring.size {
@@ -202,37 +203,62 @@ fn draw_ring(view: View, ring: Ring, is_hole: Bool) -> Marks {
   claim every patch in result.land { is_fill_of(view, ring, patch) }
   claim every run in result.coasts { is_coast_of(view, ring, run) }
   claim result.is_cut == not is_whole_ring(view, ring, is_hole)
-  claim if result.coasts.is_empty() or has_hidden_coast(view, ring) { result.is_cut }
+  claim if result.is_blank() or has_hidden_coast(view, ring) { result.is_cut }
 
-  filled = fill.inside(view, trail_of(view, ring), is_hole)
+  filled = fill_of(view, ring, is_hole)
   spec is_fill_cut = filled.is_cut
   var marks = Marks { land: filled.rings, is_cut: filled.is_cut }
   coasts = coasts_of(ring)
   for i, coast in coasts {
     invariant marks.is_cut
-      == (is_fill_cut or any j in 0..i { not is_whole_line(view, coasts[j], :great_circle) })
+      == (is_fill_cut or any j in 0..i { not is_whole_line(view, coasts[j], coast_course(ring)) })
     invariant marks.is_cut or marks.coasts.size == i
     invariant marks.is_cut or every j in 0..i {
       every corner in coasts[j] { not is_hidden(view, corner) }
     }
 
-    ink = stroke.of_trail(view, trail_of(view, coast))
+    ink = stroke.of_trail(view, trail_of(view, coast, coast_course(ring)))
     marks.coasts.extend(ink.runs)
     if ink.is_cut { marks.is_cut = true }
   }
 
+  if marks.is_blank() { marks.is_cut = true }
   marks
+}
+
+fn is_band(ring: Ring) -> Bool { parallels.band_of(ring) is not none }
+
+fn coast_course(ring: Ring) -> Course {
+  if is_band(ring) { :grid_line } else { :great_circle }
+}
+
+fn aim_of(ring: Ring) -> F64 { parallels.band_of(ring)?.area() else fill.smaller_side }
+
+// A ring's way across the chart, with its coasts and its cuts alike.
+fn border_of(view: View, ring: Ring) -> Trail {
+  band = parallels.band_of(ring) else return trail_of(view, ring)
+  trace.follow(view, band.border(), :grid_line)
+}
+
+fn fill_of(view: View, ring: Ring, is_hole: Bool) -> fill.Patch {
+  fill.inside(view, border_of(view, ring), aim_of(ring), is_hole)
 }
 
 // Returns the stretches of a ring that are real coast. Map files cut their land open along the date
 // line, and close Antarctica along the pole, and those edges would show as lines across the land.
 fn coasts_of(ring: Ring) -> List<List<Position>> {
-  claim result.size > 0 and every coast in result { coast.size >= 2 }
-  claim every i in 1..ring.size {
+  claim every coast in result { coast.size >= 2 }
+  claim is_band(ring) or result.size > 0
+  claim if is_band(ring) {
+    every corner in ring[..4] { corner.lat.abs() == 90.0 or has_corner(result, corner) }
+  }
+
+  claim is_band(ring) or every i in 1..ring.size {
     is_file_cut(ring[i - 1], ring[i], polar_latitude(ring))
       or has_edge(result, ring[i - 1], ring[i])
   }
 
+  if parallels.band_of(ring) is some(band) { return band.coasts() }
   polar = polar_latitude(ring)
   var coasts = List<List<Position>>(), start = 0
   for end in 1..ring.size + 1 {
@@ -247,6 +273,12 @@ fn coasts_of(ring: Ring) -> List<List<Position>> {
   }
 
   if coasts.is_empty() { [ring] } else { coasts }
+}
+
+spec fn has_corner(lines: [List<Position>], corner: Position) -> Bool {
+  any line in lines {
+    any position in line { identical(position, corner) }
+  }
 }
 
 spec fn is_edge_at(line: [Position], i: Int, from: Position, to: Position) -> Bool {

@@ -17,7 +17,7 @@ spec fn is_ink_of(view: View, line: [Position], course: Course, run: [Point]) ->
 spec fn is_coast_of(view: View, ring: Ring, run: [Point]) -> Bool {
   opaque
   (coasts_of(ring) returns _
-      and any coast in coasts_of(ring) { is_ink_of(view, coast, :great_circle, run) })
+      and any coast in coasts_of(ring) { is_ink_of(view, coast, coast_course(ring), run) })
     or any i in 1..ring.size { is_ink_of(view, [ring[i - 1], ring[i]], :great_circle, run) }
 }
 
@@ -32,7 +32,7 @@ spec fn is_line_of(view: View, shape: Shape, run: [Point]) -> Bool {
 
 spec fn is_fill_of(view: View, ring: Ring, patch: [Point]) -> Bool {
   opaque
-  trail_of(view, ring) returns _ and fill.has_no_streak(view, trail_of(view, ring), patch)
+  border_of(view, ring) returns _ and fill.has_no_streak(view, border_of(view, ring), patch)
 }
 
 spec fn is_land_of(view: View, shape: Shape, patch: [Point]) -> Bool {
@@ -75,10 +75,12 @@ spec fn is_whole_line(view: View, line: [Position], course: Course) -> Bool {
 
 spec fn is_whole_ring(view: View, ring: Ring, is_hole: Bool) -> Bool {
   opaque
-  trail_of(view, ring) returns _
-    and fill.stays_in_view(view, trail_of(view, ring), is_hole)
+  border_of(view, ring) returns _
+    and fill.stays_in_view(view, border_of(view, ring), aim_of(ring), is_hole)
     and coasts_of(ring) returns _
-    and every coast in coasts_of(ring) { is_whole_line(view, coast, :great_circle) }
+    and every coast in coasts_of(ring) { is_whole_line(view, coast, coast_course(ring)) }
+    and (coasts_of(ring).size > 0
+      or (fill_of(view, ring, is_hole) returns _ and fill_of(view, ring, is_hole).rings.size > 0))
 }
 
 // Rule 3: a shape is whole if all of it is in view, and each of its lines is in one piece.
@@ -106,6 +108,10 @@ spec fn is_hidden(view: View, corner: Position) -> Bool {
 }
 
 spec fn has_hidden_coast(view: View, ring: Ring) -> Bool {
+  if is_band(ring) {
+    return any corner in ring[..4] { corner.lat.abs() < 90.0 and is_hidden(view, corner) }
+  }
+
   any i in 1..ring.size {
     not is_file_cut(ring[i - 1], ring[i], polar_latitude(ring))
       and (is_hidden(view, ring[i - 1]) or is_hidden(view, ring[i]))

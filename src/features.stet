@@ -4,7 +4,7 @@ import ./sphere { Position }
 pub type Line = List<Position> where it.size >= 2
 
 // A closed line, which encloses the smaller of its two sides, whichever way it runs. If they're
-// equal, it encloses the one on its left.
+// equal, it encloses the one on its left. The exception is a band, in parallels.stet.
 pub type Ring = List<Position> where it.size >= 4 and it[0] == it[it.size - 1]
 
 pub data Outline { shore: Ring, holes: List<Ring> = [] }

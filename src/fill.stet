@@ -17,30 +17,32 @@ pub data Patch {
 // The area of a sphere of radius 1.
 const globe_area = 4.0 * pi
 
-// Returns an area's size, less a little if it's counterclockwise. So a ring that halves the globe
-// encloses its left side, however each map rounds it.
-fn size_of(area: F64) -> F64 { (area - 1e-7).abs() }
+// The area to aim for, to fill a ring's smaller side. It's a little over 0, so that a ring that
+// halves the globe encloses its left side, however each map rounds it.
+pub const smaller_side = 1e-7
 
-// Fills the smaller side of a trail that ends where it began, or its left if neither is smaller.
-pub fn inside(view: View, trail: Trail, is_hole: Bool = false) -> Patch {
+// Fills one side of a trail that ends where it began: the one whose area is nearer to `aim`, if the
+// area on its right is counted as negative.
+pub fn inside(view: View, trail: Trail, aim: F64, is_hole: Bool) -> Patch {
   claim all_inside(view.frame, result.rings)
   claim every ring in result.rings { has_no_streak(view, trail, ring) }
-  claim result.is_cut == not stays_in_view(view, trail, is_hole)
+  claim result.is_cut == not stays_in_view(view, trail, aim, is_hole)
 
-  on_page(view, on_chart(trail, is_hole))
+  on_page(view, on_chart(trail, aim, is_hole))
 }
 
-fn on_chart(trail: Trail, is_hole: Bool) -> List<List<Point>> {
+fn on_chart(trail: Trail, aim: F64, is_hole: Bool) -> List<List<Point>> {
   claim every ring in result { keeps_to(trail, ring) }
 
-  (ring, area) = closed_on_chart(trail)
+  (ring, area) = closed_on_chart(trail, aim)
   var rings: List<List<Point>> = [ring]
   var enclosed = area
 
   // No ring on the chart can enclose both poles, so such land is the globe less what it encloses.
-  if size_of(area) > globe_area / 2.0 {
-    rings.push(if area > 0.0 { whole_chart().reversed() } else { whole_chart() })
-    enclosed -= globe_area.copysign(area)
+  excess = area - aim
+  if excess.abs() > globe_area / 2.0 {
+    rings.push(if excess > 0.0 { whole_chart().reversed() } else { whole_chart() })
+    enclosed -= globe_area.copysign(excess)
   }
 
   if (enclosed < 0.0) != is_hole {
@@ -68,8 +70,9 @@ fn whole_chart() -> List<Point> {
 }
 
 // A ring that goes round the chart's axis ends a turn from where it began. This closes it by way of
-// the pole that gives the smaller area, and returns that too, positive if it's counterclockwise.
-fn closed_on_chart(trail: Trail) -> (List<Point>, F64) {
+// the pole that gives the area nearer to `aim`, and returns that too, positive if it's
+// counterclockwise.
+fn closed_on_chart(trail: Trail, aim: F64) -> (List<Point>, F64) {
   claim keeps_to(trail, result.0)
 
   var ring = trail.points
@@ -80,7 +83,7 @@ fn closed_on_chart(trail: Trail) -> (List<Point>, F64) {
   if first == last { return (ring, to_north) }
 
   to_south = to_north - globe_area * F64((last.x - first.x) / turn)
-  (pole, area) = if size_of(to_north) <= size_of(to_south) {
+  (pole, area) = if (to_north - aim).abs() <= (to_south - aim).abs() {
     (90 * degree, to_north)
   } else {
     (-90 * degree, to_south)

@@ -6,7 +6,7 @@ import ./sphere { Vector, direction }
 import ./view { Framing }
 
 fn patch_of(map: View, corners: [Vector], is_hole: Bool = false) -> Patch {
-  inside(map, trace.follow(map, corners, :great_circle), is_hole)
+  inside(map, trace.follow(map, corners, :great_circle), smaller_side, is_hole)
 }
 
 fn filled(map: View, degrees: [(Int, Int)]) -> Patch {

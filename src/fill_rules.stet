@@ -48,8 +48,10 @@ spec fn fits_map(view: View, ring: [Point]) -> Bool {
 }
 
 // Returns true if the land is one ring, and none of it is over the map's rim or outside the frame.
-pub spec fn stays_in_view(view: View, trail: Trail, is_hole: Bool) -> Bool {
-  on_chart(trail, is_hole) returns _ and on_chart(trail, is_hole) is [ring] and fits_map(view, ring)
+pub spec fn stays_in_view(view: View, trail: Trail, aim: F64, is_hole: Bool) -> Bool {
+  on_chart(trail, aim, is_hole) returns _
+    and on_chart(trail, aim, is_hole) is [ring]
+    and fits_map(view, ring)
 }
 
 proof fn reversed_keeps_to(trail: Trail, ring: [Point]) {

@@ -112,7 +112,7 @@ fn meridian_runs(view: View, lon: F64) -> List<Run> {
 
 fn parallel_runs(view: View, lat: F64) -> List<Run> {
   start = view.projection.meridian - 180.0
-  stroke.draw(view, List.filled_by(361, i => direction(start + F64(i), lat)), :parallel).runs
+  stroke.draw(view, List.filled_by(361, i => direction(start + F64(i), lat)), :grid_line).runs
 }
 
 // As in "30°N", "122°25′W" or "180°".

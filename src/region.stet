@@ -1,7 +1,7 @@
 // The part of the world that the map has to show.
 import math { pi }
-import ./features { Feature, Line, Ring }
-import ./parallels
+import ./features { Feature, Line, Outline, Ring }
+import ./parallels { Band }
 import ./sphere { Latitude, Longitude, Position, Vector }
 
 // It runs `width` degrees east from `west`, across the date line if need be.
@@ -41,7 +41,7 @@ pub fn around(features: [Feature]) -> Region {
       match shape {
         :place(position) => extent.add_path([position])
         :route(line) | :coast(line) => extent.add_line(line)
-        :outline(outline) => extent.add_outline(outline.shore)
+        :outline(outline) => extent.add_outline(outline)
       }
     }
   }
@@ -114,7 +114,24 @@ fn unrolled_longitudes(corners: [Vector]) -> List<F64> {
   longitudes
 }
 
-fn Extent.add_outline(edit self, shore: Ring) {
+fn Extent.add_outline(edit self, outline: Outline) {
+  if parallels.band_of(outline.shore) is some(band) {
+    @add_band(band)
+  } else {
+    @add_shore(outline.shore)
+  }
+
+  for hole in outline.holes {
+    if parallels.band_of(hole) is some(band) { @add_band(band) }
+  }
+}
+
+fn Extent.add_band(edit self, band: Band) {
+  @add_parallel(band.south[0].lat)
+  @add_parallel(band.north[0].lat)
+}
+
+fn Extent.add_shore(edit self, shore: Ring) {
   var coast = Extent {}
   coast.add_path(shore)
   @add_latitude(coast.south)

@@ -6,8 +6,9 @@ import ./seam { Trail, degree, half_turn, is_same_place }
 import ./sphere { Vector }
 import ./view { View }
 
-// The way that a path takes between two corners. Only the grid follows parallels.
-pub type Course = great_circle | parallel
+// The way that a path takes between two corners. A grid line is the parallel or the meridian that
+// they share.
+pub type Course = great_circle | grid_line
 
 // In dots: how far the middle of a step may be from the true curve, and how long a step may be.
 const tolerance = 2.0
@@ -101,7 +102,7 @@ fn add_between(edit trail: Trail, view: View, from: Sample, to: Sample, course: 
   halfway = from.place.halfway_to(to.place)
   middle = sample(view, match course {
     :great_circle => halfway
-    :parallel => sphere.direction(halfway.lon(), from.place.lat())
+    :grid_line => sphere.direction(halfway.lon(), (from.place.lat() + to.place.lat()) / 2.0)
   })
 
   if is_one_step(view, from, middle, to) { return }

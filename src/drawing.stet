@@ -5,7 +5,7 @@ import ./clip { Point, Rect }
 import ./features { Feature, Line, Outline, Ring, Shape }
 import ./page { mm }
 import ./seam { Trail }
-import ./sphere { Position }
+import ./sphere { Position, Vector }
 import ./stroke { Run, all_inside }
 import ./trace { Course }
 import ./view { View }
@@ -104,6 +104,14 @@ fn draw(view: View, shapes: [Shape]) -> Marks {
 }
 
 fn course_of(line: Line) -> Course {
+  // The claims against streaks go by this, so a line that only crosses the date line mustn't go
+  // round.
+  claim (result == :great_circle)
+    == (line.size > 2
+      or line[0].lat != line[1].lat
+      or line[0].lat.abs() == 90.0
+      or (line[1].lon - line[0].lon).abs() != 360.0)
+
   if parallels.is_parallel(line) { :grid_line } else { :great_circle }
 }
 
@@ -114,11 +122,17 @@ fn trail_of(view: View, line: [Position], course: Course = :great_circle) -> Tra
     any point in result.points { stroke.is_out_of_view(view, point) }
   }
 
-  if course == :grid_line and line is [from, to] {
-    trace.follow(view, parallels.once_round(from, to), :grid_line)
-  } else {
-    trace.follow(view, sphere.corners(line), :great_circle)
+  trace.follow(view, corners_of(line, course), course)
+}
+
+fn corners_of(line: [Position], course: Course) -> List<Vector> {
+  claim result.size >= line.size
+  claim every position in line {
+    any vector in result { identical(vector, position.vector()) }
   }
+
+  if course == :grid_line and line is [from, to] { return parallels.once_round(from, to) }
+  sphere.corners(line)
 }
 
 fn draw_shape(view: View, shape: Shape) -> Marks {
@@ -229,6 +243,9 @@ fn draw_ring(view: View, ring: Ring, is_hole: Bool) -> Marks {
 fn is_band(ring: Ring) -> Bool { parallels.band_of(ring) is not none }
 
 fn coast_course(ring: Ring) -> Course {
+  // The claims against streaks go by this.
+  claim (result == :great_circle) == not parallels.goes_round_box(ring)
+
   if is_band(ring) { :grid_line } else { :great_circle }
 }
 

@@ -4,7 +4,6 @@ import ./region { Region }
 import ./samples {
   any_position, any_region, distance_to_ink, feature, land, place, ring, route, view_for, view_of,
 }
-import ./sphere { Vector }
 import ./view { Framing }
 
 // An equal-area cylinder, whose frame is just these meridians and parallels.

@@ -32,11 +32,31 @@ pub data Band { south: Line, north: Line }
 
 // Returns none unless the ring's four corners go in order round a box that's 360° wide.
 pub fn band_of(ring: Ring) -> Band? {
+  claim (result is not none) == goes_round_box(ring)
+  claim if result is some(band) {
+    band.south[0].lat < band.north[0].lat and every corner in ring {
+      corner.lat == band.south[0].lat or corner.lat == band.north[0].lat
+    }
+  }
+
   [a, b, c, d, _] = ring else return none
   if is_box(a, b, c, d) { return band_between([a, b], [d, c]) }
   if is_box(a, d, c, b) { return band_between([a, d], [b, c]) }
   none
 }
+
+// Returns true if there are four edges, which by turns go right round and along a meridian.
+pub spec fn goes_round_box(ring: Ring) -> Bool {
+  [a, b, c, d, _] = ring else return false
+  (goes_round(a, b) and is_side(b, c) and goes_round(d, c) and is_side(a, d))
+    or (is_side(a, b) and goes_round(b, c) and is_side(d, c) and goes_round(a, d))
+}
+
+spec fn goes_round(from: Position, to: Position) -> Bool {
+  from.lat == to.lat and (to.lon - from.lon == 360.0 or to.lon - from.lon == -360.0)
+}
+
+spec fn is_side(from: Position, to: Position) -> Bool { from.lon == to.lon and from.lat != to.lat }
 
 fn is_box(a: Position, b: Position, c: Position, d: Position) -> Bool {
   are_a_turn_apart(a, b) and b.lon == c.lon and c.lat == d.lat and d.lon == a.lon and d.lat != a.lat

@@ -94,6 +94,20 @@ test "places can come from a spreadsheet" with scenarios {
   })
 }
 
+test "a spreadsheet may have two columns of notes, but not of latitudes" with scenarios {
+  with_tool(() => {
+    write_file("places.csv", "name,lat,lon,latitude\nSuva,-18.1,178.4,5\n")
+    expect run_command("places.csv -k area -o map.svg")
+      == refusal(1, "places.csv: two columns have the same name, on line 1")
+    expect read_file("map.svg") is none
+
+    write_file("places.csv", "name,note,lat,lon,note\nSuva,capital,-18.1,178.4,port\n")
+    run = run_command("places.csv -k area -o map.svg")
+    expect run.exit_code == 0 and run.stderr.contains("1 drawn whole")
+    expect read_file("map.svg") is some(saved) and saved.contains("<text>Suva</text>")
+  })
+}
+
 // Runs the command on one geometry, and reads back the map that it saves.
 fn saved_map(kind: Str, coordinates: Str, options: Str, reported: Str) -> Printout {
   write_file("in.geojson", "\{\"type\": \"{kind}\", \"coordinates\": {coordinates}}")

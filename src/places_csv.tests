@@ -1,3 +1,5 @@
+import random
+
 const suva = Feature { name: "Suva", shapes: [:place(Position { lon: 178.442, lat: -18.125 })] }
 
 test "columns are found by name, however a spreadsheet saved them" {
@@ -39,4 +41,34 @@ test "every row of places is read, or else the file is refused" {
   }
 
   expect found == List.filled(count, suva)
+}
+
+test "any unused columns, anywhere, change nothing that's read" (seed: u32) {
+  var rng = random.new(seed)
+  unused = ["note", "Note ", "", " ", "1", "1 note", "note 1", "a\nb", "a\"b", "a,b", "latitudes"]
+  var headings: List<Text> = ["name", "lat", "lon"]
+  var cells: List<Text> = ["Suva", "-18.125", "178.442"]
+  for _ in 0..rng.below(8) {
+    column = rng.below(headings.size + 1)
+    headings.insert(column, unused[rng.below(unused.size)])
+    cells.insert(column, "{rng.below(90)}")
+  }
+
+  var file = csv.Writer.for_programs(each(',', ';', '\t'))
+  file.write_row(headings)
+  file.write_row(cells)
+  expect read(["", "\u{FEFF}", "\n"][rng.below(3)] + file.take_text()) == [suva]
+}
+
+test "two columns for the name, the latitude or the longitude are refused" {
+  second = each("name", " NAME", "lat", "Latitude", "lon", "long", "lng", "longitude")
+  expect read(
+    "name,lat,lon,note,{each("note", "size")},{second}\nA,1,2,3,4,5"
+  ) fails csv.ParseError { line: 1, kind: :duplicate_column }
+}
+
+test "a mistake is still found, on its own line, under headings that repeat" {
+  headings = "lat,lon,\"a\nb\",\"a\nb\"\n"
+  expect read(headings + "91,2,3,4") fails csv.RecordError { line: 4, column: "latitude", .. }
+  expect read(headings + "1,2,3") fails csv.ParseError { line: 4, kind: :wrong_cell_count }
 }

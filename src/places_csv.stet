@@ -11,8 +11,9 @@ const degree_columns: List<Text> = ["latitude", "longitude"]
 // Other columns are ignored.
 pub fn read(text: Str) -> List<Feature> {
   separator = csv.guess_separator(text)
-  var rows = csv.named_reader(text, separator), places = List<Feature>()
-  rows.rename_columns(heading => full_name(heading.trim().lower_ascii()))
+  numbered = with_unused_headings_numbered(text, separator)
+  var rows = csv.named_reader(numbered, separator), places = List<Feature>()
+  rows.rename_columns(full_name)
   for column in degree_columns {
     if rows.names.has(column) { continue }
     fail csv.RecordError {
@@ -43,10 +44,29 @@ pub fn read(text: Str) -> List<Feature> {
   places
 }
 
+// The reader refuses any heading that's repeated. So if one is, this numbers the unused columns,
+// which leaves only the used ones to clash. It keeps their line breaks, and so the rows' numbers.
+fn with_unused_headings_numbered(text: Str, separator: csv.Separator) -> Text {
+  var rows = csv.reader(text, separator), changes = List<csv.Change>()
+  if not rows.next() or Set.of(rows.row.map(heading => full_name(heading))).size == rows.row.size {
+    return text
+  }
+
+  for column, heading in rows.row {
+    if csv.column_names<Row>().has(full_name(heading)) { continue }
+    changes.push(:set(rows.row_number, column, "{column} {heading}"))
+  }
+
+  csv.with_changes(text, csv.Writer.for_programs(separator), changes) catch csv.MissingRow(_) {
+    panic("the headings were just read")
+  }
+}
+
 fn full_name(heading: Str) -> Text {
-  match heading {
+  name = heading.trim().lower_ascii()
+  match name {
     "lat" => "latitude"
     "lon" | "long" | "lng" => "longitude"
-    else => heading
+    else => name
   }
 }

@@ -323,6 +323,12 @@ fn polar_latitude(ring: Ring) -> F64 {
 }
 
 fn is_file_cut(from: Position, to: Position, polar: F64) -> Bool {
+  // Away from the poles, both ends have to be within about 1 m of the date line. The claims on
+  // coasts go by this function, so these limits are written out, and don't use `hair`.
+  claim if result and min(from.lat.abs(), to.lat.abs()) <= polar {
+    179.999_989 < from.lon.abs() < 180.000_011 and 179.999_989 < to.lon.abs() < 180.000_011
+  }
+
   [from, to].all(end => end.lon.abs().is_near(180.0, hair))
     or min(from.lat, to.lat) > polar
     or max(from.lat, to.lat) < -polar

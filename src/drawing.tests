@@ -74,6 +74,19 @@ fn outline_at(degrees: [(F64, F64)]) -> Shape {
   :outline(Outline { shore: samples.ring_at(degrees) })
 }
 
+test "a coast beside the date line is inked, on either side, unless it's within 1 m" {
+  gap = each(0.0, 0.000_009, 0.000_011, 0.0001, 0.001, 0.01, 0.1, 1.0)
+  side = each(-1.0, 1.0)
+  near = each(-180.0, 180.0) + side * gap
+  far = near + side * 0.09
+  island = outline_at([(far, -16.9), (near, -16.9), (near, -16.8), (far, -16.8)])
+  map = view_for(region.around([feature([island])]), :area, :roomy)
+  marks = draw(map, [island])
+  expect marks.fate() == :whole
+  expect map.locate(sphere.direction(near, -16.85)) is some(dot)
+    and (distance_to_ink(marks.coasts, dot) <= 5.0) == (gap > 0.000_01)
+}
+
 test "an outline beside the South Pole has all of its edges" {
   map = view_of("-180,-90,180,-89.996")
   station = outline_at([(0.0, -89.999), (80.0, -89.9985), (90.0, -89.997), (0.0, -89.997)])

@@ -189,6 +189,19 @@ test "a lake in the world's box stays water" with scenarios {
   })
 }
 
+test "an island that stops 1 km short of the date line has all four coasts" with scenarios {
+  with_tool(() => {
+    island = "[[[179.9,-16.9],[179.99,-16.9],[179.99,-16.8],[179.9,-16.8],[179.9,-16.9]]]"
+    edges = "179.8,-17,-179.9,-16.7"
+    coasts = saved_map("Polygon", island, "-k area -r {edges}", "1 drawn whole").layer("coasts")
+    map = samples.view_of(edges)
+    for (lon, lat) in [(179.95, -16.9), (179.99, -16.85), (179.95, -16.8), (179.9, -16.85)] {
+      expect map.locate(sphere.direction(lon, lat)) is some(dot)
+        and samples.distance_to_ink(coasts, dot) <= 5.0
+    }
+  })
+}
+
 test "--out saves what would have been printed" with scenarios {
   with_tool(() => {
     expect run_command("pacific.json -k area --paper letter -o map.svg").stdout == ""

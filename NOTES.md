@@ -1,11 +1,7 @@
 # Notes
 
 ## Open questions
-- Is a shape that the map's own edge cuts in two "whole" or "clipped", if both halves are on the page? It's counted as clipped.
-- Which side of a ring is land, if it exactly halves the globe, as the equator does? It's the side on its left, as GeoJSON asks, so a hemisphere that's written clockwise shades the other one. A fitted map shows both sides.
-- What's meant by a lake that lies outside its shore? It's filled as land, so a belt round the equator that's given as a shore and a hole comes out as the two caps. It could be refused, or the shore could enclose whichever side has the lakes.
-- Should an edge along 0° or 360° be taken for a cut, in a file that counts from 0 to 360? It's drawn as a coast, so such an Antarctica has a line to the pole. But a real edge along Greenwich would then go missing, as one along the date line does.
-- The spec names no input format. The program reads GeoJSON, which is what map sites export, and places from CSV.
+- Should a parallel within 11 m of a pole go all the way round, on a map that stretches that pole into an edge? Rule 7 says so, but it's also to be drawn like a line of very many points, and such a line is a dot there. It's drawn as a dot, and so is a band's coast. On a map of the pole they're circles.
 
 ## Rules that must always hold
 1. A shape that crosses the date line never streaks across the page.
@@ -17,12 +13,16 @@
 7. A parallel that's given by its two ends, or a band by its four corners, is drawn at its own latitudes all the way round, wherever it's in view, on every projection.
 
 ## Other rules
+- GeoJSON and CSV are the inputs.
+- A shape that the map's edge cuts in two is clipped, even if both halves are on the page.
 - One GeoJSON Feature or CSV row is one feature, however many parts it has. If only some parts are in view, it's clipped. One with no geometry is out of view.
 - A parallel or a band starts and ends at its own longitude. So one from 0 to 360 is cut in two by the world map's edge, and is clipped.
 - A line through a pole that the map stretches into an edge is drawn in two pieces, so it's clipped.
 - A place at such a pole is drawn at its own longitude, or in the middle of that edge if its longitude is outside the frame.
-- Any ring but a band encloses the smaller of its two sides, whichever way it runs. It needn't repeat its first corner.
-- Except in a band, an outline's edge along the date line or a pole is taken for a cut in the file, so no coast is drawn there. That means within 1 m of a pole, or 220 m if the ring goes through all 360° of longitude there. A cut with no land beside it is drawn after all, if nothing else of the outline shows.
+- Any ring but a band encloses its smaller side, whichever way it runs, or its left side if it halves the globe. A fitted map then shows both halves. A ring needn't repeat its first corner.
+- A lake outside its shore is filled as land. A fitted map only makes room for it if it's a band.
+- Except in a band, an edge along 0° or 360° is a coast.
+- Except in a band, an outline's edge along the date line or a pole is taken for a cut in the file, so no coast is drawn there. That means within 1 m of either, or 220 m of a pole if the ring goes through all 360° of longitude there. A cut with no land beside it is drawn after all, if nothing else of the outline shows.
 - A segment between opposite points goes by way of the equator, halfway between their longitudes.
 - Longitudes may be from -360 to 360. The Earth is a sphere with a radius of 6,371 km.
 - A region is wide if it's over 1.25 times as wide as it's tall, on the ground. It's near the equator if its middle is within 15° and it's at most 90° tall. A cone isn't used across the equator, or within 5° of a pole.

@@ -35,6 +35,22 @@ test "land that covers the whole map is clipped, and a lake that does is out of 
   expect fate_on(tropics, [:outline(Outline { shore: box(70), holes: [box(60)] })]) == :out_of_view
 }
 
+test "a lake outside its shore is filled as land" {
+  map = view_of(tropics)
+  lake = ring([(20, -5), (30, -5), (25, 5)])
+  marks = draw(map, [:outline(Outline { shore: box(10), holes: [lake] })])
+  expect map.locate(sphere.direction(25.0, 0.0)) is some(dot)
+    and samples.winding(marks.land, dot) != 0
+}
+
+test "an edge along 0 or 360 is a coast" {
+  map = view_of(tropics)
+  east = each(0, 360)
+  marks = draw(map, [land([(east - 10, 0), (east, 0), (east, 10), (east - 10, 10)])])
+  expect map.locate(sphere.direction(0.0, 5.0)) is some(dot)
+    and distance_to_ink(marks.coasts, dot) <= 5.0
+}
+
 test "land that curls around the frame is out of view" {
   horseshoe =
     land([(-60, 30), (-60, -40), (60, -40), (60, 30), (50, 30), (50, -30), (-50, -30), (-50, 30)])

@@ -40,6 +40,12 @@ test "an outline that halves the globe gets the world" {
   expect extent_of([land([(-180, -90), (0, -90), (0, 90), (-180, 90)])]) == "-180 360 -90 90"
 }
 
+test "a band is taken in, even as a lake outside its shore" {
+  shore = samples.ring([(0, 0), (10, 0), (0, 10)])
+  band = samples.ring([(0, 30), (360, 30), (360, 40), (0, 40)])
+  expect extent_of([:outline(Outline { shore, holes: [band] })]) == "-180 360 0 40"
+}
+
 test "one place gets some surroundings, and nothing at all gets the world" {
   expect extent_of([place(10, 50)]) == "5 10 45 55"
   expect extent_of([place(10, 90)]) == "-185 360 85 90"

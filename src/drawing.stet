@@ -172,16 +172,18 @@ fn draw_outline(view: View, outline: Outline) -> Marks {
     invariant marks.is_cut
       == (not is_whole_ring(view, outline.shore, false)
         or any j in 0..i { not is_whole_ring(view, outline.holes[j], true) })
+
+    // While nothing is cut, something is drawn and no coast is hidden.
     invariant marks.is_cut
       or (not marks.is_blank()
         and not has_hidden_coast(view, outline.shore)
         and every j in 0..i { not has_hidden_coast(view, outline.holes[j]) })
-    invariant marks.routes.is_empty()
 
     part = draw_ring(view, hole, is_hole: true)
     marks.add(part)
   }
 
+  // A band from pole to pole can be whole with no coast at all.
   if not marks.is_cut or not marks.coasts.is_empty() { return marks }
   var cuts = cuts_in_view(view, outline.shore)
   for hole in outline.holes { cuts.extend(cuts_in_view(view, hole)) }

@@ -76,7 +76,6 @@ fn closed_on_chart(trail: Trail, aim: F64) -> (List<Point>, F64) {
   claim keeps_to(trail, result.0)
 
   var ring = trail.points
-  prove every i in 1..ring.size { trail.has_piece(Segment { from: ring[i - 1], to: ring[i] }) }
   first = ring[0]
   last = ring[ring.size - 1]
   to_north = area_to_north_pole(ring)

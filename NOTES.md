@@ -1,7 +1,8 @@
 # Notes
 
 ## Open questions
-- Should a parallel within 11 m of a pole go all the way round, on a map that stretches that pole into an edge? Rule 7 says so, but it's also to be drawn like a line of very many points, and such a line is a dot there. It's drawn as a dot, and so is a band's coast. On a map of the pole they're circles.
+- Does an empty range's fill make land "a kind in the key"? I took it that it does. So if only places are in ranges, and one range is empty, plain land is listed under `No data`.
+- Should another feature's lake show through the shading? I took "a lake isn't shaded" to mean a feature's own lakes. A zone that's drawn across someone else's lake shades it, as it would the sea, since that hole may be an enclave with a group of its own.
 
 ## Rules that must always hold
 1. A shape that crosses the date line never streaks across the page.
@@ -10,7 +11,9 @@
 4. No shape is drawn outside the frame, and nothing from beyond the horizon shows through.
 5. A long segment follows its great circle, except under rule 7, and the land is filled where the land is.
 6. The grid's labels, the scale bar and the ellipses tell the truth about the map.
-7. A parallel that's given by its two ends, or a band by its four corners, is drawn at its own latitudes all the way round, wherever it's in view, on every projection.
+7. A parallel that's given by its two ends, or a band by its four corners, is drawn at its own latitudes all the way round, wherever it's in view, on every projection. But within 11 m of a pole that the map stretches into an edge, a parallel or a band's coast is a dot.
+8. The key tells the truth: every piece of a grouped feature looks like its own group's sample and no other's, however the map cuts it.
+9. Every feature is counted in exactly one group or in none, and those counts add up to the totals.
 
 ## Other rules
 - GeoJSON and CSV are the inputs.
@@ -33,3 +36,17 @@
 - A name may also be in `NAME`, `Name` or `title`, and Natural Earth's `"featurecla": "Coastline"` marks a coast. A CSV's columns may be `lat` and `lon`, `long` or `lng`. One without those headings is refused, even if it's empty.
 - With no land in view, the globe is gray instead of blue.
 - `-o` refuses to overwrite an input, even one that comes by `- < FILE`. It can't tell where a pipe's data came from.
+
+### With `--by`
+- Values are equal if they're spelled alike. So `10` and `"10"` are one group, but `10.0` is another, and so is `desert` beside `Desert`. A no-break space is an outer space too.
+- A file without the field is no mistake, so long as some feature has a value.
+- A value or a break may have a sign or an exponent. They're compared to about 15 digits. `true`, `false` and anything beyond 1e308 aren't numbers.
+- Each group has its own fill, line and symbol, which a black-and-white photocopy tells from each other, from ungrouped features and from the sea. Ranges' fills run from light to dark.
+- Looks are given out in order to the groups in view, so a group may look different on a map of another region.
+- Grouped land lies over ungrouped land, and otherwise later over earlier. Coasts, the grid, routes, places and names stay legible on every fill, and names keep clear of symbols.
+- An outline's coast is part of its land, in the key and on the map. Only routes and coast lines get the group's line.
+- A symbol at the frame overlaps it, as a dot does, since half of one could pass for another.
+- The key lists each group with something in view, or every range, with a sample of each kind of mark that it has in view. A range with nothing in view shows its fill. If no group is in view, the key is just its heading.
+- The key ends with `Other`, or `No data` with ranges, if ungrouped marks of a kind in the key are in view. That's in italics, since a group may have the same name.
+- The key goes below the map or to its right, whichever leaves the map larger, and covers nothing. The map shows the same ground as it would without it. Long names are set smaller, never cut.
+- The report has a line for each group or range straight after the totals, in view or not, and then `No group:` if any feature has none.

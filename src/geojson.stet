@@ -3,18 +3,19 @@ import json { Node }
 import ./features { Feature, Line, Outline, Ring, Shape }
 import ./sphere { Latitude, Longitude, Position }
 
-// Accepts a FeatureCollection, one Feature or a bare geometry.
-pub fn read(source: [u8]) -> List<Feature> {
+// Accepts a FeatureCollection, one Feature or a bare geometry. `field` names the property that
+// holds each feature's value.
+pub fn read(source: [u8], field: Str? = none) -> List<Feature> {
   document = json.parse(source)
   root = document.root()
   if root.at("type").text() == "FeatureCollection" {
-    root.at("features").items().map(item => feature(item))
+    root.at("features").items().map(item => feature(item, field))
   } else {
-    [feature(root)]
+    [feature(root, field)]
   }
 }
 
-fn feature(node: Node) -> Feature {
+fn feature(node: Node, field: Str?) -> Feature {
   if node.at("type").text() != "Feature" { return Feature { shapes: shapes(node, false) } }
 
   properties = node.at("properties")
@@ -23,7 +24,21 @@ fn feature(node: Node) -> Feature {
   // The capitals and "featurecla" are how Natural Earth's files spell these.
   name = first_text(properties, ["name", "NAME", "Name", "title"])
   is_coast = first_text(properties, ["kind", "featurecla"]).lower_ascii() is "coast" | "coastline"
-  Feature { name, shapes: if geometry.has_value() { shapes(geometry, is_coast) } else { [] } }
+  Feature {
+    name,
+    shapes: if geometry.has_value() { shapes(geometry, is_coast) } else { [] },
+    value: if field is some(key) { value(properties.at(key)) } else { none },
+  }
+}
+
+fn value(property: Node) -> Text? {
+  match property.value() {
+    :missing | :null => none
+    :text(written) | :number(written) => features.value_in(written)
+    :bool(truth) => "{truth}"
+    :list(_) | :object(_) | :raw =>
+      fail property.error("is a list or an object, so it can't name a group")
+  }
 }
 
 fn first_text(properties: Node, keys: [Str]) -> Text {

@@ -55,3 +55,24 @@ test "collections that nest without end are refused" {
   opening = `{"type": "GeometryCollection", "geometries": [`
   expect read(opening.repeat(50_000) + "]}".repeat(50_000)) fails json.Error { .. }
 }
+
+fn value_with(properties: Str) -> Text? {
+  read(`{"type": "Feature", "geometry": null, "properties": ` + properties + "}", "zone")[0].value
+}
+
+test "a value is text without its outer spaces, a number as written, or true or false" {
+  expect value_with(`{"zone": " Hot  desert\u00a0\n"}`) == "Hot  desert"
+  expect value_with(`{"zone": 1.50}`) == "1.50" and value_with(`{"zone": -1E3}`) == "-1E3"
+  expect value_with(`{"zone": true}`) == "true" and value_with(`{"zone": false}`) == "false"
+}
+
+test "a value that's missing, null, blank or under another name is no value" {
+  expect value_with(each("null", `{}`, `{"zone": null}`, `{"zone": " "}`, `{"Zone": "A"}`)) is none
+  expect read(`{"type": "Point", "coordinates": [0, 0], "zone": "A"}`, "zone")[0].value is none
+}
+
+test "a list or an object is refused, but only as the value" {
+  nested = each("[]", `["A"]`, `{}`, `{"a": 1}`)
+  expect value_with(`{"zone": ` + nested + "}") fails json.Error { .. }
+  expect value_with(`{"zone": "A", "other": ` + nested + "}") == "A"
+}

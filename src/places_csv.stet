@@ -8,9 +8,10 @@ Row is csv.Csv
 
 const degree_columns: List<Text> = ["latitude", "longitude"]
 
-// Other columns are ignored.
-pub fn read(text: Str) -> List<Feature> {
+// `field` names the column that holds each place's value. Other columns are ignored.
+pub fn read(text: Str, field: Str? = none) -> List<Feature> {
   separator = csv.guess_separator(text)
+  value_column = if field is some(heading) { find_column(text, separator, heading) } else { none }
   numbered = with_unused_headings_numbered(text, separator)
   var rows = csv.named_reader(numbered, separator), places = List<Feature>()
   rows.rename_columns(full_name)
@@ -38,10 +39,24 @@ pub fn read(text: Str) -> List<Feature> {
     places.push(Feature {
       name: row.name,
       shapes: [:place(Position { lon: row.longitude, lat: row.latitude })],
+      value: if value_column is some(column) { features.value_in(rows.row[column]) } else { none },
     })
   }
 
   places
+}
+
+// This goes by the headings as they were written, before any are numbered.
+fn find_column(text: Str, separator: csv.Separator, heading: Str) -> Int? {
+  var rows = csv.reader(text, separator)
+  if not rows.next() { return none }
+  names = rows.row.map(each => full_name(each))
+  wanted = full_name(heading)
+  if names.count(name => name == wanted) > 1 {
+    fail csv.ParseError { line: rows.line, kind: :duplicate_column }
+  }
+
+  names.find(wanted)
 }
 
 // The reader refuses any heading that's repeated. So if one is, this numbers the unused columns,

@@ -72,3 +72,26 @@ test "a mistake is still found, on its own line, under headings that repeat" {
   expect read(headings + "91,2,3,4") fails csv.RecordError { line: 4, column: "latitude", .. }
   expect read(headings + "1,2,3") fails csv.ParseError { line: 4, kind: :wrong_cell_count }
 }
+
+fn values(text: Str, field: Str) -> List<Text?> { read(text, field).map(place => place.value) }
+
+test "the value's column is matched as the others are, and may be one of them" {
+  text = "\u{FEFF} Climate ,name,lat,lon\n Desert ,Oasis,21.50,22\n,,,\n ,Camp,1,2\n"
+  expect values(text, each("climate", "CLIMATE ")) == ["Desert", none]
+  expect values(text, "Name") == ["Oasis", "Camp"]
+  expect values(text, each("lat", "latitude")) == ["21.50", "1"]
+  expect values(text, "rain") == [none, none]
+}
+
+test "the value is found among unused columns that share a heading" {
+  text = "note,note,lat,lon,zone\na,b,1,2,Hot\n"
+  expect values(text, "zone") == ["Hot"] and values(text, "1 note") == [none]
+}
+
+test "two columns for the value are refused" {
+  (field, headings) = each(("zone", "zone,zone"), ("zone", "Zone, ZONE"), ("", ","))
+  expect read("lat,lon,{headings}\n1,2,3,4", field) fails csv.ParseError {
+    line: 1,
+    kind: :duplicate_column,
+  }
+}

@@ -58,7 +58,15 @@ pub fn draw_all(view: View, features: [Feature]) -> List<Drawn> {
   features.map(feature => Drawn { name: feature.name, marks: draw(view, feature.shapes) })
 }
 
-pub data Tally { whole: Int, clipped: Int, out_of_view: Int }
+pub data Tally { whole: Int = 0, clipped: Int = 0, out_of_view: Int = 0 }
+
+pub fn Tally.add(edit self, fate: Fate) {
+  match fate {
+    :whole => @whole += 1
+    :clipped => @clipped += 1
+    :out_of_view => @out_of_view += 1
+  }
+}
 
 pub fn tally(drawn: [Drawn]) -> Tally {
   // Every feature is counted once, under what became of it.
@@ -67,15 +75,8 @@ pub fn tally(drawn: [Drawn]) -> Tally {
   claim result.clipped == drawn.count(each => each.marks.fate() == :clipped)
   claim result.out_of_view == drawn.count(each => each.marks.is_blank())
 
-  var counts = Tally { whole: 0, clipped: 0, out_of_view: 0 }
-  for each in drawn {
-    match each.marks.fate() {
-      :whole => counts.whole += 1
-      :clipped => counts.clipped += 1
-      :out_of_view => counts.out_of_view += 1
-    }
-  }
-
+  var counts = Tally {}
+  for each in drawn { counts.add(each.marks.fate()) }
   counts
 }
 

@@ -1,9 +1,13 @@
 // Finds room on the page for labels, so that no two overlap.
+import printf
 import ./clip { Point, Rect }
 import ./page { Page, mm }
 
 // `size` is the font's, in dots.
 pub data Label { text: Text, center: Point, size: Int }
+
+// Puts a name on one line, with nothing in it that could control a terminal.
+pub fn cleaned(name: Str) -> Text { printf.replace_control_chars(name.words().list().join(" ")) }
 
 // The viewer chooses the font, so this is a slightly generous guess.
 pub fn text_width(text: Str, size: Int) -> Int {

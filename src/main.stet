@@ -1,15 +1,17 @@
 // The mapsheet command. Only this file reads or writes anything.
 import cli
 import io
-import printf
 import system
+import ./drawing { Tally }
 import ./features { Feature }
 import ./geojson
+import ./groups { Grouping, Groups }
+import ./lettering { cleaned }
 import ./page { Paper }
 import ./places_csv
 import ./projection { Keep }
 import ./region
-import ./sheet { Request, Sheet }
+import ./sheet { Grouped, Request, Sheet }
 import ./svg
 
 // Draws the outlines, routes and places in GeoJSON and CSV files as a map sheet in SVG.
@@ -17,6 +19,7 @@ data Options {
   files: Files,        // GeoJSON, places in a .csv file, or - for GeoJSON on standard input
   keep: Keep,          // what has to be true on the map
   region: Text?,       // the degrees to show, or "world" (default: fit the features)
+  by: Text?,           // shade the map by this GeoJSON property or CSV column, with a key
   title: Text = "",    // a heading for the sheet
   paper: Paper = :a4,  // the size of the page
   out: cli.File?,      // where to save the SVG (default: print it)
@@ -29,6 +32,7 @@ Options is cli.Cli {
   files as "FILE",
   keep as "-k --keep",
   region as "-r --region W,S,E,N",
+  by as "--by FIELD",
   title as "-t --title",
   paper as "--paper",
   out as "-o --out"
@@ -50,14 +54,14 @@ fn request_from(options: Options) -> Request {
   request
 }
 
-fn read_features(file: cli.FileOrDash, out: cli.File?) -> List<Feature> {
-  source = read_source(file, out) catch io.Error(e) { fail Failure.cannot_start("{e}") }
+fn read_features(file: cli.FileOrDash, options: Options) -> List<Feature> {
+  source = read_source(file, options.out) catch io.Error(e) { fail Failure.cannot_start("{e}") }
   if file.text().lower_ascii().ends_with(".csv") {
     text = source.utf8() else fail Failure.bad_data("{file.text()}: has to be saved as UTF-8")
-    return places_csv.read(text) catch e { fail Failure.bad_data("{file.text()}: {e}") }
+    return places_csv.read(text, options.by) catch e { fail Failure.bad_data("{file.text()}: {e}") }
   }
 
-  geojson.read(source) catch e { fail Failure.bad_data("{file.text()}: {e}") }
+  geojson.read(source, options.by) catch e { fail Failure.bad_data("{file.text()}: {e}") }
 }
 
 fn read_source(file: cli.FileOrDash, out: cli.File?) -> List<u8> {
@@ -79,16 +83,28 @@ fn refuse_to_overwrite(file: cli.FileOrDash, stat: system.Stat?, out: cli.File?)
   }
 }
 
+fn sort_into_groups(features: [Feature], grouping: Grouping) -> Groups {
+  groups.sort(features, grouping) catch :no_values {
+    fail Failure.cannot_start("no feature has a value for \"{grouping.field}\"")
+  }
+}
+
 fn report(sheet: Sheet, lists_features: Bool) -> Text {
   var lines = List<Text>()
   if lists_features {
     for index, feature in sheet.features {
-      name = printf.replace_control_chars(feature.name.words().list().join(" "))
-      lines.push("{index + 1}\t{feature.marks.fate().description}\t{name}")
+      var line = "{index + 1}\t{feature.marks.fate().description}\t{cleaned(feature.name)}"
+      if sheet.grouped?.groups is some(found) {
+        line.add("\t")
+        if found.of_feature[index] is some(group) { line.add(cleaned(found.names[group])) }
+      }
+
+      lines.push(line)
     }
   }
 
   lines.extend([sheet.projection_note(), sheet.tally.summary()])
+  if sheet.grouped is some(grouped) { lines.extend(group_totals(grouped)) }
   if sheet.place_labels.left_off > 0 {
     lines.push("No room for {sheet.place_labels.left_off.with_noun("place name", "place names")}")
   }
@@ -96,10 +112,24 @@ fn report(sheet: Sheet, lists_features: Bool) -> Text {
   lines.join("\n")
 }
 
+fn group_totals(grouped: Grouped) -> List<Text> {
+  var lines = List<Text>()
+  for group, name in grouped.groups.names {
+    lines.push("Group \"{cleaned(name)}\": {grouped.counts.of_group[group].summary()}")
+  }
+
+  ungrouped = grouped.counts.ungrouped
+  if ungrouped != Tally {} { lines.push("No group: {ungrouped.summary()}") }
+  lines
+}
+
 fn run(options: Options) {
-  request = request_from(options)
+  var request = request_from(options)
   var features = List<Feature>()
-  for file in options.files { features.append(read_features(file, options.out)) }
+  for file in options.files { features.append(read_features(file, options)) }
+  if options.by is some(field) {
+    request.groups = sort_into_groups(features, Grouping { field })
+  }
 
   composed = sheet.compose(features, request)
   picture = svg.write(composed)

@@ -241,3 +241,119 @@ test "damaged input is refused or drawn, without a hang or a panic" (
     () => svg.write(sheet.compose(features, Request { keep })).size,
   )
 }
+
+// Each row has a feature's properties, its kind of geometry and its coordinates.
+fn write_features(rows: [(Str, Str, Str)]) {
+  items = rows.map(((properties, kind, coordinates)) => """
+    \{"type": "Feature", "properties": \{{properties}}, "geometry": \{"type": "{kind}", "coordinates": {coordinates}}}
+    """)
+  write_file("in.geojson", `{"type": "FeatureCollection", "features": [` + items.join(",") + "]}")
+}
+
+// Returns the report, less its line on the projection, and the map that was saved.
+fn shaded_map(arguments: Str) -> (List<Text>, Printout) {
+  run = run_command("{arguments} -o map.svg")
+  expect run.exit_code == 0 and run.stdout == ""
+  var lines = List<Text>()
+  for line in run.stderr.lines() {
+    if not line.contains(" projection, for ") { lines.push(line) }
+  }
+
+  (lines, Printout(read_file("map.svg") else panic("expected a map")))
+}
+
+fn expect_refused(arguments: Str, exit_code: Int, message: Str) {
+  expect run_command("{arguments} -o map.svg") == refusal(exit_code, message)
+  expect read_file("map.svg") is none
+}
+
+test "climate zones and a town are grouped across files" with scenarios {
+  with_tool(() => {
+    lake = "[[10,7],[14,7],[14,11],[10,11],[10,7]]"
+    write_features([
+      (`"climate": "Desert"`, "Polygon", "[[[5,18],[15,18],[15,25],[5,25],[5,18]]]"),
+      (`"climate": "Tundra"`, "Polygon", "[[[70,50],[80,50],[80,60],[70,60],[70,50]]]"),
+      (`"climate": "Forest"`, "Polygon", "[[[5,4],[20,4],[20,14],[5,14],[5,4]],{lake}]"),
+      (`"climate": "Desert"`, "Polygon", "[[[30,15],[60,15],[60,25],[30,25],[30,15]]]"),
+      (`"name": "Mainland"`, "Polygon", "[[[2,2],[36,2],[36,27],[2,27],[2,2]],{lake}]"),
+    ])
+    write_file("towns.csv", "name,lat,lon,Climate\nOasis,21,22, Desert \n")
+    (lines, _) = shaded_map("in.geojson towns.csv --keep area --region 0,0,40,30 --by climate")
+    expect lines == [
+      "6 features: 4 drawn whole, 1 clipped, 1 out of view",
+      `Group "Desert": 3 features: 2 drawn whole, 1 clipped, 0 out of view`,
+      `Group "Tundra": 1 feature: 0 drawn whole, 0 clipped, 1 out of view`,
+      `Group "Forest": 1 feature: 1 drawn whole, 0 clipped, 0 out of view`,
+      "No group: 1 feature: 1 drawn whole, 0 clipped, 0 out of view",
+    ]
+  })
+}
+
+test "flights are grouped by airline, and a blank one has no group" with scenarios {
+  with_tool(() => {
+    write_features([
+      (`"airline": "Blue"`, "LineString", "[[139.7,35.7],[-122.4,37.8]]"),
+      (`"airline": "Red"`, "LineString", "[[-0.1,51.5],[18.4,-33.9]]"),
+      (`"airline": "Blue"`, "LineString", "[[-0.1,51.5],[-74,40.7]]"),
+      (`"airline": " "`, "LineString", "[[-180,23.5],[180,23.5]]"),
+    ])
+    (lines, _) = shaded_map("in.geojson --keep shape --region world --by airline")
+    expect lines[1..] == [
+      `Group "Blue": 2 features: 1 drawn whole, 1 clipped, 0 out of view`,
+      `Group "Red": 1 feature: 1 drawn whole, 0 clipped, 0 out of view`,
+      "No group: 1 feature: 1 drawn whole, 0 clipped, 0 out of view",
+    ]
+  })
+}
+
+test "bands are grouped, and --list gives each feature's group" with scenarios {
+  with_tool(() => {
+    tropics = "[[[-180,-23.5],[180,-23.5],[180,23.5],[-180,23.5],[-180,-23.5]]]"
+    arctic = "[[[-180,66.5],[180,66.5],[180,90],[-180,90],[-180,66.5]]]"
+    write_features([
+      (`"name": "Tropics", "zone": "Hot"`, "Polygon", tropics),
+      (`"name": "Arctic", "zone": "Cold"`, "Polygon", arctic),
+      (`"name": "Island"`, "Polygon", "[[[10,10],[40,10],[40,40],[10,40],[10,10]]]"),
+    ])
+    (lines, _) = shaded_map("in.geojson --keep area --region world --by zone --list")
+    expect lines[..3] == [
+      "1\tdrawn whole\tTropics\tHot",
+      "2\tdrawn whole\tArctic\tCold",
+      "3\tdrawn whole\tIsland\t",
+    ]
+  })
+}
+
+test "a group's name can't send codes to the terminal, or break a line" with scenarios {
+  with_tool(() => {
+    write_file("towns.csv", "name,lat,lon,zone\nApia,-13.8,-171.8,\"a\t\nb\u{1B}[8m\"\n")
+    expect shaded_map("towns.csv -k area --by zone --list").0 == [
+      "1\tdrawn whole\tApia\ta b\u{FFFD}[8m",
+      "1 feature: 1 drawn whole, 0 clipped, 0 out of view",
+      "Group \"a b\u{FFFD}[8m\": 1 feature: 1 drawn whole, 0 clipped, 0 out of view",
+    ]
+  })
+}
+
+test "a field that's nowhere, in two columns or not a plain value is refused" with scenarios {
+  with_tool(() => {
+    write_file("towns.csv", "name,lat,lon,rain\nOasis,21,22,40\n")
+    expect_refused(
+      "towns.csv --keep area --by rainfall",
+      2,
+      `no feature has a value for "rainfall"`,
+    )
+    write_file("towns.csv", "name,lat,lon,rain,Rain\nOasis,21,22,40,41\n")
+    expect_refused(
+      "towns.csv -k area --by rain",
+      1,
+      "towns.csv: two columns have the same name, on line 1",
+    )
+    write_features([(`"rain": [40]`, "Point", "[100,0]")])
+    expect_refused(
+      "pacific.json in.geojson -k area -r 0,0,9,9 --by rain",
+      1,
+      `in.geojson: "features[0].properties.rain": is a list or an object, so it can't name a group`,
+    )
+  })
+}

@@ -5,6 +5,7 @@ import ./ellipses { Ellipses }
 import ./features { Feature }
 import ./grid { Grid }
 import ./grid_labels
+import ./groups { Counts, Groups }
 import ./lettering { Label, Space }
 import ./page { Paper }
 import ./place_labels { PlaceLabels }
@@ -19,6 +20,7 @@ pub data Request {
   region: Region? = none,  // With none, the map is fitted around the features.
   paper: Paper = :a4,
   title: Text = "",
+  groups: Groups? = none,  // These have to be sorted from the same features.
 }
 
 pub data Sheet {
@@ -31,7 +33,10 @@ pub data Sheet {
   features: List<Drawn>,
   place_labels: PlaceLabels,
   tally: Tally,
+  grouped: Grouped?,
 }
+
+pub data Grouped { groups: Groups, counts: Counts }
 
 pub fn compose(features: [Feature], request: Request) -> Sheet {
   claim if request.keep == :area {
@@ -75,6 +80,7 @@ pub fn compose(features: [Feature], request: Request) -> Sheet {
     ellipses: ellipses.draw(view, lines),
     grid: lines,
     tally: drawing.tally(drawn),
+    grouped: request.groups.map(groups => Grouped { groups, counts: groups.count(drawn) }),
     features: drawn,
   }
 }

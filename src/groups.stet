@@ -1,8 +1,10 @@
 // Sorts features into groups by their values, and counts what became of each group.
 import ./drawing { Drawn, Tally }
 import ./features { Feature }
+import ./ranges { Breaks }
 
-pub data Grouping { field: Text }
+// With breaks, each range is a group. Otherwise each value is.
+pub data Grouping { field: Text, breaks: Breaks? = none }
 
 pub type Groups {
   pub readonly grouping: Grouping,
@@ -13,13 +15,32 @@ pub type Groups {
     if group is some(at) { 0 <= at < @names.size }
   }
 
-pub type Refusal = no_values
+pub type Refusal = no_values | not_a_number(feature: Int, value: Text)
 
 pub fn sort(features: [Feature], grouping: Grouping) -> Groups {
   claim if succeeds { result.of_feature.size == features.size }
 
   if features.all(feature => feature.value is none) { fail Refusal.no_values }
-  by_value(features, grouping)
+  match grouping.breaks {
+    some(breaks) => Groups {
+      grouping,
+      names: ranges.names(breaks),
+      of_feature: by_range(features, breaks),
+    }
+    none => by_value(features, grouping)
+  }
+}
+
+fn by_range(features: [Feature], breaks: Breaks) -> List<Int?> {
+  var of_feature = List<Int?>()
+  for i, feature in features {
+    of_feature.push(match feature.value {
+      some(value) => ranges.find(breaks, value) else fail Refusal.not_a_number(i, value)
+      none => none
+    })
+  }
+
+  of_feature
 }
 
 fn by_value(features: [Feature], grouping: Grouping) -> Groups {

@@ -10,6 +10,7 @@ import ./lettering { cleaned }
 import ./page { Paper }
 import ./places_csv
 import ./projection { Keep }
+import ./ranges
 import ./region
 import ./sheet { Grouped, Request, Sheet }
 import ./svg
@@ -20,6 +21,7 @@ data Options {
   keep: Keep,          // what has to be true on the map
   region: Text?,       // the degrees to show, or "world" (default: fit the features)
   by: Text?,           // shade the map by this GeoJSON property or CSV column, with a key
+  breaks: Text?,       // group by ranges that start at these rising numbers
   title: Text = "",    // a heading for the sheet
   paper: Paper = :a4,  // the size of the page
   out: cli.File?,      // where to save the SVG (default: print it)
@@ -33,6 +35,7 @@ Options is cli.Cli {
   keep as "-k --keep",
   region as "-r --region W,S,E,N",
   by as "--by FIELD",
+  breaks as "--breaks N,N",
   title as "-t --title",
   paper as "--paper",
   out as "-o --out"
@@ -52,6 +55,14 @@ fn request_from(options: Options) -> Request {
   }
 
   request
+}
+
+fn grouping_from(options: Options) -> Grouping? {
+  typed = options.breaks else return options.by.map(field => Grouping { field })
+  field = options.by else fail Failure.cannot_start("--breaks needs --by")
+  breaks = ranges.parse(typed)
+    else fail Failure.cannot_start("--breaks has to be one to six rising numbers, as in 10,50")
+  Grouping { field, breaks }
 }
 
 fn read_features(file: cli.FileOrDash, options: Options) -> List<Feature> {
@@ -83,9 +94,14 @@ fn refuse_to_overwrite(file: cli.FileOrDash, stat: system.Stat?, out: cli.File?)
   }
 }
 
-fn sort_into_groups(features: [Feature], grouping: Grouping) -> Groups {
-  groups.sort(features, grouping) catch :no_values {
-    fail Failure.cannot_start("no feature has a value for \"{grouping.field}\"")
+// `file_of` finds the file that a feature came from.
+fn sort_into_groups(features: [Feature], grouping: Grouping, file_of: fn(Int) -> Text) -> Groups {
+  groups.sort(features, grouping) catch refusal {
+    fail match refusal {
+      :no_values => Failure.cannot_start("no feature has a value for \"{grouping.field}\"")
+      :not_a_number(feature, value) =>
+        Failure.bad_data("{file_of(feature)}: {grouping.field}: \"{value}\" isn't a number")
+    }
   }
 }
 
@@ -125,10 +141,15 @@ fn group_totals(grouped: Grouped) -> List<Text> {
 
 fn run(options: Options) {
   var request = request_from(options)
-  var features = List<Feature>()
-  for file in options.files { features.append(read_features(file, options)) }
-  if options.by is some(field) {
-    request.groups = sort_into_groups(features, Grouping { field })
+  grouping = grouping_from(options)
+  var features = List<Feature>(), origins = List<Int>()
+  for i, file in options.files {
+    features.append(read_features(file, options))
+    origins.grow_to(features.size, i)
+  }
+
+  if grouping is some(wanted) {
+    request.groups = sort_into_groups(features, wanted, i => "{options.files[origins[i]].text()}")
   }
 
   composed = sheet.compose(features, request)

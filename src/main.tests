@@ -357,3 +357,47 @@ test "a field that's nowhere, in two columns or not a plain value is refused" wi
     )
   })
 }
+
+test "densities are grouped by range" with scenarios {
+  with_tool(() => {
+    write_features([
+      (`"density": 9.99`, "Polygon", "[[[3,10],[9,10],[9,20],[3,20],[3,10]]]"),
+      (`"density": 10`, "Polygon", "[[[10,10],[16,10],[16,20],[10,20],[10,10]]]"),
+      (`"density": "49.5"`, "Polygon", "[[[17,10],[23,10],[23,20],[17,20],[17,10]]]"),
+      (`"density": 50`, "Polygon", "[[[24,10],[30,10],[30,20],[24,20],[24,10]]]"),
+      (`"density": null`, "Polygon", "[[[31,10],[37,10],[37,20],[31,20],[31,10]]]"),
+    ])
+    (lines, _) =
+      shaded_map("in.geojson --keep area --region 0,0,40,30 --by density --breaks -5,10,50")
+    expect lines[1..] == [
+      `Group "under -5": 0 features: 0 drawn whole, 0 clipped, 0 out of view`,
+      `Group "-5 to under 10": 1 feature: 1 drawn whole, 0 clipped, 0 out of view`,
+      `Group "10 to under 50": 2 features: 2 drawn whole, 0 clipped, 0 out of view`,
+      `Group "50 or more": 1 feature: 1 drawn whole, 0 clipped, 0 out of view`,
+      "No group: 1 feature: 1 drawn whole, 0 clipped, 0 out of view",
+    ]
+  })
+}
+
+test "with ranges, a value that isn't a number is refused, even out of view" with scenarios {
+  with_tool(() => {
+    write_file("towns.csv", "name,lat,lon,people\nOasis,21,22,\"1,234\"\n")
+    files = each("towns.csv", "pacific.json towns.csv pacific.json -r 0,0,9,9")
+    expect_refused(
+      "{files} --keep area --by people --breaks 1000",
+      1,
+      `towns.csv: people: "1,234" isn't a number`,
+    )
+  })
+}
+
+test "bad breaks are refused, and so are breaks with no field" with scenarios {
+  with_tool(() => {
+    expect_refused("pacific.json -k area --breaks 10", 2, "--breaks needs --by")
+    expect_refused(
+      "pacific.json -k area --by name --breaks 50,10",
+      2,
+      "--breaks has to be one to six rising numbers, as in 10,50",
+    )
+  })
+}

@@ -21,7 +21,8 @@ pub table Fate | description: Str {
 // All that one feature puts on the page.
 pub data Marks {
   land: List<List<Point>> = [],
-  coasts: List<Run> = [],
+  coasts: List<Run> = [],       // The edges of its land.
+  coast_lines: List<Run> = [],  // Lines that are marked as coasts.
   routes: List<Run> = [],
   places: List<Point> = [],
   is_cut: Bool = false,  // Some part is missing, or a shape is in pieces.
@@ -30,19 +31,25 @@ pub data Marks {
 pub data Drawn { name: Text, marks: Marks }
 
 pub fn Marks.is_blank(self) -> Bool {
-  @land.is_empty() and @coasts.is_empty() and @routes.is_empty() and @places.is_empty()
+  @land.is_empty()
+    and @coasts.is_empty()
+    and @coast_lines.is_empty()
+    and @routes.is_empty()
+    and @places.is_empty()
 }
 
 fn Marks.add(edit self, part: Marks) {
   @land.extend(part.land)
   @coasts.extend(part.coasts)
+  @coast_lines.extend(part.coast_lines)
   @routes.extend(part.routes)
   @places.extend(part.places)
   if part.is_cut { @is_cut = true }
 }
 
 pub fn Marks.fate(self) -> Fate {
-  claim (result == :out_of_view) == (@land.size + @coasts.size + @routes.size + @places.size == 0)
+  claim (result == :out_of_view)
+    == (@land.size + @coasts.size + @coast_lines.size + @routes.size + @places.size == 0)
   claim if result != :out_of_view { (result == :clipped) == @is_cut }
 
   if @is_blank() { :out_of_view } else if @is_cut { :clipped } else { :whole }
@@ -153,7 +160,7 @@ fn draw_shape(view: View, shape: Shape) -> Marks {
     }
     :coast(line) => {
       ink = stroke.of_trail(view, trail_of(view, line, course_of(line)))
-      Marks { coasts: ink.runs, is_cut: ink.is_cut }
+      Marks { coast_lines: ink.runs, is_cut: ink.is_cut }
     }
     :outline(outline) => draw_outline(view, outline)
   }
@@ -216,7 +223,7 @@ fn cuts_in_view(view: View, ring: Ring) -> List<Run> {
 }
 
 fn draw_ring(view: View, ring: Ring, is_hole: Bool) -> Marks {
-  claim fits(view.frame, result) and result.routes.is_empty()
+  claim fits(view.frame, result) and result.routes.is_empty() and result.coast_lines.is_empty()
   claim every patch in result.land { is_fill_of(view, ring, patch) }
   claim every run in result.coasts { is_coast_of(view, ring, run) }
   claim result.is_cut == not is_whole_ring(view, ring, is_hole)

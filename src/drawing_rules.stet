@@ -5,6 +5,7 @@ part of drawing
 pub spec fn fits(frame: Rect, marks: Marks) -> Bool {
   all_inside(frame, marks.land)
     and all_inside(frame, marks.coasts)
+    and all_inside(frame, marks.coast_lines)
     and all_inside(frame, marks.routes)
     and every point in marks.places { frame.has(point) }
 }
@@ -59,6 +60,7 @@ spec fn are_land_of(view: View, shapes: [Shape], patches: [List<Point>]) -> Bool
 pub spec fn has_no_streak(view: View, shapes: [Shape], marks: Marks) -> Bool {
   are_lines_of(view, shapes, marks.routes)
     and are_lines_of(view, shapes, marks.coasts)
+    and are_lines_of(view, shapes, marks.coast_lines)
     and are_land_of(view, shapes, marks.land)
 }
 

@@ -55,7 +55,7 @@ test "any parallels are inked wherever they're in view, at any scale" (
   lats = List.filled_by(2, _ => any_latitude(edit rng, map)).filter(lat => lat.abs() < 90.0)
   lines = lats.map(lat => spelled_out(from, to, lat, 1))
   marks = marks_of(map, lines.map(line => Shape.route(line)) + lines.map(line => Shape.coast(line)))
-  expect marks.coasts == marks.routes and samples.longest_step(marks.routes) <= 502.0
+  expect marks.coast_lines == marks.routes and samples.longest_step(marks.routes) <= 502.0
   for lat in lats { expect_ink_along(map, marks.routes, lat) }
 }
 
@@ -99,7 +99,7 @@ test "no other line goes round the world, however like a parallel it is" {
   )
   line = degrees.map(((lon, lat)) => Position { lon: side * lon, lat: side * lat })
   marks = marks_of(view_of("world"), [:route(line), :coast(line)])
-  for run in marks.routes + marks.coasts {
+  for run in marks.routes + marks.coast_lines {
     expect run.all(dot => (dot.x - run[0].x).abs() <= page.mm)
   }
 }
@@ -153,7 +153,8 @@ test "any band, as a shore or a lake, lies just between its parallels, which are
 
   lats = [south, north].filter(lat => lat.abs() < 90.0)
   for lat in lats { expect_ink_along(map, marks.coasts, lat) }
-  lines = marks_of(map, lats.map(lat => Shape.coast(spelled_out(ends.0, ends.1, lat, 1)))).coasts
+  lines =
+    marks_of(map, lats.map(lat => Shape.coast(spelled_out(ends.0, ends.1, lat, 1)))).coast_lines
   for run in marks.coasts { expect run.all(dot => distance_to_ink(lines, dot) <= 5.0) }
 }
 

@@ -31,7 +31,7 @@ fn expect_all_shown(shapes: [Shape], keep: Keep) {
     expect marks.fate() == :whole or may_meet_edge(map, points)
 
     borders = marks.land.map(ring => ring + [ring[0]])
-    ink = marks.coasts + marks.routes + borders + marks.places.map(dot => [dot])
+    ink = marks.coasts + marks.coast_lines + marks.routes + borders + marks.places.map(dot => [dot])
     for place in points.filter(each => not is_off_mercator(map, each)) {
       expect marks.fate() != :out_of_view
       expect map.locate(place) is some(point)
@@ -101,7 +101,8 @@ test "any region gives a sheet with a grid and ellipses, and no streak" (seed: u
   made = compose(given, Request { keep, region: near, paper: Paper.all[rng.below(3)] })
   expect not made.grid_labels.is_empty() and not made.ellipses.drawn.is_empty()
   for drawn in made.features {
-    expect samples.longest_step(drawn.marks.coasts + drawn.marks.routes) <= 502.0
+    expect samples.longest_step(drawn.marks.coasts + drawn.marks.coast_lines + drawn.marks.routes)
+      <= 502.0
   }
 }
 

@@ -41,7 +41,7 @@ pub fn write(sheet: Sheet) -> Text {
     {layer(sheet.features, marks => path_data(marks.land, ending: "Z"))}</g>
     <path id="grid" fill="none" stroke="{grid_ink}" stroke-width="12" d="{path_data(grid_lines.flat_map(line => line.runs))}"/>
     <g id="coasts" fill="none" stroke="{coast}" stroke-width="22">
-    {layer(sheet.features, marks => path_data(marks.coasts))}</g>
+    {layer(sheet.features, marks => path_data(marks.coasts) + path_data(marks.coast_lines))}</g>
     <g id="ellipses" fill="{ellipse_ink}" fill-opacity="0.22" stroke="{ellipse_ink}" stroke-width="15">
     {sheet.ellipses.drawn.map(each => ellipse(each))}</g>
     <g id="routes" fill="none" stroke="{route}" stroke-width="45">

@@ -71,7 +71,7 @@ test "the frame, the grid and every feature read back just as they were drawn" (
     dots: List<List<Point>> = marks.places.map(dot => [dot])
     for (id, runs) in [
       ("land", marks.land),
-      ("coasts", marks.coasts),
+      ("coasts", marks.coasts + marks.coast_lines),
       ("routes", marks.routes),
       ("places", dots),
     ] {
@@ -86,4 +86,12 @@ test "the frame, the grid and every feature read back just as they were drawn" (
       }
     }
   }
+}
+
+test "a coast line is kept apart from an outline's coast, but is drawn like one" {
+  shapes = [samples.land([(0, 0), (9, 0), (0, 9)]), :coast(samples.path([(5, 9), (9, 9)]))]
+  made = sheet.compose([feature(shapes)], Request { keep: :area })
+  marks = made.features[0].marks
+  expect marks.coasts.size == 1 and marks.coast_lines.size == 1
+  expect Printout(write(made)).only("coasts", "path").runs() == marks.coasts + marks.coast_lines
 }

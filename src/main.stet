@@ -13,6 +13,7 @@ import ./projection { Keep }
 import ./ranges
 import ./region
 import ./sheet { Grouped, Request, Sheet }
+import ./styles
 import ./svg
 
 // Draws the outlines, routes and places in GeoJSON and CSV files as a map sheet in SVG.
@@ -152,7 +153,12 @@ fn run(options: Options) {
     request.groups = sort_into_groups(features, wanted, i => "{options.files[origins[i]].text()}")
   }
 
-  composed = sheet.compose(features, request)
+  composed = sheet.compose(features, request) catch e {
+    fail Failure.cannot_start(
+      "too many groups: {e.in_view.with_commas()} are in view, and a key holds {styles.most_groups}"
+    )
+  }
+
   picture = svg.write(composed)
   io.save_or_print(options.out?.path(), add => add(picture)) catch e {
     fail Failure.output_lost("{e}")

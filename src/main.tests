@@ -401,3 +401,17 @@ test "bad breaks are refused, and so are breaks with no field" with scenarios {
     )
   })
 }
+
+const teams = "name,lat,lon,team\nP1,4,4,A\nP2,6,8,B\nP3,8,12,C\nP4,10,16,D\nP5,12,20,E\nP6,14,24,F\nP7,16,28,G\nP8,18,32,H\n"
+
+test "eight groups may be in view, but not nine" with scenarios {
+  with_tool(() => {
+    arguments = "teams.csv --keep area --region 0,0,40,30 --by team"
+    write_file("teams.csv", teams + "P9,25,10,I\n")
+    expect_refused(arguments, 2, "too many groups: 9 are in view, and a key holds 8")
+
+    write_file("teams.csv", teams + "P9,-40,-120,I\n")
+    (lines, _) = shaded_map(arguments)
+    expect lines.last() == `Group "I": 1 feature: 0 drawn whole, 0 clipped, 1 out of view`
+  })
+}

@@ -6,6 +6,7 @@ import ./features { Feature }
 import ./grid { Grid }
 import ./grid_labels
 import ./groups { Counts, Groups }
+import ./key { Key }
 import ./lettering { Label, Space }
 import ./page { Paper }
 import ./place_labels { PlaceLabels }
@@ -36,35 +37,52 @@ pub data Sheet {
   grouped: Grouped?,
 }
 
-pub data Grouped { groups: Groups, counts: Counts }
+pub data Grouped { groups: Groups, counts: Counts, key: Key }
 
 pub fn compose(features: [Feature], request: Request) -> Sheet {
-  claim if request.keep == :area {
+  claim if request.groups is none { succeeds }
+  claim if succeeds and request.keep == :area {
     result.view.projection.method is :cylindrical_equal_area | :albers | :lambert_azimuthal
   }
 
-  claim if request.keep == :shape {
+  claim if succeeds and request.keep == :shape {
     result.view.projection.method is :mercator | :lambert_conic | :stereographic
   }
 
-  claim result.tally.whole + result.tally.clipped + result.tally.out_of_view == features.size
-  claim result.tally.whole == result.features.count(drawn => drawn.marks.fate() == :whole)
-  claim result.tally.clipped == result.features.count(drawn => drawn.marks.fate() == :clipped)
-  claim result.tally.out_of_view == result.features.count(drawn => drawn.marks.is_blank())
-  claim every drawn in result.features { drawing.fits(result.view.frame, drawn.marks) }
-  claim result.features.size == features.size
-  claim every i, feature in features {
-    drawing.has_no_streak(result.view, feature.shapes, result.features[i].marks)
+  claim if succeeds {
+    result.tally.whole + result.tally.clipped + result.tally.out_of_view == features.size
+      and result.tally.whole == result.features.count(drawn => drawn.marks.fate() == :whole)
+      and result.tally.clipped == result.features.count(drawn => drawn.marks.fate() == :clipped)
+      and result.tally.out_of_view == result.features.count(drawn => drawn.marks.is_blank())
   }
 
-  claim every i, feature in features {
-    drawing.is_fair(result.view, feature.shapes, result.features[i].marks.fate())
+  claim if succeeds {
+    every drawn in result.features { drawing.fits(result.view.frame, drawn.marks) }
+  }
+
+  claim if succeeds { result.features.size == features.size }
+  claim if succeeds {
+    every i, feature in features {
+      drawing.has_no_streak(result.view, feature.shapes, result.features[i].marks)
+    }
+  }
+
+  claim if succeeds {
+    every i, feature in features {
+      drawing.is_fair(result.view, feature.shapes, result.features[i].marks.fate())
+    }
   }
 
   shown = request.region else region.around(features)
   framing: Framing = if request.region is none { :roomy } else { :exact }
   view = View(choice.choose(shown, request.keep), shown, framing, request.paper)
   drawn = drawing.draw_all(view, features)
+  grouped = request.groups.map(groups => Grouped {
+    groups,
+    counts: groups.count(drawn),
+    key: key.make(groups, drawn),
+  })
+
   lines = grid.draw(view)
   var space = Space(view.page)
   space.reserve_frame(view.frame)
@@ -80,7 +98,7 @@ pub fn compose(features: [Feature], request: Request) -> Sheet {
     ellipses: ellipses.draw(view, lines),
     grid: lines,
     tally: drawing.tally(drawn),
-    grouped: request.groups.map(groups => Grouped { groups, counts: groups.count(drawn) }),
+    grouped,
     features: drawn,
   }
 }

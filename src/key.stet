@@ -1,0 +1,112 @@
+// Gives a style to each group that's in view, and lists them for the key.
+import ./drawing { Drawn, Marks }
+import ./groups { Groups }
+import ./styles { Style }
+
+// Kinds of mark. Routes and coast lines are both lines, but look different if they have no group.
+pub data Kinds {
+  land: Bool = false,
+  route: Bool = false,
+  coast_line: Bool = false,
+  place: Bool = false,
+}
+
+pub fn Kinds.has_line(self) -> Bool { @route or @coast_line }
+
+// An outline that's too thin to fill is still land.
+fn kinds_in(marks: Marks) -> Kinds {
+  Kinds {
+    land: not marks.land.is_empty() or not marks.coasts.is_empty(),
+    route: not marks.routes.is_empty(),
+    coast_line: not marks.coast_lines.is_empty(),
+    place: not marks.places.is_empty(),
+  }
+}
+
+fn Kinds.add(edit self, more: Kinds) {
+  @land = @land or more.land
+  @route = @route or more.route
+  @coast_line = @coast_line or more.coast_line
+  @place = @place or more.place
+}
+
+// The entry for ungrouped features has no style.
+pub data Entry { name: Text, style: Style?, samples: Kinds }
+
+pub data Key {
+  heading: Text,
+  entries: List<Entry>,
+  styles: List<Style?>,  // For each feature.
+}
+
+pub data TooManyGroups { in_view: Int }
+
+pub fn make(groups: Groups, drawn: [Drawn]) -> Key {
+  (of_group, ungrouped) = kinds_in_view(groups, drawn)
+  has_ranges = groups.grouping.breaks is not none
+  in_view = of_group.count(kinds => kinds != Kinds {})
+  if in_view > styles.most_groups { fail TooManyGroups { in_view } }
+
+  var entries = List<Entry>(), style_of_group = List<Style?>()
+  for group, kinds in of_group {
+    if kinds == Kinds {} and not has_ranges {
+      style_of_group.push(none)
+      continue
+    }
+
+    style = if has_ranges {
+      styles.of_range(group, of_group.size)
+    } else {
+      styles.of_value(entries.size)
+    }
+
+    samples = if kinds == Kinds {} { Kinds { land: true } } else { kinds }
+    entries.push(Entry { name: groups.names[group], style, samples })
+    style_of_group.push(style)
+  }
+
+  others = also_listed(ungrouped, entries)
+  if others != Kinds {} {
+    entries.push(Entry {
+      name: if has_ranges { "No data" } else { "Other" },
+      style: none,
+      samples: others,
+    })
+  }
+
+  Key {
+    heading: groups.grouping.field,
+    entries,
+    styles: groups.of_feature.map(group => style_of_group[try group]),
+  }
+}
+
+// Returns those of each group, and those of the features that have none.
+fn kinds_in_view(groups: Groups, drawn: [Drawn]) -> (List<Kinds>, Kinds) {
+  var of_group = List.filled(groups.names.size, Kinds {}), ungrouped = Kinds {}
+  for i, each in drawn {
+    match groups.of_feature[i] {
+      some(group) => of_group[group].add(kinds_in(each.marks))
+      none => ungrouped.add(kinds_in(each.marks))
+    }
+  }
+
+  (of_group, ungrouped)
+}
+
+pub fn kinds_listed(entries: [Entry]) -> Kinds {
+  var listed = Kinds {}
+  for entry in entries { listed.add(entry.samples) }
+  listed
+}
+
+// Returns those of these kinds that some entry has a sample of.
+fn also_listed(kinds: Kinds, entries: [Entry]) -> Kinds {
+  listed = kinds_listed(entries)
+  Kinds {
+    land: kinds.land and listed.land,
+    route: kinds.route and listed.has_line(),
+    coast_line: kinds.coast_line and listed.has_line(),
+    place: kinds.place and listed.place,
+  }
+}

@@ -3,11 +3,12 @@ import ./clip { Point, Rect }
 import ./drawing { Drawn }
 import ./lettering { Label, Space }
 import ./page { Page }
+import ./styles
 
 pub const dot_radius = 80
 
 const size = 300
-const gap = dot_radius + 100
+const gap = 100
 
 // The sides to try, best first. y is down.
 const headings: List<(F64, F64)> = [
@@ -23,18 +24,31 @@ const headings: List<(F64, F64)> = [
 
 pub data PlaceLabels { labels: List<Label> = [], left_off: Int = 0 }
 
-pub fn place(paper: Page, frame: Rect, features: [Drawn], edit space: Space) -> PlaceLabels {
-  for feature in features {
-    for dot in feature.marks.places { space.reserve(lettering.around(dot, dot_radius, dot_radius)) }
+// `has_symbols` says whether the feature at an index has a group's symbols in place of dots.
+pub fn place(
+  paper: Page,
+  frame: Rect,
+  features: [Drawn],
+  has_symbols: fn(Int) -> Bool,
+  edit space: Space,
+) -> PlaceLabels {
+  radii = List.filled_by(features.size, i => if has_symbols(i) {
+    styles.symbol_reach
+  } else {
+    dot_radius
+  })
+
+  for i, feature in features {
+    for dot in feature.marks.places { space.reserve(lettering.around(dot, radii[i], radii[i])) }
   }
 
   routes = under_routes(paper, features)
   var named = PlaceLabels {}
-  for feature in features {
+  for i, feature in features {
     if feature.name.is_blank() { continue }
     dot = feature.marks.places.first() else continue
     choices = headings
-      .map(heading => lettering.beside(feature.name, size, dot, heading, gap))
+      .map(heading => lettering.beside(feature.name, size, dot, heading, radii[i] + gap))
       .filter(label => frame.has(label.center))
 
     // A name goes across a route only if no other side has room.

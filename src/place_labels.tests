@@ -4,13 +4,20 @@ import ./samples { overlap }
 
 const frame = Paper.a4.portrait().room()
 
-fn labeled(dots: [Point], routes: List<List<Point>> = []) -> PlaceLabels {
+fn no_symbols(_index: Int) -> Bool { false }
+
+fn labeled(
+  dots: [Point],
+  routes: List<List<Point>> = [],
+  has_symbols: fn(Int) -> Bool = no_symbols,
+) -> PlaceLabels {
   var space = Space(Paper.a4.portrait())
   space.reserve_frame(frame)
   place(
     Paper.a4.portrait(),
     frame,
     dots.map(dot => Drawn { name: "São Paulo", marks: Marks { places: [dot], routes } }),
+    has_symbols,
     edit space,
   )
 }
@@ -39,4 +46,20 @@ test "in a crowd, names cover no dot and no other name, and the rest are counted
       dot => not overlap(label.bounds(), lettering.around(dot, dot_radius, dot_radius))
     )
   }
+}
+
+test "names keep clear of symbols too" (offsets: List<(u8, u8)>) {
+  dots =
+    offsets.map(((x, y)) => Point { x: frame.low.x + 10 * Int(x), y: frame.low.y + 10 * Int(y) })
+  for label in labeled(dots, has_symbols: i => i % 2 == 0).labels {
+    for i, dot in dots {
+      radius = if i % 2 == 0 { styles.symbol_reach } else { dot_radius }
+      expect not overlap(label.bounds(), lettering.around(dot, radius, radius))
+    }
+  }
+}
+
+test "a symbol leaves room for its own name, at its right" {
+  dot = Point { x: 9000 + each(0..50), y: 9000 }
+  expect labeled([dot], has_symbols: _ => true).labels[0].bounds().low.x > dot.x
 }

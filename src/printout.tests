@@ -63,6 +63,8 @@ pub fn Element.attribute(self, name: Str) -> Str? { @tags[0].get(name) }
 // A position that's left out is 0.
 pub fn Element.number(self, name: Str) -> F64 { number_in(@attribute(name) else "0") }
 
+pub fn Element.width(self) -> F64 { number_in(@style("stroke-width") else "1") }
+
 pub fn number_in(text: Str) -> F64 {
   text.replace(",", "").to_float() else panic("expected a number")
 }

@@ -12,6 +12,7 @@ import ./page { Paper }
 import ./place_labels { PlaceLabels }
 import ./projection { Keep }
 import ./region { Region }
+import ./styles { Style }
 import ./view { Framing, View }
 import ./choice
 import ./fill
@@ -88,7 +89,13 @@ pub fn compose(features: [Feature], request: Request) -> Sheet {
   space.reserve_frame(view.frame)
 
   // The grid's labels make way for these.
-  names = place_labels.place(view.page, view.frame, drawn, edit space)
+  names = place_labels.place(
+    view.page,
+    view.frame,
+    drawn,
+    i => grouped is some(found) and found.key.styles[i] is not none,
+    edit space,
+  )
   Sheet {
     title: request.title,
     view,
@@ -102,6 +109,8 @@ pub fn compose(features: [Feature], request: Request) -> Sheet {
     features: drawn,
   }
 }
+
+pub fn Sheet.style_of(self, feature: Int) -> Style? { (try @grouped).key.styles[feature] }
 
 // Names the projection, and says what it keeps and why it was chosen.
 pub fn Sheet.projection_note(self) -> Text {

@@ -29,14 +29,14 @@ pub const tile_size = 160
 
 // Each is a path in one tile. Strokes run on past its edges, so that they join the next tile's.
 pub table Hatch | path: Str                                  | width: Int {
-  dots          | "M40 40h0M120 120h0"                       | 40
-  rising        | "M-80 80L80-80M0 160L160 0M80 240L240 80"  | 22
-  level         | "M0 80H160"                                | 36
-  falling       | "M-80 80L80 240M0 0L160 160M80-80L240 80"  | 30
-  upright       | "M80 0V160"                                | 48
-  diamonds      | "M0 0L160 160M0 160L160 0"                 | 24
-  squares       | "M0 80H160M80 0V160"                       | 40
-  rings         | "M40 80a40 40 0 0 0 80 0a40 40 0 0 0-80 0" | 20
+  dots          | "M40 40h0M120 120h0"                       | 38
+  rising        | "M-80 80L80-80M0 160L160 0M80 240L240 80"  | 16
+  level         | "M0 80H160"                                | 26
+  falling       | "M-80 80L80 240M0 0L160 160M80-80L240 80"  | 22
+  upright       | "M80 0V160"                                | 36
+  diamonds      | "M0 0L160 160M0 160L160 0"                 | 18
+  squares       | "M0 80H160M80 0V160"                       | 30
+  rings         | "M40 80a40 40 0 0 0 80 0a40 40 0 0 0-80 0" | 16
 }
 
 // A white core, if it has any width, runs down the middle of the line. A dash is rounded, so it's

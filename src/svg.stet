@@ -1,30 +1,60 @@
 // Writes a sheet as SVG, in which one unit is one dot. Styles are plain attributes, since word
 // processors often ignore a style sheet when a picture is pasted in.
+part svg_groups
+
 import markup
 import ./clip { Point }
-import ./drawing { Drawn, Marks }
+import ./drawing { Marks }
 import ./ellipses { Ellipse }
 import ./lettering { Label }
 import ./page { mm }
 import ./place_labels
 import ./scale { Bar }
 import ./sheet { Sheet }
+import ./styles { Style }
 
 const ink = "#22303a"
 const sea = "#e3f0f7"
 const unknown_ground = "#f7f7f3"
 const land = "#f2e8cb"
-const grid_ink = "#86a0b0"
 const grid_label_ink = "#3d5869"
 const ellipse_ink = "#d97a1c"
 const coast = "#5c5a4a"
 const route = "#b3261e"
 
+const grid_width = 12
+const coast_width = 22
+const route_width = 45
+const dot_width = 2 * place_labels.dot_radius
+
+// What's drawn over hatching has to be bolder. The ellipses lose their tint there, since it would
+// make one group's fill look like another's.
+table Backdrop | grid_ink: Str | ellipse_width: Int | ellipse_tint: F64 | halo_width: Int
+    | halo_opacity: F64 {
+  flat    | "#86a0b0" | 15 | 0.22 | 70  | 0.85
+  hatched | "#4f6b7c" | 30 | 0.0  | 130 | 1.0
+}
+
 pub fn write(sheet: Sheet) -> Text {
   paper = sheet.view.page
   frame = sheet.view.frame
   globe = path_data(sheet.globe, ending: "Z")
-  grid_lines = sheet.grid.meridians + sheet.grid.parallels
+  grid = path_data((sheet.grid.meridians + sheet.grid.parallels).flat_map(line => line.runs))
+  in_order = List.filled_by(sheet.features.size, index => index)
+  plain = in_order.filter(index => sheet.style_of(index) is none)
+  grouped = in_order.filter(index => sheet.style_of(index) is not none)
+  shaded_land =
+    grouped.map(index => path_data(sheet.features[index].marks.land, ending: "Z")).join("")
+
+  backdrop: Backdrop = if shaded_land.is_empty() { :flat } else { :hatched }
+  coasts = layer(
+    sheet,
+    plain,
+    :coast,
+    (marks, _) => path_data(marks.coasts) + path_data(marks.coast_lines),
+  )
+    + layer(sheet, grouped, :coast, (marks, _) => path_data(marks.coasts))
+    + layer(sheet, grouped, :line, (marks, _) => path_data(marks.coast_lines))
 
   // With no outlines, nothing says which parts are water.
   ground = if sheet.features.any(feature => not feature.marks.land.is_empty()) {
@@ -35,42 +65,51 @@ pub fn write(sheet: Sheet) -> Text {
 
   document: Html = """
     <svg xmlns="http://www.w3.org/2000/svg" width="{F64(paper.width) / F64(mm)}mm" height="{F64(paper.height) / F64(mm)}mm" viewBox="0 0 {paper.width} {paper.height}" font-family="Helvetica, Arial, sans-serif" fill="{ink}" stroke-linejoin="round" stroke-linecap="round">
-    <rect width="{paper.width}" height="{paper.height}" fill="white"/>
+    {patterns(sheet)}<rect width="{paper.width}" height="{paper.height}" fill="white"/>
     <path id="globe" fill="{ground}" d="{globe}"/>
     <g id="land" fill="{land}">
-    {layer(sheet.features, marks => path_data(marks.land, ending: "Z"))}</g>
-    <path id="grid" fill="none" stroke="{grid_ink}" stroke-width="12" d="{path_data(grid_lines.flat_map(line => line.runs))}"/>
-    <g id="coasts" fill="none" stroke="{coast}" stroke-width="22">
-    {layer(sheet.features, marks => path_data(marks.coasts) + path_data(marks.coast_lines))}</g>
-    <g id="ellipses" fill="{ellipse_ink}" fill-opacity="0.22" stroke="{ellipse_ink}" stroke-width="15">
+    {layer(sheet, plain + grouped, :fill, (marks, _) => path_data(marks.land, ending: "Z"))}</g>
+    {halos(sheet, shaded_land, grid)}<path id="grid" fill="none" stroke="{backdrop.grid_ink}" stroke-width="{grid_width}" d="{grid}"/>
+    <g id="coasts" fill="none" stroke="{coast}" stroke-width="{coast_width}">
+    {coasts}</g>
+    <g id="ellipses" fill="{ellipse_ink}" fill-opacity="{backdrop.ellipse_tint}" stroke="{ellipse_ink}" stroke-width="{backdrop.ellipse_width}">
     {sheet.ellipses.drawn.map(each => ellipse(each))}</g>
-    <g id="routes" fill="none" stroke="{route}" stroke-width="45">
-    {layer(sheet.features, marks => path_data(marks.routes))}</g>
-    <g id="places" fill="none" stroke="{ink}" stroke-width="{2 * place_labels.dot_radius}">
-    {layer(sheet.features, marks => path_data(marks.places.map(point => [point])))}</g>
+    <g id="routes" fill="none" stroke="{route}" stroke-width="{route_width}">
+    {layer(sheet, in_order, :line, (marks, _) => path_data(marks.routes))}</g>
+    <g id="places" fill="none" stroke="{ink}" stroke-width="{dot_width}">
+    {layer(sheet, in_order, :symbol, (marks, style) => places_data(marks.places, style))}</g>
     <path id="rim" fill="none" stroke="{ink}" stroke-width="20" d="{globe}"/>
     <rect id="frame" x="{frame.low.x}" y="{frame.low.y}" width="{frame.width()}" height="{frame.height()}" fill="none" stroke="{ink}" stroke-width="35"/>
     <g id="grid-labels" fill="{grid_label_ink}" text-anchor="middle">
-    {sheet.grid_labels.map(label => lettered(label))}</g>
+    {sheet.grid_labels.map(label => lettered(label, backdrop))}</g>
     <g id="place-labels" text-anchor="middle">
-    {sheet.place_labels.labels.map(label => lettered(label))}</g>
-    {heading(sheet)}{legend(sheet)}</svg>
+    {sheet.place_labels.labels.map(label => lettered(label, backdrop))}</g>
+    {heading(sheet)}{legend(sheet, backdrop)}</svg>
 
     """
   document.xml()
 }
 
-// Has a path for each feature that draws anything in this layer, numbered as in the input.
-fn layer(features: [Drawn], data_of: fn(Marks) -> Text) -> List<Html> {
+// Has a path for each of these features that draws anything in this layer, numbered as in the
+// input.
+fn layer(
+  sheet: Sheet,
+  indexes: [Int],
+  paint: Paint,
+  data_of: fn(Marks, Style?) -> Text,
+) -> List<Html> {
   var paths = List<Html>()
-  for index, feature in features {
-    data = data_of(feature.marks)
+  for index in indexes {
+    feature = sheet.features[index]
+    style = sheet.style_of(index)
+    data = data_of(feature.marks, style)
     if data.is_empty() { continue }
     tooltip: Html = if feature.name.is_empty() { "" } else { "<title>{feature.name}</title>" }
-    paths.push("""
+    path: Html = """
       <path data-feature="{index + 1}" class="{feature.marks.fate().name}" d="{data}">{tooltip}</path>
 
-      """)
+      """
+    paths.push(if style is some(own) { painted(path, data, paint, own) } else { path })
   }
 
   paths
@@ -90,6 +129,11 @@ fn path_data(runs: [List<Point>], ending: Str = "") -> Text {
   data
 }
 
+fn places_data(places: [Point], style: Style?) -> Text {
+  symbol = style?.symbol else return path_data(places.map(point => [point]))
+  places.map(point => "M{point.x} {point.y}{symbol.path}").join("")
+}
+
 // SVG turns clockwise.
 fn ellipse(shape: Ellipse) -> Html {
   """
@@ -99,10 +143,10 @@ fn ellipse(shape: Ellipse) -> Html {
 }
 
 // A white copy behind the letters keeps them clear of the lines that they cross.
-fn lettered(label: Label) -> Html {
+fn lettered(label: Label, backdrop: Backdrop) -> Html {
   baseline = label.center.y + label.size * 35 / 100
   """
-    <g transform="translate({label.center.x} {baseline})" font-size="{label.size}"><text aria-hidden="true" stroke="white" stroke-opacity="0.85" stroke-width="70">{label.text}</text><text>{label.text}</text></g>
+    <g transform="translate({label.center.x} {baseline})" font-size="{label.size}"><text aria-hidden="true" stroke="white" stroke-opacity="{backdrop.halo_opacity}" stroke-width="{backdrop.halo_width}">{label.text}</text><text>{label.text}</text></g>
 
     """
 }
@@ -125,7 +169,7 @@ fn heading(sheet: Sheet) -> Html {
 
 const legend_width = 160 * mm
 
-fn legend(sheet: Sheet) -> Html {
+fn legend(sheet: Sheet, backdrop: Backdrop) -> Html {
   left = min(sheet.view.frame.low.x, (sheet.view.page.width - legend_width) / 2)
   top = sheet.view.frame.high.y
   notes = [scale.note(sheet.view), sheet.projection_note(), sheet.tally.summary()]
@@ -140,7 +184,7 @@ fn legend(sheet: Sheet) -> Html {
   bar = scale_bar(scale.bar(sheet.view), Point { x: left, y: top + 14 * mm })
   """
     <g id="legend" font-size="290">
-    {bar}{ellipse_key(sheet, Point { x: left + 88 * mm, y: top + 14 * mm })}{lines}</g>
+    {bar}{ellipse_key(sheet, Point { x: left + 88 * mm, y: top + 14 * mm }, backdrop)}{lines}</g>
 
     """
 }
@@ -162,10 +206,10 @@ fn scale_bar(bar: Bar, corner: Point) -> Html {
     """
 }
 
-fn ellipse_key(sheet: Sheet, center: Point) -> Html {
+fn ellipse_key(sheet: Sheet, center: Point, backdrop: Backdrop) -> Html {
   radius = scale.to_dots(sheet.view, sheet.ellipses.meters)
   """
-    <g id="ellipse-key" transform="translate({center.x} {center.y})"><circle r="{radius.to_fixed(1)}" fill="{ellipse_ink}" fill-opacity="0.22" stroke="{ellipse_ink}" stroke-width="15"/><text x="600" y="-90">The ellipses show how the map stretches</text><text x="600" y="290">this circle, {scale.distance_name(sheet.ellipses.meters)} in radius.</text></g>
+    <g id="ellipse-key" transform="translate({center.x} {center.y})"><circle r="{radius.to_fixed(1)}" fill="{ellipse_ink}" fill-opacity="{backdrop.ellipse_tint}" stroke="{ellipse_ink}" stroke-width="{backdrop.ellipse_width}"/><text x="600" y="-90">The ellipses show how the map stretches</text><text x="600" y="290">this circle, {scale.distance_name(sheet.ellipses.meters)} in radius.</text></g>
 
     """
 }

@@ -1,4 +1,5 @@
 import ./features
+import ./groups
 import ./printout { Printout, any_sheet }
 import ./projection { Keep }
 import ./samples { feature, place, region_at }
@@ -94,4 +95,43 @@ test "a coast line is kept apart from an outline's coast, but is drawn like one"
   marks = made.features[0].marks
   expect marks.coasts.size == 1 and marks.coast_lines.size == 1
   expect Printout(write(made)).only("coasts", "path").runs() == marks.coasts + marks.coast_lines
+}
+
+fn square(west: Int, value: Text?) -> features.Feature {
+  shore = samples.land([(west, 0), (west + 9, 0), (west + 9, 9), (west, 9)])
+  features.Feature { shapes: [shore], value }
+}
+
+fn grouped_picture(given: [features.Feature]) -> Printout {
+  found = groups.sort(given, groups.Grouping { field: "zone" })
+  Printout(write(sheet.compose(given, Request { keep: :area, groups: found })))
+}
+
+test "grouped land lies over ungrouped land, and otherwise later over earlier" {
+  values: List<Text?> = ["A", none, "B", "A", none]
+  paper = grouped_picture(List.filled_by(5, i => square(i, values[i])))
+  paths = paper.find("land", "path")
+  expect paths.map(path => path.attribute("data-feature")) == ["2", "5", "1", "3", "4"]
+  expect paths.map(path => path.style("fill"))
+    == [land, land, "url(#orange)", "url(#green)", "url(#orange)"]
+}
+
+test "what's drawn over the shading has white behind it, but only there" {
+  lines = [samples.route([(0, 1), (30, 1)]), :coast(samples.path([(0, 2), (30, 2)])), place(3, 3)]
+  paper = grouped_picture([square(0, "A"), square(5, none), feature(lines)])
+  expect paper.only("shaded-land", "path").attribute("d")
+    == paper.find("land", "path")[1].attribute("d")
+  halos = paper.find("halos", "path")
+  expect halos.all(
+    each => each.style("stroke") == "white" and each.style("clip-path") == "url(#shaded-land)"
+  )
+  for id in ["grid", "coasts", "routes", "places"] {
+    for path in paper.find(id, "path") {
+      expect halos.any(
+        behind => behind.runs().has(path.runs()[0]) and behind.width() > path.width()
+      )
+    }
+  }
+
+  expect paper.find("halos", "ellipse").size == paper.find("ellipses", "ellipse").size
 }

@@ -27,6 +27,39 @@ pub fn Page.room(self) -> Rect {
   }
 }
 
+const legend_width = 160 * mm
+
+pub fn Page.legend_left(self, frame: Rect) -> Int { min(frame.low.x, (@width - legend_width) / 2) }
+
+pub type KeySide = below | right
+
+// The largest frame that fits with a key. Below the map, that's three rows of entries on a wide
+// page and five on a tall one.
+pub fn Page.room_beside_key(self, side: KeySide) -> Rect {
+  var room = @room()
+  match side {
+    :below => room.high.y -= if @width > @height { 26 * mm } else { 37 * mm }
+    :right => room.high.x -= 78 * mm
+  }
+
+  room
+}
+
+// The paper that's left for the key, beyond the legend or the grid's labels.
+pub fn Page.key_area(self, frame: Rect, side: KeySide) -> Rect {
+  border = 10 * mm
+  match side {
+    :below => Rect {
+      low: Point { x: @legend_left(frame), y: frame.high.y + 35 * mm },
+      high: Point { x: @width - border, y: @height - border },
+    }
+    :right => Rect {
+      low: Point { x: frame.high.x + 20 * mm, y: frame.low.y },
+      high: Point { x: @width - border, y: frame.high.y },
+    }
+  }
+}
+
 // A position on the page before it's rounded to a dot.
 pub data Spot { x: F64, y: F64 }
 

@@ -76,7 +76,8 @@ pub fn compose(features: [Feature], request: Request) -> Sheet {
 
   shown = request.region else region.around(features)
   framing: Framing = if request.region is none { :roomy } else { :exact }
-  view = View(choice.choose(shown, request.keep), shown, framing, request.paper)
+  has_key = request.groups is not none
+  view = View(choice.choose(shown, request.keep), shown, framing, request.paper, has_key)
   drawn = drawing.draw_all(view, features)
   grouped = request.groups.map(groups => Grouped {
     groups,

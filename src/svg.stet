@@ -167,10 +167,8 @@ fn heading(sheet: Sheet) -> Html {
     """
 }
 
-const legend_width = 160 * mm
-
 fn legend(sheet: Sheet, backdrop: Backdrop) -> Html {
-  left = min(sheet.view.frame.low.x, (sheet.view.page.width - legend_width) / 2)
+  left = sheet.view.page.legend_left(sheet.view.frame)
   top = sheet.view.frame.high.y
   notes = [scale.note(sheet.view), sheet.projection_note(), sheet.tally.summary()]
   var lines = List<Html>()

@@ -1,6 +1,6 @@
 // Lays a projected region on the page: which way up the paper is, the scale and the frame.
 import ./clip { Point, Rect }
-import ./page { Page, Paper, Spot, mm }
+import ./page { KeySide, Page, Paper, Spot, mm }
 import ./projection { Chart, Flat, Projection }
 import ./region { Region }
 import ./sphere { Vector }
@@ -13,6 +13,7 @@ pub type View {
   pub readonly region: Region,
   pub readonly page: Page,
   pub readonly frame: Rect,
+  pub readonly key_area: Rect?,
   pub readonly dots_per_radius: F64,
   origin: Spot,
 }
@@ -27,7 +28,13 @@ const largest_scale = life_size / 2500.0
 // A thinner frame would have no room for a grid.
 const thinnest_frame = F64(40 * mm)
 
-pub fn View.new(projection: Projection, region: Region, framing: Framing, paper: Paper) -> View {
+pub fn View.new(
+  projection: Projection,
+  region: Region,
+  framing: Framing,
+  paper: Paper,
+  has_key: Bool = false,
+) -> View {
   claim identical(result.projection, projection)
 
   world = world_bounds(projection)
@@ -38,16 +45,28 @@ pub fn View.new(projection: Projection, region: Region, framing: Framing, paper:
 
   shown = shown.within(world)
 
-  is_tall = shown.scale_on(paper.portrait()) > shown.scale_on(paper.landscape())
+  is_tall = shown.scale_in(paper.portrait().room()) > shown.scale_in(paper.landscape().room())
   sheet = if is_tall { paper.portrait() } else { paper.landscape() }
-  room = sheet.room()
-  scale = shown.scale_on(sheet)
+  var room = sheet.room(), scale = shown.scale_in(room)
   (least_width, least_height) = match framing {
     :exact => (thinnest_frame, thinnest_frame)
     :roomy => (F64(room.width()), F64(room.height()))
   }
 
   shown = shown.at_least(least_width / scale, least_height / scale).within(world)
+
+  // What's shown is settled by now, so a key can only make it smaller.
+  var key_side: KeySide? = none
+  if has_key {
+    below = min(scale, shown.scale_in(sheet.room_beside_key(:below)))
+    right = min(scale, shown.scale_in(sheet.room_beside_key(:right)))
+
+    // A rounding error mustn't decide this, since only a tall frame has room for a key beside it.
+    side: KeySide = if right > 1.001 * below { :right } else { :below }
+    room = sheet.room_beside_key(side)
+    scale = if side == :right { right } else { below }
+    key_side = side
+  }
 
   origin = Spot {
     x: (F64(room.low.x + room.high.x) - (shown.low.x + shown.high.x) * scale) / 2.0,
@@ -59,7 +78,8 @@ pub fn View.new(projection: Projection, region: Region, framing: Framing, paper:
     high: placed(Flat { x: shown.high.x, y: shown.low.y }, origin, scale).rounded(),
   }
 
-  View { projection, region, page: sheet, frame, dots_per_radius: scale, origin }
+  key_area = key_side.map(side => sheet.key_area(frame, side))
+  View { projection, region, page: sheet, frame, key_area, dots_per_radius: scale, origin }
 }
 
 fn placed(flat: Flat, origin: Spot, scale: F64) -> Spot {
@@ -106,8 +126,7 @@ data Bounds { low: Flat, high: Flat }
 fn Bounds.width(self) -> F64 { @high.x - @low.x }
 fn Bounds.height(self) -> F64 { @high.y - @low.y }
 
-fn Bounds.scale_on(self, sheet: Page) -> F64 {
-  room = sheet.room()
+fn Bounds.scale_in(self, room: Rect) -> F64 {
   min(min(F64(room.width()) / @width(), F64(room.height()) / @height()), largest_scale)
 }
 

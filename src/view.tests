@@ -1,4 +1,5 @@
 import random
+import ./choice
 import ./projection { Keep }
 import ./samples { any_region, view_for, view_of }
 import ./sphere { direction }
@@ -36,4 +37,44 @@ test "the frame fits the page and holds the region" (seed: u32, keep: Keep, fram
 
 test "a speck of a region is drawn at 1:2,500" {
   expect view_of("10,50,10.0000001,50.0000001").dots_per_radius == life_size / 2500.0
+}
+
+test "a key leaves the map showing the same ground, and no thinner than 4 cm" (
+  seed: u32,
+  keep: Keep,
+  framing: Framing,
+  paper: Paper,
+) {
+  var rng = random.new(seed)
+  shown = samples.any_neighborhood(edit rng)
+  [plain, keyed] = [false, true].map(has_key => {
+    View(choice.choose(shown, keep), shown, framing, paper, has_key)
+  }) else panic("two")
+
+  shrink = keyed.dots_per_radius / plain.dots_per_radius
+  expect keyed.page == plain.page and 0.8 < shrink <= 1.0
+  expect keyed.page.room().has(keyed.frame.low) and keyed.page.room().has(keyed.frame.high)
+  for (small, large) in [
+    (keyed.frame.width(), plain.frame.width()),
+    (keyed.frame.height(), plain.frame.height()),
+  ] {
+    expect F64(small).is_near(shrink * F64(large), 2.0) and small >= min(large, 40 * mm) - 5
+  }
+
+  middle = plain.projection.chart(shown.place(0.5, 0.5))
+  (from, to) = (plain.spot(middle), keyed.spot(middle))
+  expect (to.x - F64(keyed.frame.low.x)).is_near(shrink * (from.x - F64(plain.frame.low.x)), 1.0)
+  expect (to.y - F64(keyed.frame.low.y)).is_near(shrink * (from.y - F64(plain.frame.low.y)), 1.0)
+  expect plain.key_area is none
+    and keyed.key_area is some(area)
+    and not samples.overlap(area, keyed.frame)
+}
+
+test "the key goes where it leaves the map larger" {
+  (edges, is_below) =
+    each(("world", true), ("10,50,10.0000001,50.0000001", true), ("-71,-56,-70,-17", false))
+  plain = view_of(edges)
+  keyed = View(plain.projection, plain.region, :exact, :a4, has_key: true)
+  expect keyed.key_area is some(area) and (area.low.y > keyed.frame.high.y) == is_below
+  expect keyed.dots_per_radius > 0.95 * plain.dots_per_radius
 }

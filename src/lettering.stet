@@ -1,5 +1,6 @@
 // Finds room on the page for labels, so that no two overlap.
 import printf
+import unicode
 import ./clip { Point, Rect }
 import ./page { Page, mm }
 
@@ -24,6 +25,20 @@ fn char_percent(char: Char) -> Int {
     'A'..='Z' => 74
     else => if Int(char) < 0x2E80 { 58 } else { 105 }  // Chinese characters and emoji are square.
   }
+}
+
+// For text that has to fit, even if it's bold or full of wide letters.
+pub fn width_at_most(text: Str, size: Int) -> Int {
+  var percent = 0
+  for char in text.chars {
+    percent += match char {
+      '@' | '%' | '&' => 100
+      ' '..='~' => char_percent(char)
+      else => if unicode.is_lower(char) { 80 } else { 115 }
+    }
+  }
+
+  (11 * percent * size).ceil_div(1000)
 }
 
 // This has a little room at each end, so that neighbors don't read as one label.

@@ -5,6 +5,7 @@ import ./clip { Point }
 import ./printout { Printout }
 import ./samples
 import ./sphere
+import ./view { View }
 
 const pacific = `
   {"type": "FeatureCollection", "features": [
@@ -262,6 +263,14 @@ fn shaded_map(arguments: Str) -> (List<Text>, Printout) {
   (lines, Printout(read_file("map.svg") else panic("expected a map")))
 }
 
+// Returns the fill of the land that's on top there.
+fn Printout.fill_at(self, map: View, lon: F64, lat: F64) -> Text? {
+  dot = map.locate(sphere.direction(lon, lat)) else panic("it's in view")
+  top = try @find("land", "path")
+    .last_where(path => samples.winding(path.runs(is_closed: true), dot) != 0)
+  top.style("fill")
+}
+
 fn expect_refused(arguments: Str, exit_code: Int, message: Str) {
   expect run_command("{arguments} -o map.svg") == refusal(exit_code, message)
   expect read_file("map.svg") is none
@@ -278,7 +287,17 @@ test "climate zones and a town are grouped across files" with scenarios {
       (`"name": "Mainland"`, "Polygon", "[[[2,2],[36,2],[36,27],[2,27],[2,2]],{lake}]"),
     ])
     write_file("towns.csv", "name,lat,lon,Climate\nOasis,21,22, Desert \n")
-    (lines, _) = shaded_map("in.geojson towns.csv --keep area --region 0,0,40,30 --by climate")
+    (lines, paper) = shaded_map("in.geojson towns.csv --keep area --region 0,0,40,30 --by climate")
+    expect paper.key_listing() == ["climate", "Desert: land place", "Forest: land", "Other: land"]
+    map = View(
+      samples.view_of("0,0,40,30").projection,
+      samples.region_at("0,0,40,30"),
+      :exact,
+      :a4,
+      has_key: true,
+    )
+    expect [(7.0, 9.0), (12.0, 9.0), (25.0, 9.0)].map(((lon, lat)) => paper.fill_at(map, lon, lat))
+      == ["url(#green)", none, "#f2e8cb"]
     expect lines == [
       "6 features: 4 drawn whole, 1 clipped, 1 out of view",
       `Group "Desert": 3 features: 2 drawn whole, 1 clipped, 0 out of view`,
@@ -297,7 +316,12 @@ test "flights are grouped by airline, and a blank one has no group" with scenari
       (`"airline": "Blue"`, "LineString", "[[-0.1,51.5],[-74,40.7]]"),
       (`"airline": " "`, "LineString", "[[-180,23.5],[180,23.5]]"),
     ])
-    (lines, _) = shaded_map("in.geojson --keep shape --region world --by airline")
+    (lines, paper) = shaded_map("in.geojson --keep shape --region world --by airline")
+    expect paper.key_listing() == ["airline", "Blue: line", "Red: line", "Other: line"]
+    [across, _, atlantic, _] = paper.find("routes", "path")
+        .filter(path => path.attribute("class") is not none)
+      else panic("expected four routes")
+    expect across.runs().size == 2 and paper.look_of(across) == paper.look_of(atlantic)
     expect lines[1..] == [
       `Group "Blue": 2 features: 1 drawn whole, 1 clipped, 0 out of view`,
       `Group "Red": 1 feature: 1 drawn whole, 0 clipped, 0 out of view`,
@@ -315,7 +339,11 @@ test "bands are grouped, and --list gives each feature's group" with scenarios {
       (`"name": "Arctic", "zone": "Cold"`, "Polygon", arctic),
       (`"name": "Island"`, "Polygon", "[[[10,10],[40,10],[40,40],[10,40],[10,10]]]"),
     ])
-    (lines, _) = shaded_map("in.geojson --keep area --region world --by zone --list")
+    (lines, paper) = shaded_map("in.geojson --keep area --region world --by zone --list")
+    expect paper.key_listing() == ["zone", "Hot: land", "Cold: land", "Other: land"]
+    expect paper.find("land", "path").map(path => path.style("fill"))
+      == ["#f2e8cb", "url(#orange)", "url(#green)"]
+    expect paper.find("coasts", "path").any(path => path.attribute("data-feature") == "3")
     expect lines[..3] == [
       "1\tdrawn whole\tTropics\tHot",
       "2\tdrawn whole\tArctic\tCold",
@@ -367,8 +395,16 @@ test "densities are grouped by range" with scenarios {
       (`"density": 50`, "Polygon", "[[[24,10],[30,10],[30,20],[24,20],[24,10]]]"),
       (`"density": null`, "Polygon", "[[[31,10],[37,10],[37,20],[31,20],[31,10]]]"),
     ])
-    (lines, _) =
+    (lines, paper) =
       shaded_map("in.geojson --keep area --region 0,0,40,30 --by density --breaks -5,10,50")
+    expect paper.key_listing() == [
+      "density",
+      "under -5: land",
+      "-5 to under 10: land",
+      "10 to under 50: land",
+      "50 or more: land",
+      "No data: land",
+    ]
     expect lines[1..] == [
       `Group "under -5": 0 features: 0 drawn whole, 0 clipped, 0 out of view`,
       `Group "-5 to under 10": 1 feature: 1 drawn whole, 0 clipped, 0 out of view`,
@@ -411,7 +447,10 @@ test "eight groups may be in view, but not nine" with scenarios {
     expect_refused(arguments, 2, "too many groups: 9 are in view, and a key holds 8")
 
     write_file("teams.csv", teams + "P9,-40,-120,I\n")
-    (lines, _) = shaded_map(arguments)
+    (lines, paper) = shaded_map(arguments)
+    expect paper.key_listing()[1..] == "A B C D E F G H".words().map(team => "{team}: place")
+    symbols = paper.find("places", "path").filter_map(path => path.attribute("d")?.cut('m').1)
+    expect Set.of(symbols).size == 8
     expect lines.last() == `Group "I": 1 feature: 0 drawn whole, 0 clipped, 1 out of view`
   })
 }

@@ -10,6 +10,9 @@ pub const dot_radius = 80
 const size = 300
 const gap = 100
 
+// This leaves room for the white behind a name's letters too.
+const symbol_radius = styles.symbol_reach + 70
+
 // The sides to try, best first. y is down.
 const headings: List<(F64, F64)> = [
   (1.0, 0.0),
@@ -32,11 +35,8 @@ pub fn place(
   has_symbols: fn(Int) -> Bool,
   edit space: Space,
 ) -> PlaceLabels {
-  radii = List.filled_by(features.size, i => if has_symbols(i) {
-    styles.symbol_reach
-  } else {
-    dot_radius
-  })
+  radii =
+    List.filled_by(features.size, i => if has_symbols(i) { symbol_radius } else { dot_radius })
 
   for i, feature in features {
     for dot in feature.marks.places { space.reserve(lettering.around(dot, radii[i], radii[i])) }

@@ -53,6 +53,39 @@ pub fn Printout.only(self, id: Str, name: Str) -> Element {
   found
 }
 
+// Returns the key's heading, and then each entry's name and the kinds that it has samples of.
+pub fn Printout.key_listing(self) -> List<Text> {
+  var lines = List<Text>()
+  for i, text in @find("key", "text") {
+    kinds = @find("key-entry-{i}", "path")
+      .filter_map(path => path.attribute("data-sample"))
+      .filter(kind => kind != "coast")
+    lines.push(if i == 0 { text.text } else { "{text.text}: {kinds.join(" ")}" })
+  }
+
+  lines
+}
+
+// Describes all that decides how a path looks, but not where it is.
+pub fn Printout.look_of(self, path: Element) -> Text {
+  var look = ["fill", "stroke", "stroke-width", "stroke-dasharray"]
+    .map(name => path.style(name) else "")
+    .join(" ")
+
+  // A symbol's shape follows each move to a place.
+  shapes = (path.attribute("d") else "").split('M').filter_map(move => move.cut('m').1)
+  expect shapes.all(shape => shape == shapes[0])
+  look.add(shapes.first() else "")
+
+  at = @elements.find(path) else panic("it's on this paper")
+  if @elements.get(at + 1) is some(core) and core.attribute("pointer-events") == "none" {
+    expect core.attribute("d") == path.attribute("d")
+    look.add(" core {core.width()} {core.style("stroke-dasharray") else ""}")
+  }
+
+  look
+}
+
 // Styles come from the nearest element that sets them.
 pub fn Element.style(self, name: Str) -> Text? {
   @tags.first_where(tag => tag.get(name) is not none)?.get(name)

@@ -1,11 +1,12 @@
 // Writes a sheet as SVG, in which one unit is one dot. Styles are plain attributes, since word
 // processors often ignore a style sheet when a picture is pasted in.
-part svg_groups
+part svg_groups, svg_key
 
 import markup
 import ./clip { Point }
 import ./drawing { Marks }
 import ./ellipses { Ellipse }
+import ./key { Entry, Key, Kinds }
 import ./lettering { Label }
 import ./page { mm }
 import ./place_labels
@@ -32,7 +33,7 @@ const dot_width = 2 * place_labels.dot_radius
 table Backdrop | grid_ink: Str | ellipse_width: Int | ellipse_tint: F64 | halo_width: Int
     | halo_opacity: F64 {
   flat    | "#86a0b0" | 15 | 0.22 | 70  | 0.85
-  hatched | "#4f6b7c" | 30 | 0.0  | 130 | 1.0
+  hatched | "#4f6b7c" | 30 | 0.0  | 110 | 1.0
 }
 
 pub fn write(sheet: Sheet) -> Text {
@@ -84,7 +85,7 @@ pub fn write(sheet: Sheet) -> Text {
     {sheet.grid_labels.map(label => lettered(label, backdrop))}</g>
     <g id="place-labels" text-anchor="middle">
     {sheet.place_labels.labels.map(label => lettered(label, backdrop))}</g>
-    {heading(sheet)}{legend(sheet, backdrop)}</svg>
+    {heading(sheet)}{legend(sheet, backdrop)}{map_key(sheet)}</svg>
 
     """
   document.xml()
@@ -109,7 +110,7 @@ fn layer(
       <path data-feature="{index + 1}" class="{feature.marks.fate().name}" d="{data}">{tooltip}</path>
 
       """
-    paths.push(if style is some(own) { painted(path, data, paint, own) } else { path })
+    paths.push(painted(path, data, paint, style))
   }
 
   paths

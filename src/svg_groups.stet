@@ -7,9 +7,9 @@ type Paint = fill | coast | line | symbol
 // How much wider than a line the white that's behind it is.
 const halo = 36
 
-// Puts a path in its group's style, given the path's data as well.
-fn painted(path: Html, data: Str, paint: Paint, style: Style) -> Html {
-  Style { palette, pen, symbol, .. } = style
+// Puts a path in its group's style if it has one, given the path's data as well.
+fn painted(path: Html, data: Str, paint: Paint, style: Style?) -> Html {
+  Style { palette, pen, symbol, .. } = style else return path
   match paint {
     :fill => "<g fill=\"url(#{palette.name})\">{path}</g>\n"
     :coast => "<g stroke=\"{palette.ink}\">{path}</g>\n"

@@ -1,0 +1,101 @@
+// Writes the key. Its samples are painted by the same code as the map's marks.
+part of svg
+
+const key_heading_height = 6 * mm
+const row_height = 550
+const key_heading_size = 330
+const entry_size = 290
+
+const land_sample_width = 10 * mm
+const line_sample_width = 14 * mm
+const sample_gap = 250
+const column_gap = 5 * mm
+
+// How far along an entry each of its parts starts. Samples of one kind line up under each other.
+data Tabs { line: Int, place: Int, name: Int }
+
+fn tabs_for(listed: Kinds) -> Tabs {
+  line = if listed.land { land_sample_width + sample_gap } else { 0 }
+  place = line + if listed.has_line() { line_sample_width + sample_gap } else { 0 }
+  Tabs {
+    line,
+    place,
+    name: place + if listed.place { 2 * styles.symbol_reach + sample_gap } else { 0 },
+  }
+}
+
+// The entries run down each column, in as few columns as will hold them.
+fn map_key(sheet: Sheet) -> Html {
+  Key { heading: field, entries, .. } = sheet.grouped?.key else return ""
+  area = sheet.view.key_area else panic("a map with groups has room for a key")
+  tabs = tabs_for(key.kinds_listed(entries))
+  columns = max(entries.size.ceil_div((area.height() - key_heading_height) / row_height), 1)
+  rows = entries.size.ceil_div(columns)
+  names = entries.map(entry => lettering.cleaned(entry.name))
+  widest = names.map(name => lettering.width_at_most(name, entry_size)).max() else 0
+  name_room = min(widest, (area.width() + column_gap) / columns - column_gap - tabs.name)
+
+  var lines = List<Html>()
+  for i, entry in entries {
+    x = i / rows * (tabs.name + name_room + column_gap)
+    y = key_heading_height + i % rows * row_height + row_height / 2
+    slant = if entry.style is none { "italic" } else { "normal" }
+    lines.push("""
+      <g id="key-entry-{i + 1}" transform="translate({x} {y})">{samples(entry, tabs)}<text x="{tabs.name}" y="{entry_size * 35 / 100}" font-size="{size_to_fit(names[i], entry_size, name_room)}" font-style="{slant}">{names[i]}</text></g>
+
+      """)
+  }
+
+  title = lettering.cleaned(field)
+  """
+    <g id="key" transform="translate({area.low.x} {area.low.y})">
+    <text y="{key_heading_size + 70}" font-size="{size_to_fit(title, key_heading_size, area.width())}" font-weight="bold">{title}</text>
+    {lines}</g>
+
+    """
+}
+
+// This isn't rounded to dots, which would make a very long name vanish.
+fn size_to_fit(text: Str, size: Int, room: Int) -> F64 {
+  width = lettering.width_at_most(text, size)
+  if width <= room { F64(size) } else { F64(size) * F64(room) / F64(width) }
+}
+
+fn samples(entry: Entry, tabs: Tabs) -> List<Html> {
+  Entry { style, samples: kinds, .. } = entry
+  var drawn = List<Html>()
+  if kinds.land {
+    box = "M0 -215H{land_sample_width}V215H0Z"
+    drawn.push("<g fill=\"{land}\">{sample("land", box, :fill, style)}</g>")
+    drawn.push(stroked(sample("coast", box, :coast, style), coast, coast_width))
+  }
+
+  // A group has one line for both kinds.
+  has_two_lines = style is none and kinds.route and kinds.coast_line
+  offset = if has_two_lines { mm } else { 0 }
+  if kinds.route {
+    line = "M{tabs.line} {-offset}h{line_sample_width}"
+    drawn.push(stroked(sample("line", line, :line, style), route, route_width))
+  }
+
+  if kinds.coast_line and (has_two_lines or not kinds.route) {
+    line = "M{tabs.line} {offset}h{line_sample_width}"
+    drawn.push(stroked(sample("line", line, :line, style), coast, coast_width))
+  }
+
+  if kinds.place {
+    spot = places_data([Point { x: tabs.place + styles.symbol_reach, y: 0 }], style)
+    drawn.push(stroked(sample("place", spot, :symbol, style), ink, dot_width))
+  }
+
+  drawn
+}
+
+fn sample(kind: Literal, data: Str, paint: Paint, style: Style?) -> Html {
+  painted("<path data-sample=\"{kind}\" d=\"{data}\"/>", data, paint, style)
+}
+
+// Gives a sample the plain look of its layer, which a group's style overrides.
+fn stroked(inner: Html, color: Str, width: Int) -> Html {
+  "<g fill=\"none\" stroke=\"{color}\" stroke-width=\"{width}\">{inner}</g>"
+}

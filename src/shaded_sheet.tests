@@ -179,3 +179,30 @@ test "the key is on the paper and covers nothing, however long its names are" (
     taken.push(row)
   }
 }
+
+test "a round trip, or a route in short parts, has the same dashes as a single line" (
+  seed: u32,
+  keep: Keep,
+) {
+  var rng = random.new(seed)
+  [a, b, c] = List.filled_by(3, i => (60 * i + rng.between(-70, -50), rng.between(-60, 60)))
+    else panic("three")
+  ways: List<List<Shape>> = [
+    [samples.route([a, b, c])],
+    [samples.route([a, b, c, b, a, b])],
+    [samples.route([a, b]), samples.route([b, c]), samples.route([b, a])],
+  ]
+  [single, round_trip, parts] = ways.map(shapes => {
+    given = [Feature { shapes, value: "A" }]
+    found = groups.sort(given, Grouping { field: "n" })
+    made = sheet.compose(given, Request {
+      keep,
+      region: samples.region_at("-40,-30,40,30"),
+      groups: found,
+    })
+
+    Printout(svg.write(made)).find("routes", "path").first()?.runs()
+  }) else panic("three")
+
+  expect round_trip == single and parts == single
+}

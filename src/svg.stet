@@ -55,7 +55,7 @@ pub fn write(sheet: Sheet) -> Text {
     (marks, _) => path_data(marks.coasts) + path_data(marks.coast_lines),
   )
     + layer(sheet, grouped, :coast, (marks, _) => path_data(marks.coasts))
-    + layer(sheet, grouped, :line, (marks, _) => path_data(marks.coast_lines))
+    + layer(sheet, grouped, :line, (marks, style) => lines_data(marks.coast_lines, style))
 
   // With no outlines, nothing says which parts are water.
   ground = if sheet.features.any(feature => not feature.marks.land.is_empty()) {
@@ -76,7 +76,7 @@ pub fn write(sheet: Sheet) -> Text {
     <g id="ellipses" fill="{ellipse_ink}" fill-opacity="{backdrop.ellipse_tint}" stroke="{ellipse_ink}" stroke-width="{backdrop.ellipse_width}">
     {sheet.ellipses.drawn.map(each => ellipse(each))}</g>
     <g id="routes" fill="none" stroke="{route}" stroke-width="{route_width}">
-    {layer(sheet, in_order, :line, (marks, _) => path_data(marks.routes))}</g>
+    {layer(sheet, in_order, :line, (marks, style) => lines_data(marks.routes, style))}</g>
     <g id="places" fill="none" stroke="{ink}" stroke-width="{dot_width}">
     {layer(sheet, in_order, :symbol, (marks, style) => places_data(marks.places, style))}</g>
     <path id="rim" fill="none" stroke="{ink}" stroke-width="20" d="{globe}"/>
@@ -128,6 +128,10 @@ fn path_data(runs: [List<Point>], ending: Str = "") -> Text {
   }
 
   data
+}
+
+fn lines_data(runs: [List<Point>], style: Style?) -> Text {
+  if style is none { path_data(runs) } else { path_data(without_retracing(runs)) }
 }
 
 fn places_data(places: [Point], style: Style?) -> Text {

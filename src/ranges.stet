@@ -34,8 +34,18 @@ pub fn names(breaks: Breaks) -> List<Text> {
   })
 }
 
+pub spec fn is_in_range(breaks: [Break], range: Int, value: Str) -> Bool {
+  value.to_float() is some(number)
+    and 0 <= range <= breaks.size
+    and (range == 0 or not (number < breaks[range - 1].number))
+    and (range == breaks.size or number < breaks[range].number)
+}
+
 // Returns a position in `names`, or none if the value isn't a number.
 pub fn find(breaks: Breaks, value: Str) -> Int? {
+  claim (result is none) == (value.to_float() is none)
+  claim if result is some(range) { is_in_range(breaks, range, value) }
+
   number = try value.to_float()
   breaks.find_where(each => number < each.number) else breaks.size
 }

@@ -74,6 +74,13 @@ pub fn compose(features: [Feature], request: Request) -> Sheet {
     }
   }
 
+  claim if succeeds and request.groups is some(given) {
+    result.grouped is some(made)
+      and identical(made.groups, given)
+      and made.counts.are_of(given, result.features)
+      and made.counts.add_up_to(result.tally.whole, result.tally.clipped, result.tally.out_of_view)
+  }
+
   shown = request.region else region.around(features)
   framing: Framing = if request.region is none { :roomy } else { :exact }
   has_key = request.groups is not none

@@ -1,4 +1,6 @@
 // Gives a style to each group that's in view, and lists them for the key.
+part key_rules
+
 import ./drawing { Drawn, Marks }
 import ./groups { Groups }
 import ./styles { Style }
@@ -42,6 +44,10 @@ pub data Key {
 pub data TooManyGroups { in_view: Int }
 
 pub fn make(groups: Groups, drawn: [Drawn]) -> Key {
+  require groups.of_feature.size == drawn.size
+  claim if groups.names.size <= 8 { succeeds }
+  claim if succeeds { result.tells_truth(groups, drawn) }
+
   (of_group, ungrouped) = kinds_in_view(groups, drawn)
   has_ranges = groups.grouping.breaks is not none
   in_view = of_group.count(kinds => kinds != Kinds {})
@@ -49,6 +55,23 @@ pub fn make(groups: Groups, drawn: [Drawn]) -> Key {
 
   var entries = List<Entry>(), style_of_group = List<Style?>()
   for group, kinds in of_group {
+    invariant style_of_group.size == group and (not has_ranges or entries.size == group)
+    invariant every at, entry in entries {
+      entry.style is some(style)
+        and styles.is_at(style, at, if has_ranges { of_group.size } else { 0 })
+    }
+
+    invariant every done in 0..group {
+      of_group[done] == Kinds {}
+        or (style_of_group[done] is not none and any entry in entries {
+          entry == Entry {
+            name: groups.names[done],
+            style: style_of_group[done],
+            samples: of_group[done],
+          }
+        })
+    }
+
     if kinds == Kinds {} and not has_ranges {
       style_of_group.push(none)
       continue
@@ -83,6 +106,11 @@ pub fn make(groups: Groups, drawn: [Drawn]) -> Key {
 
 // Returns those of each group, and those of the features that have none.
 fn kinds_in_view(groups: Groups, drawn: [Drawn]) -> (List<Kinds>, Kinds) {
+  claim result.0.size == groups.names.size
+  claim every i, each in drawn {
+    if groups.of_feature.get(i) is some(some(group)) { shows(result.0[group], each.marks) }
+  }
+
   var of_group = List.filled(groups.names.size, Kinds {}), ungrouped = Kinds {}
   for i, each in drawn {
     match groups.of_feature[i] {

@@ -79,6 +79,7 @@ pub fn compose(features: [Feature], request: Request) -> Sheet {
       and identical(made.groups, given)
       and made.counts.are_of(given, result.features)
       and made.counts.add_up_to(result.tally.whole, result.tally.clipped, result.tally.out_of_view)
+      and made.key.tells_truth(given, result.features)
   }
 
   shown = request.region else region.around(features)

@@ -70,8 +70,18 @@ pub table Symbol | path: Str                           | is_hollow: Bool {
 
 const most_ranges = 7
 
+// `ranges` is how many there are, or 0 for groups of equal values.
+pub spec fn is_at(style: Style, position: Int, ranges: Int) -> Bool {
+  step = if ranges < 2 { position } else { position * 6 / (ranges - 1) }
+  Int(style.pen) == position
+    and Int(style.symbol) == position
+    and Int(style.hatch) == step
+    and Int(style.palette) == step + if ranges < 2 { 0 } else { 8 }
+}
+
 pub fn of_value(position: Int) -> Style {
   require 0 <= position < most_groups
+  claim is_at(result, position, 0)
 
   Style {
     palette: Palette.all[position],
@@ -84,6 +94,7 @@ pub fn of_value(position: Int) -> Style {
 // However few ranges there are, their fills are spread from the lightest to the darkest.
 pub fn of_range(position: Int, count: Int) -> Style {
   require 0 <= position < count and 2 <= count <= most_ranges
+  claim is_at(result, position, count)
 
   step = position * (most_ranges - 1) / (count - 1)
   Style { ..of_value(position), palette: Palette.all[most_groups + step], hatch: Hatch.all[step] }

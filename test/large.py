@@ -41,9 +41,15 @@ def area_of(path):
     return abs(sum((a[0] + b[0]) * (b[1] - a[1]) for a, b in pairs)) / 2
 
 
+def run_on_atlas(*options):
+    command = [os.environ["PROGRAM"], "atlas.json", *options, "-o", "map.svg"]
+    return subprocess.run(command, capture_output=True, text=True)
+
+
 def check(keep, region):
-    command = [os.environ["PROGRAM"], "atlas.json", "-k", keep, "-r", region, "-o", "map.svg"]
-    report = subprocess.run(command, capture_output=True, text=True, check=True).stderr
+    finished = run_on_atlas("-k", keep, "-r", region)
+    report = finished.stderr
+    assert finished.returncode == 0, report
     counts = re.search(r"(\S+) drawn whole, (\S+) clipped, (\S+) out of view", report).groups()
     whole, clipped, out_of_view = (int(count.replace(",", "")) for count in counts)
     assert whole + clipped + out_of_view == len(features), report
@@ -63,13 +69,28 @@ def check(keep, region):
     return parts
 
 
+def check_groups(entries, *options):
+    finished = run_on_atlas("-k", "area", *options)
+    assert finished.returncode == 0, finished.stderr[-500:]
+    lines = re.findall(r"(\S+) drawn whole, (\S+) clipped, (\S+) out of view", finished.stderr)
+    totals, *groups = ([int(count.replace(",", "")) for count in line] for line in lines)
+    assert [sum(column) for column in zip(*groups)] == totals and sum(totals) == len(features)
+    (key,) = (part for part in tree.parse("map.svg").getroot() if part.get("id") == "key")
+    assert len(key) == 1 + entries, len(key)
+    return groups
+
+
 # Continents on the date line, around each pole, and in the clear.
 centers = [(180, 0), (170, 80), (-30, -75), (10, 30)]
 shapes = [("Polygon", [circle(lon, lat, 125_000)]) for lon, lat in centers]
 shapes += [("LineString", [anywhere(), anywhere()]) for _ in range(2_000)]
 shapes += [("Point", anywhere()) for _ in range(50_000)]
 features = [
-    {"type": "Feature", "properties": {"name": f"No. {i}"}, "geometry": {"type": kind, "coordinates": at}}
+    {
+        "type": "Feature",
+        "properties": {"name": f"No. {i}", "zone": i % 9 if i % 9 < 8 else None},
+        "geometry": {"type": kind, "coordinates": at},
+    }
     for i, (kind, at) in enumerate(shapes)
 ]
 with open("atlas.json", "w") as file:
@@ -84,3 +105,11 @@ for continent in world["land"]:
 check("shape", "90,-90,-90,90")
 check("area", "120,30,-120,75")
 check("shape", "179.99,24.99,-179.99,25.01")
+
+assert len(check_groups(9, "-r", "world", "--by", "zone")) == 9
+assert len(check_groups(8, "-r", "world", "--by", "zone", "--breaks", "1,2,3,4,5,6")) == 8
+
+# Any number of groups may be out of view. Only the first continent is in this region.
+assert len(check_groups(1, "-r", "179.99,0,180,0.01", "--by", "name")) == len(features)
+crowded = run_on_atlas("-k", "area", "--by", "name")
+assert crowded.returncode == 2 and "too many groups" in crowded.stderr

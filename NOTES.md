@@ -39,13 +39,15 @@
 
 ### With `--by`
 - Values are equal if they're spelled alike. So `10` and `"10"` are one group, but `10.0` is another, and so is `desert` beside `Desert`. A no-break space is an outer space too.
+- A feature is in view if the report doesn't count it out of view, even if shading covers it.
 - A file without the field is no mistake, so long as some feature has a value.
 - A value or a break may have a sign or an exponent. They're compared to about 15 digits. `true`, `false` and anything beyond 1e308 aren't numbers.
 - Each group has its own fill, line and symbol, which a black-and-white photocopy tells from each other, from ungrouped features and from the sea. Ranges' fills run from light to dark.
 - Looks are given out in order to the groups in view, so a group may look different on a map of another region.
 - Grouped land lies over ungrouped land, and otherwise later over earlier. Coasts, the grid, routes, places and names stay legible on every fill, and names keep clear of symbols.
-- An outline's coast is part of its land, in the key and on the map. Only routes and coast lines get the group's line.
-- A symbol at the frame overlaps it, as a dot does, since half of one could pass for another.
+- Where they cross shaded land, lines and dots get a white edge, and plain coasts are bolder. On a map with any shaded land, the grid is darker and the ellipses are hollow, since their tint would change a fill.
+- An outline's coast is part of its land, so it's thin and solid, in the group's color. Only routes and coast lines get the group's line.
+- A symbol or a wide line at the frame overlaps it, as a dot does, since half of one could pass for another.
 - The key lists each group with something in view, or every range, with a sample of each kind of mark that it has in view. A range with nothing in view shows its fill. If no group is in view, the key is just its heading.
 - The key ends with `Other`, or `No data` with ranges, if ungrouped marks of a kind in the key are in view. That's in italics, since a group may have the same name.
 - The key goes below the map or to its right, whichever leaves the map larger, and covers nothing. The map shows the same ground as it would without it. Long names are set smaller, never cut.

@@ -133,5 +133,8 @@ test "what's drawn over the shading has white behind it, but only there" {
     }
   }
 
+  bold = paper.only("bold-coasts", "path")
+  expect bold.style("clip-path") == "url(#shaded-land)"
+  expect bold.runs() == paper.find("coasts", "path")[..2].flat_map(path => path.runs())
   expect paper.find("halos", "ellipse").size == paper.find("ellipses", "ellipse").size
 }

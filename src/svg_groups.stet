@@ -7,6 +7,9 @@ type Paint = fill | coast | line | symbol
 // How much wider than a line the white that's behind it is.
 const halo = 36
 
+// A plain coast that runs across hatching is edged in black, or a photocopy would lose it.
+const bold_coast_width = 36
+
 // Puts a path in its group's style if it has one, given the path's data as well.
 fn painted(path: Html, data: Str, paint: Paint, style: Style?) -> Html {
   Style { palette, pen, symbol, .. } = style else return path
@@ -73,12 +76,15 @@ fn patterns(sheet: Sheet) -> Html {
 // own. It's clipped to the shaded land, so that everything else looks as it would without groups.
 fn halos(sheet: Sheet, shaded_land: Str, grid: Str) -> Html {
   if shaded_land.is_empty() { return "" }
-  var coasts = "", routes = "", places = ""
+  var own_coasts = "", coasts = "", routes = "", places = ""
   for index, feature in sheet.features {
     marks = feature.marks
-    coasts.add(path_data(marks.coasts))
-    if sheet.style_of(index) is not none { continue }
-    coasts.add(path_data(marks.coast_lines))
+    if sheet.style_of(index) is not none {
+      own_coasts.add(path_data(marks.coasts))
+      continue
+    }
+
+    coasts.add(path_data(marks.coasts) + path_data(marks.coast_lines))
     routes.add(path_data(marks.routes))
     places.add(places_data(marks.places, none))
   }
@@ -86,7 +92,8 @@ fn halos(sheet: Sheet, shaded_land: Str, grid: Str) -> Html {
   var paths = List<Html>()
   for (data, width) in [
     (grid[..], grid_width),
-    (coasts[..], coast_width),
+    (own_coasts[..], coast_width),
+    (coasts[..], bold_coast_width),
     (routes[..], route_width),
     (places[..], dot_width),
   ] {
@@ -99,6 +106,7 @@ fn halos(sheet: Sheet, shaded_land: Str, grid: Str) -> Html {
     <clipPath id="shaded-land"><path d="{shaded_land}"/></clipPath>
     <g id="halos" clip-path="url(#shaded-land)" fill="none" stroke="white" stroke-width="{Backdrop.hatched.ellipse_width + halo}" pointer-events="none">
     {paths}{sheet.ellipses.drawn.map(each => ellipse(each))}</g>
+    <path id="bold-coasts" clip-path="url(#shaded-land)" fill="none" stroke="black" stroke-width="{bold_coast_width}" d="{coasts}"/>
 
     """
 }

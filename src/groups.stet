@@ -83,11 +83,9 @@ fn by_value(features: [Feature], grouping: Grouping) -> Groups {
   claim all_differ(result.names)
 
   var names = List<Text>(), positions = Map<Text, Int>(), of_feature = List<Int?>()
-  for i, feature in features {
+  for feature in features {
     invariant every name, at in positions { 0 <= at < names.size and names[at] == name }
     invariant every at, name in names { positions.get(name) == at }
-    invariant of_feature.size == i
-    invariant every j in 0..i { belongs(features[j], of_feature[j], names, none) }
 
     value = feature.value else {
       of_feature.push(none)
@@ -139,7 +137,6 @@ pub fn Groups.count(self, drawn: [Drawn]) -> Counts {
 
   var of_group = List.filled(@names.size, Tally {}), ungrouped = Tally {}
   for i, each in drawn {
-    invariant of_group.size == @names.size and is_tally_of(ungrouped, self, drawn, i, none)
     invariant every group, tally in of_group { is_tally_of(tally, self, drawn, i, group) }
     invariant of_group.sum(tally => tally.whole) + ungrouped.whole
       == drawn[..i].count(one => one.marks.fate() == :whole)

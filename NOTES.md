@@ -1,8 +1,7 @@
 # Notes
 
 ## Open questions
-- Does an empty range's fill make land "a kind in the key"? I took it that it does. So if only places are in ranges, and one range is empty, plain land is listed under `No data`.
-- Should another feature's lake show through the shading? I took "a lake isn't shaded" to mean a feature's own lakes. A zone that's drawn across someone else's lake shades it, as it would the sea, since that hole may be an enclave with a group of its own.
+- Where should the scale be true on an azimuthal map that's centered on a pole outside the region, such as `-180,55,180,70`? The ticket wants it true in the region, but also the same map as the automatic one, which is true at the pole. I kept rule 11, so it's true at the pole, and the sheet says so.
 
 ## Rules that must always hold
 1. A shape that crosses the date line never streaks across the page.
@@ -14,6 +13,8 @@
 7. A parallel that's given by its two ends, or a band by its four corners, is drawn at its own latitudes all the way round, wherever it's in view, on every projection. But within 11 m of a pole that the map stretches into an edge, a parallel or a band's coast is a dot.
 8. The key tells the truth: every piece of a grouped feature looks like its own group's sample and no other's, however the map cuts it.
 9. Every feature is counted in exactly one group or in none, and those counts add up to the totals.
+10. The note names the projection that's really drawn.
+11. Naming the projection that it would have chosen gives the same map, but for the note.
 
 ## Other rules
 - GeoJSON and CSV are the inputs.
@@ -37,6 +38,13 @@
 - With no land in view, the globe is gray instead of blue.
 - `-o` refuses to overwrite an input, even one that comes by `- < FILE`. It can't tell where a pipe's data came from.
 
+### With `--projection`
+- `--keep` may be given too, but under rule 2 it's refused if the projection keeps the other thing.
+- The map is centered on the region. An azimuthal one is centered on the pole if the automatic map would be, and its horizon is then the equator.
+- Otherwise the scale is true somewhere in the region, to a tenth of a degree. On Mercator that's in the part short of 85°. A cylinder is never true nearer a pole than 89.9°, nor a cone only at the equator.
+- A projection "doesn't suit" a region, given or fitted, in just three cases: a cone if the region crosses the equator or reaches 85°, an azimuthal map if the region goes beyond its horizon, and Mercator if none of the region is short of 85°. A region that only touches the equator or the horizon is fine.
+- The note ends with `as requested`, even if the automatic choice would have been the same.
+
 ### With `--by`
 - Values are equal if they're spelled alike. So `10` and `"10"` are one group, but `10.0` is another, and so is `desert` beside `Desert`. A no-break space is an outer space too.
 - A feature is in view if the report doesn't count it out of view, even if shading covers it.
@@ -44,11 +52,12 @@
 - A value or a break may have a sign or an exponent. They're compared to about 15 digits. `true`, `false` and anything beyond 1e308 aren't numbers.
 - Each group has its own fill, line and symbol, which a black-and-white photocopy tells from each other, from ungrouped features and from the sea. Ranges' fills run from light to dark.
 - Looks are given out in order to the groups in view, so a group may look different on a map of another region.
+- Only a feature's own lakes stay unshaded. A zone that's drawn across another feature's lake shades it.
 - Grouped land lies over ungrouped land, and otherwise later over earlier. Coasts, the grid, routes, places and names stay legible on every fill, and names keep clear of symbols.
 - Where they cross shaded land, lines and dots get a white edge, and plain coasts are bolder. On a map with any shaded land, the grid is darker and the ellipses are hollow, since their tint would change a fill.
 - An outline's coast is part of its land, so it's thin and solid, in the group's color. Only routes and coast lines get the group's line.
 - A symbol or a wide line at the frame overlaps it, as a dot does, since half of one could pass for another.
-- The key lists each group with something in view, or every range, with a sample of each kind of mark that it has in view. A range with nothing in view shows its fill. If no group is in view, the key is just its heading.
+- The key lists each group with something in view, or every range, with a sample of each kind of mark that it has in view. A range with nothing in view shows the kinds that the other ranges have in view, or just its fill if they have none. If no group is in view, the key is just its heading.
 - The key ends with `Other`, or `No data` with ranges, if ungrouped marks of a kind in the key are in view. That's in italics, since a group may have the same name.
 - The key goes below the map or to its right, whichever leaves the map larger, and covers nothing. The map shows the same ground as it would without it. Long names are set smaller, never cut.
 - The report has a line for each group or range straight after the totals, in view or not, and then `No group:` if any feature has none.

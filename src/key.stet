@@ -53,6 +53,7 @@ pub fn make(groups: Groups, drawn: [Drawn]) -> Key {
   in_view = of_group.count(kinds => kinds != Kinds {})
   if in_view > styles.most_groups { fail TooManyGroups { in_view } }
 
+  for_empty_range = samples_for_empty_range(of_group)
   var entries = List<Entry>(), style_of_group = List<Style?>()
   for group, kinds in of_group {
     invariant style_of_group.size == group and (not has_ranges or entries.size == group)
@@ -83,7 +84,7 @@ pub fn make(groups: Groups, drawn: [Drawn]) -> Key {
       styles.of_value(entries.size)
     }
 
-    samples = if kinds == Kinds {} { Kinds { land: true } } else { kinds }
+    samples = if kinds == Kinds {} { for_empty_range } else { kinds }
     entries.push(Entry { name: groups.names[group], style, samples })
     style_of_group.push(style)
   }
@@ -120,6 +121,13 @@ fn kinds_in_view(groups: Groups, drawn: [Drawn]) -> (List<Kinds>, Kinds) {
   }
 
   (of_group, ungrouped)
+}
+
+// Returns the kinds that the other ranges have in view, or just a fill if they have none.
+fn samples_for_empty_range(of_range: [Kinds]) -> Kinds {
+  var in_view = Kinds {}
+  for kinds in of_range { in_view.add(kinds) }
+  if in_view == Kinds {} { Kinds { land: true } } else { in_view }
 }
 
 pub fn kinds_listed(entries: [Entry]) -> Kinds {

@@ -41,11 +41,27 @@ test "an outline's coast is land, and not a line" {
   expect key_for([("A", route), (none, land)]).listing() == [("A", Kinds { route: true })]
 }
 
-test "every range is listed, and one with nothing in view shows its fill" {
-  expect key_for([("60", hidden), ("20", place), (none, place)], "10,50").listing() == [
+test "every range is listed, and one with nothing in view shows the others' kinds" {
+  expect key_for([("60", hidden), ("20", place), (none, place), (none, land)], "10,50").listing()
+    == [
+      ("under 10", Kinds { place: true }),
+      ("10 to under 50", Kinds { place: true }),
+      ("50 or more", Kinds { place: true }),
+      ("No data", Kinds { place: true }),
+    ]
+  expect key_for([("5", route), ("5", land), ("60", place), (none, coast_line)], "10,50").listing()
+    == [
+      ("under 10", Kinds { land: true, route: true }),
+      ("10 to under 50", Kinds { land: true, route: true, place: true }),
+      ("50 or more", Kinds { place: true }),
+      ("No data", Kinds { coast_line: true }),
+    ]
+}
+
+test "if no range has anything in view, each shows its fill" {
+  expect key_for([("60", hidden), (none, place), (none, land)], "10").listing() == [
     ("under 10", Kinds { land: true }),
-    ("10 to under 50", Kinds { place: true }),
-    ("50 or more", Kinds { land: true }),
-    ("No data", Kinds { place: true }),
+    ("10 or more", Kinds { land: true }),
+    ("No data", Kinds { land: true }),
   ]
 }

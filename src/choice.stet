@@ -1,37 +1,43 @@
 // Chooses a projection for a region, along the lines of Snyder's rules. The region's extent and
-// latitude decide the family, and the teacher decides which of its two members is used.
-import ./projection { Contact, Keep, Projection }
+// latitude decide the family, and the teacher decides which of its two members is used. Or she
+// names the projection, and only its center and its true parallels are left to choose.
+import ./projection { Contact, Family, Keep, Method, Projection }
 import ./region { Region }
 
-pub table Setting | description: Str {
-  tropical_band   | "a wide region near the equator"
-  polar_cap       | "a region around a pole"
-  vast            | "a region wider than a hemisphere"
-  temperate_band  | "a wide region in the middle latitudes"
-  compact         | "a region within one hemisphere"
+pub table Setting | family: Family | description: Str {
+  tropical_band   | :cylindrical   | "a wide region near the equator"
+  polar_cap       | :azimuthal     | "a region around a pole"
+  vast            | :cylindrical   | "a region wider than a hemisphere"
+  temperate_band  | :conic         | "a wide region in the middle latitudes"
+  compact         | :azimuthal     | "a region within one hemisphere"
 }
 
 pub fn setting_of(region: Region) -> Setting {
   latitude = region.middle_lat().abs()
   is_wide = region.width * latitude.to_radians().cos() > 1.25 * region.height()
-  is_on_one_side = region.south >= 0.0 or region.north <= 0.0
   if is_wide and latitude < 15.0 and region.height() <= 90.0 { return :tropical_band }
-  if is_on_one_side and (region.width > 180.0 or (is_wide and latitude >= 70.0)) {
+  if is_on_one_side(region) and (region.width > 180.0 or (is_wide and latitude >= 70.0)) {
     return :polar_cap
   }
 
-  if not fits_one_view(region) { return :vast }
-
-  // A cone tears the pole open, so it doesn't suit a region that comes close to one.
-  is_clear_of_poles = -85.0 < region.south and region.north < 85.0
-  if is_wide and is_on_one_side and is_clear_of_poles { :temperate_band } else { :compact }
+  if region.width > 180.0 or not fits_one_view(region) { return :vast }
+  if is_wide and is_on_one_side(region) and is_clear_of_poles(region) {
+    :temperate_band
+  } else {
+    :compact
+  }
 }
 
-// Returns true if none of the region is beyond the horizon, as seen from above its middle.
+fn is_on_one_side(region: Region) -> Bool { region.south >= 0.0 or region.north <= 0.0 }
+
+// A cone tears the pole open, so it doesn't suit a region that comes close to one.
+fn is_clear_of_poles(region: Region) -> Bool { -85.0 < region.south and region.north < 85.0 }
+
+// Returns true if none of the region is beyond the horizon, as seen from above its middle. A side
+// that runs from pole to pole has both of its ends on the horizon, so its own middle counts too.
 fn fits_one_view(region: Region) -> Bool {
   middle = region.place(0.5, 0.5)
-  region.width <= 180.0
-    and [0.0, 1.0].all(up => middle.angle_to(region.place(0.0, up)) < 90.0 + 1e-9)
+  [0.0, 0.5, 1.0].all(up => middle.angle_to(region.place(0.0, up)) < 90.0 + 1e-9)
 }
 
 pub fn choose(region: Region, keep: Keep) -> Projection {
@@ -41,23 +47,70 @@ pub fn choose(region: Region, keep: Keep) -> Projection {
 
   claim if keep == :shape { result.method is :mercator | :lambert_conic | :stereographic }
 
-  // A cone's scale is most even if it's true a sixth of the way in from each edge.
-  inset = region.height() / 6.0
-  contact: Contact = match setting_of(region) {
-    :tropical_band | :vast => :cylinder(true_parallel(region, keep))
-    :temperate_band => :cone((region.south + inset).round_to(1), (region.north - inset).round_to(1))
-    :polar_cap => :plane(region.middle_lat().sign() * 90.0)
-    :compact => :plane(region.middle_lat())
+  centered_on(region, setting_of(region).family, keep)
+}
+
+// What's wrong with a region, for a projection that doesn't suit it.
+pub table Misfit  | description: Str {
+  crosses_equator | "crosses the equator"
+  reaches_85      | "reaches 85°"
+  beyond_horizon  | "goes beyond the map's horizon"
+  all_beyond_85   | "has no part short of 85°"
+}
+
+pub data Unsuitable { method: Method, misfit: Misfit }
+
+pub fn named(region: Region, method: Method) -> Projection {
+  // The family that would have been chosen always suits.
+  if method.family != setting_of(region).family and misfit_of(region, method) is some(misfit) {
+    fail Unsuitable { method, misfit }
+  }
+
+  centered_on(region, method.family, method.keeps)
+}
+
+fn misfit_of(region: Region, method: Method) -> Misfit? {
+  match method.family {
+    :conic if not is_on_one_side(region) => :crosses_equator
+    :conic if not is_clear_of_poles(region) => :reaches_85
+    :azimuthal if not fits_one_view(region) => :beyond_horizon
+    :cylindrical if method == :mercator and degrees_from_equator(region) >= 85.0 => :all_beyond_85
+    else => none
+  }
+}
+
+fn degrees_from_equator(region: Region) -> F64 { max(max(region.south, -region.north), 0.0) }
+
+fn centered_on(region: Region, family: Family, keep: Keep) -> Projection {
+  contact: Contact = match family {
+    :cylindrical => :cylinder(true_parallel(region, keep))
+    :conic => cone_for(region)
+    :azimuthal if setting_of(region) == :polar_cap => :plane(region.middle_lat().sign() * 90.0)
+    :azimuthal => :plane(region.middle_lat())
   }
 
   Projection(keep, contact, region.middle_lon())
 }
 
+// A cone's scale is most even if it's true a sixth of the way in from each edge.
+fn cone_for(region: Region) -> Contact {
+  inset = region.height() / 6.0
+  (low, high) = ((region.south + inset).round_to(1), (region.north - inset).round_to(1))
+  if low != 0.0 or high != 0.0 { return :cone(low, high) }
+
+  // One that met the globe only at the equator would be a cylinder.
+  if region.south < 0.0 { :cone(-0.1, 0.0) } else { :cone(0.0, 0.1) }
+}
+
 // Returns a parallel in the region. On an equal-area cylinder it shares the distortion between the
-// tropics and the middle latitudes, and is 35° for the world. On Mercator it only sets the scale.
+// region's edges, or from the equator, between the tropics and the middle latitudes. So it's 35°
+// for the world. On Mercator it only sets the scale.
 fn true_parallel(region: Region, keep: Keep) -> F64 {
-  nearest = max(max(region.south, -region.north), 0.0)
-  farthest = min(max(-region.south, region.north), 50.0)
+  nearest = degrees_from_equator(region)
   if keep == :shape and nearest == 0.0 { return 0.0 }
-  (nearest + 0.7 * (farthest - nearest)).round_to(1)
+  limit = if nearest == 0.0 { 50.0 } else if keep == :shape { 85.0 } else { 90.0 }
+  farthest = min(max(-region.south, region.north), limit)
+
+  // A cylinder that met the globe at a pole would have no width.
+  min((nearest + 0.7 * (farthest - nearest)).round_to(1), 89.9)
 }

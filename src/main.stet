@@ -2,14 +2,16 @@
 import cli
 import io
 import system
+import ./choice
 import ./drawing { Tally }
 import ./features { Feature }
 import ./geojson
 import ./groups { Grouping, Groups }
+import ./key
 import ./lettering { cleaned }
 import ./page { Paper }
 import ./places_csv
-import ./projection { Keep }
+import ./projection { Keep, Method }
 import ./ranges
 import ./region
 import ./sheet { Grouped, Request, Sheet }
@@ -18,15 +20,16 @@ import ./svg
 
 // Draws the outlines, routes and places in GeoJSON and CSV files as a map sheet in SVG.
 data Options {
-  files: Files,        // GeoJSON, places in a .csv file, or - for GeoJSON on standard input
-  keep: Keep,          // what has to be true on the map
-  region: Text?,       // the degrees to show, or "world" (default: fit the features)
-  by: Text?,           // shade the map by this GeoJSON property or CSV column, with a key
-  breaks: Text?,       // group by ranges that start at these rising numbers
-  title: Text = "",    // a heading for the sheet
-  paper: Paper = :a4,  // the size of the page
-  out: cli.File?,      // where to save the SVG (default: print it)
-  list: Bool,          // also report what became of each feature
+  files: Files,         // GeoJSON, places in a .csv file, or - for GeoJSON on standard input
+  keep: Keep?,          // what has to be true on the map, needed unless you name a projection
+  projection: Method?,  // use this in place of the automatic choice
+  region: Text?,        // the degrees to show, or "world" (default: fit the features)
+  by: Text?,            // shade the map by this GeoJSON property or CSV column, with a key
+  breaks: Text?,        // group by ranges that start at these rising numbers
+  title: Text = "",     // a heading for the sheet
+  paper: Paper = :a4,   // the size of the page
+  out: cli.File?,       // where to save the SVG (default: print it)
+  list: Bool,           // also report what became of each feature
 }
 
 type Files = List<cli.FileOrDash> where it.size > 0
@@ -34,6 +37,7 @@ type Files = List<cli.FileOrDash> where it.size > 0
 Options is cli.Cli {
   files as "FILE",
   keep as "-k --keep",
+  projection as "--projection",
   region as "-r --region W,S,E,N",
   by as "--by FIELD",
   breaks as "--breaks N,N",
@@ -44,8 +48,29 @@ Options is cli.Cli {
 
 type Failure = bad_data(Text) | cannot_start(Text) | output_lost(Text)
 
+fn keep_from(options: Options) -> Keep {
+  method = options.projection else {
+    return options.keep
+      else fail Failure.cannot_start("--projection or --keep is needed (see --help)")
+  }
+
+  if options.keep is some(keep) and keep != method.keeps {
+    fail Failure.cannot_start(
+      "the {method.title} projection is for {method.keeps.description}, so it can't --keep {keep.name}"
+    )
+  }
+
+  method.keeps
+}
+
 fn request_from(options: Options) -> Request {
-  var request = Request { keep: options.keep, paper: options.paper, title: options.title }
+  var request = Request {
+    keep: keep_from(options),
+    method: options.projection,
+    paper: options.paper,
+    title: options.title,
+  }
+
   if options.region is some(edges) {
     request.region = region.parse(edges)
     if request.region is none {
@@ -154,9 +179,12 @@ fn run(options: Options) {
   }
 
   composed = sheet.compose(features, request) catch e {
-    fail Failure.cannot_start(
-      "too many groups: {e.in_view.with_commas()} are in view, and a key holds {styles.most_groups}"
-    )
+    fail Failure.cannot_start(match e {
+      choice.Unsuitable { method, misfit } =>
+        "the {method.title} projection doesn't suit this region, which {misfit.description}"
+      key.TooManyGroups { in_view } =>
+        "too many groups: {in_view.with_commas()} are in view, and a key holds {styles.most_groups}"
+    })
   }
 
   picture = svg.write(composed)

@@ -5,7 +5,10 @@
 import ./sphere { Vector, direction }
 
 // What the map has to keep true.
-pub type Keep = area | shape
+pub table Keep | description: Str {
+  area         | "true area"
+  shape        | "true local shape"
+}
 
 pub type Family = cylindrical | conic | azimuthal
 

@@ -10,7 +10,7 @@ import ./key { Key }
 import ./lettering { Label, Space }
 import ./page { Paper }
 import ./place_labels { PlaceLabels }
-import ./projection { Keep }
+import ./projection { Keep, Method }
 import ./region { Region }
 import ./styles { Style }
 import ./view { Framing, View }
@@ -19,15 +19,17 @@ import ./fill
 
 pub data Request {
   keep: Keep,
+  method: Method? = none,  // With none, one is chosen for the region.
   region: Region? = none,  // With none, the map is fitted around the features.
   paper: Paper = :a4,
   title: Text = "",
   groups: Groups? = none,  // These have to be sorted from the same features.
-}
+} where method is none or method?.keeps == keep
 
 pub data Sheet {
   title: Text,
   view: View,
+  is_projection_named: Bool,
   globe: List<List<Point>>,
   grid: Grid,
   grid_labels: List<Label>,
@@ -41,7 +43,7 @@ pub data Sheet {
 pub data Grouped { groups: Groups, counts: Counts, key: Key }
 
 pub fn compose(features: [Feature], request: Request) -> Sheet {
-  claim if request.groups is none { succeeds }
+  claim if request.groups is none and request.method is none { succeeds }
   claim if succeeds and request.keep == :area {
     result.view.projection.method is :cylindrical_equal_area | :albers | :lambert_azimuthal
   }
@@ -85,7 +87,12 @@ pub fn compose(features: [Feature], request: Request) -> Sheet {
   shown = request.region else region.around(features)
   framing: Framing = if request.region is none { :roomy } else { :exact }
   has_key = request.groups is not none
-  view = View(choice.choose(shown, request.keep), shown, framing, request.paper, has_key)
+  flattening = match request.method {
+    some(method) => choice.named(shown, method)
+    none => choice.choose(shown, request.keep)
+  }
+
+  view = View(flattening, shown, framing, request.paper, has_key)
   drawn = drawing.draw_all(view, features)
   grouped = request.groups.map(groups => Grouped {
     groups,
@@ -108,6 +115,7 @@ pub fn compose(features: [Feature], request: Request) -> Sheet {
   Sheet {
     title: request.title,
     view,
+    is_projection_named: request.method is not none,
     globe: fill.globe(view).rings,
     place_labels: names,
     grid_labels: grid_labels.place(view, lines, edit space),
@@ -124,10 +132,7 @@ pub fn Sheet.style_of(self, feature: Int) -> Style? { (try @grouped).key.styles[
 // Names the projection, and says what it keeps and why it was chosen.
 pub fn Sheet.projection_note(self) -> Text {
   method = @view.projection.method
-  kept = match method.keeps {
-    :area => "true area"
-    :shape => "true local shape"
-  }
-
-  "{method.title} projection, for {kept} in {choice.setting_of(@view.region).description}"
+  start = "{method.title} projection, for {method.keeps.description}"
+  if @is_projection_named { return "{start}, as requested" }
+  "{start} in {choice.setting_of(@view.region).description}"
 }

@@ -1,8 +1,9 @@
 import random
-import ./projection { Keep }
+import ./projection { Keep, Method }
 import ./region { Region }
 import ./samples {
-  any_position, any_region, distance_to_ink, feature, land, place, ring, route, view_for, view_of,
+  any_position, any_region, distance_to_ink, feature, land, place, ring, route, view_for, view_on,
+  view_of,
 }
 import ./view { Framing }
 
@@ -156,9 +157,9 @@ test "the summary counts each feature once" {
     == "4 features: 1 drawn whole, 1 clipped, 2 out of view"
 }
 
-test "a triangle's fate agrees with which of its points are in view" (seed: u32, keep: Keep) {
+test "a triangle's fate agrees with which of its points are in view" (seed: u32, method: Method) {
   var rng = random.new(seed)
-  map = view_for(any_region(edit rng), keep, :roomy)
+  map = view_on(any_region(edit rng), method, :roomy)
   shore =
     features.ring_through(List.filled_by(3, _ => any_position(edit rng, map.region))) else return
   [a, b, c, _] = sphere.corners(shore) else return  // Two corners are opposite.
@@ -172,11 +173,11 @@ test "a triangle's fate agrees with which of its points are in view" (seed: u32,
 
 test "any shape's fate agrees with which of its points are in view" (
   seed: u32,
-  keep: Keep,
+  method: Method,
   framing: Framing,
 ) {
   var rng = random.new(seed)
-  map = view_for(samples.any_neighborhood(edit rng), keep, framing)
+  map = view_on(samples.any_neighborhood(edit rng), method, framing)
   for _ in 0..5 {
     shape = samples.any_shape(edit rng, map.region)
     fate = draw(map, [shape]).fate()
@@ -278,11 +279,11 @@ fn star_has(middle: Vector, shore: Ring, point: Vector) -> Bool {
 // A streak in the land would show here as sea that's filled, or land that isn't.
 test "any jagged island with a lake is filled just where it is" (
   seed: u32,
-  keep: Keep,
+  method: Method,
   framing: Framing,
 ) {
   var rng = random.new(seed)
-  map = view_for(samples.any_neighborhood(edit rng), keep, framing)
+  map = view_on(samples.any_neighborhood(edit rng), method, framing)
   middle = any_position(edit rng, map.region).vector()
   size = map.region.height().clamp(0.001, 80.0)
   reaches = List.filled_by(rng.between(4, 12), _ => size * (0.2 + 0.8 * rng.float()))

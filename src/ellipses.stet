@@ -15,8 +15,16 @@ pub data Ellipses { meters: Int, drawn: List<Ellipse> }
 
 const largest_radius = 4 * mm
 
+// Right by a pole, an equal-area cylinder stretches the usual circle wider than a narrow frame.
+const small_radius = 150
+
 pub fn draw(view: View, lines: Grid) -> Ellipses {
-  meters = scale.round_distance(view, largest_radius, [1, 2, 3, 5])
+  usual = draw_up_to(view, lines, largest_radius)
+  if usual.drawn.is_empty() { draw_up_to(view, lines, small_radius) } else { usual }
+}
+
+fn draw_up_to(view: View, lines: Grid, radius: Int) -> Ellipses {
+  meters = scale.round_distance(view, radius, [1, 2, 3, 5])
   var drawn = List<Ellipse>(), space = Space(view.page)
 
   // Crossings crowd together toward a pole, so the ones farther from it get their room first.

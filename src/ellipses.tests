@@ -1,7 +1,7 @@
 import random
 import ./printout { Element, Printout, any_sheet, meters_in }
-import ./projection { Keep }
-import ./samples { any_region, view_for, view_of }
+import ./projection { Keep, Method }
+import ./samples { any_region, view_for, view_on, view_of }
 import ./sheet { Request, Sheet }
 import ./svg
 import ./view { Framing }
@@ -36,16 +36,21 @@ test "a small circle on the ground lands on its ellipse" {
 
 test "any map has ellipses, all equal in area or all round" (
   seed: u32,
-  keep: Keep,
+  method: Method,
   framing: Framing,
 ) {
   var rng = random.new(seed)
-  map = view_for(any_region(edit rng), keep, framing)
+  map = view_on(any_region(edit rng), method, framing)
   found = draw(map, grid.draw(map))
   radius = scale.to_dots(map, found.meters)
   expect not found.drawn.is_empty()
   for ellipse in found.drawn {
-    expected_long = if keep == :area { radius * radius / ellipse.short } else { ellipse.short }
+    expected_long = if method.keeps == :area {
+      radius * radius / ellipse.short
+    } else {
+      ellipse.short
+    }
+
     expect ellipse.long.is_near(expected_long, 0.01)
   }
 }
@@ -105,9 +110,9 @@ fn expect_true_ellipses(made: Sheet) {
 
 test "on any printed sheet, each ellipse is the key's circle as the map stretches it there" (
   seed: u32,
-  keep: Keep,
+  method: Method,
 ) {
-  expect_true_ellipses(any_sheet(seed, keep))
+  expect_true_ellipses(any_sheet(seed, method))
 }
 
 test "so it is on the maps that stretch and tilt the most" {

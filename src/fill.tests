@@ -1,7 +1,9 @@
 import random
-import ./projection { Keep }
+import ./projection { Keep, Method }
 import ./region
-import ./samples { any_position, any_region, distance_to_ink, ring, view_for, view_of, winding }
+import ./samples {
+  any_position, any_region, distance_to_ink, ring, view_for, view_on, view_of, winding,
+}
 import ./sphere { Vector, direction }
 import ./view { Framing }
 
@@ -94,12 +96,12 @@ test "any triangle keeps its area on the equal-area world map" (seed: u32) {
 
 test "any triangle on any map is filled just where it is" (
   seed: u32,
-  keep: Keep,
+  method: Method,
   framing: Framing,
   is_hole: Bool,
 ) {
   var rng = random.new(seed)
-  map = view_for(any_region(edit rng), keep, framing)
+  map = view_on(any_region(edit rng), method, framing)
   [a, b, c] =
     List.filled_by(3, _ => any_position(edit rng, map.region).vector()) else panic("three")
   volume = a.cross(b).dot(c)
@@ -119,11 +121,11 @@ test "any triangle on any map is filled just where it is" (
 
 test "any ring that halves the globe has its land on its left, on any map" (
   seed: u32,
-  keep: Keep,
+  method: Method,
   framing: Framing,
 ) {
   var rng = random.new(seed)
-  map = view_for(any_region(edit rng), keep, framing)
+  map = view_on(any_region(edit rng), method, framing)
   middle = any_position(edit rng, region.world).vector()
   count = rng.between(3, 6)
   start = [0.0, 360.0 * rng.float()][rng.below(2)]

@@ -41,8 +41,9 @@ pub fn to_degrees(seconds: Int) -> F64 { F64(seconds) / F64(degree) }
 
 pub fn draw(view: View) -> Grid {
   dots_per_degree = view.dots_per_radius * 1.0.to_radians()
-  lat = view.region.middle_lat()
-  lon_step = step_for(dots_per_degree * lat.to_radians().cos(), view.frame.width())
+  lat = middle_in_view(view)
+  lon_step =
+    step_for(dots_per_degree * spacing_latitude(view).to_radians().cos(), view.frame.width())
   lat_step = step_for(dots_per_degree, view.frame.height())
 
   lon = view.region.middle_lon()
@@ -60,6 +61,24 @@ pub fn draw(view: View) -> Grid {
     parallels: lines_in_view(view, :parallel, lat_step, lat, -last_parallel, last_parallel),
     lon_step,
     lat_step,
+  }
+}
+
+// Returns the region's middle latitude, leaving out what's beyond Mercator's limit.
+fn middle_in_view(view: View) -> F64 {
+  if view.projection.method != :mercator { return view.region.middle_lat() }
+  (low, high) = view.projection.limits()
+  (max(view.region.south, low) + min(view.region.north, high)) / 2.0
+}
+
+// Returns a latitude where meridians are about as far apart on the globe as they are on the map. A
+// cylinder's don't close in toward the pole, so in high latitudes only its true parallel will do.
+fn spacing_latitude(view: View) -> F64 {
+  middle = view.region.middle_lat()
+  if view.projection.contact is :cylinder(parallel) and middle.abs() > 45.0 {
+    parallel
+  } else {
+    middle
   }
 }
 

@@ -1,6 +1,6 @@
 import random
-import ./projection { Keep }
-import ./samples { any_region, distance_to_ink, view_for, view_of }
+import ./projection { Keep, Method }
+import ./samples { any_region, distance_to_ink, view_for, view_on, view_of }
 import ./view { Framing }
 
 fn names(lines: [GridLine]) -> Text { lines.map(line => line.name()).join(" ") }
@@ -24,11 +24,11 @@ test "a small map has minutes and seconds" {
 
 test "on any map, each crossing that's in view has both of its lines" (
   seed: u32,
-  keep: Keep,
+  method: Method,
   framing: Framing,
 ) {
   var rng = random.new(seed)
-  map = view_for(any_region(edit rng), keep, framing)
+  map = view_on(any_region(edit rng), method, framing)
   lines = draw(map)
   expect not lines.meridians.is_empty() and not lines.parallels.is_empty()
   for _ in 0..50 {

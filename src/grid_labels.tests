@@ -1,7 +1,7 @@
 import random
 import ./printout { Printout, any_sheet, degrees_in, number_in }
-import ./projection { Keep }
-import ./samples { any_region, distance_to_ink, view_for, view_of }
+import ./projection { Keep, Method }
+import ./samples { any_region, distance_to_ink, view_for, view_on, view_of }
 import ./sheet { Request, Sheet }
 import ./svg
 import ./view { Framing }
@@ -40,11 +40,11 @@ test "every line of these maps is named" {
 
 test "on any map, a label is by its line and clear of the others" (
   seed: u32,
-  keep: Keep,
+  method: Method,
   framing: Framing,
 ) {
   var rng = random.new(seed)
-  map = view_for(any_region(edit rng), keep, framing)
+  map = view_on(any_region(edit rng), method, framing)
   lines = grid.draw(map)
   labels = labels_on(map)
   expect labels.size >= 2
@@ -89,8 +89,11 @@ fn expect_true_labels(made: Sheet) {
   }
 }
 
-test "on any printed sheet, a label names the nearest line of its kind" (seed: u32, keep: Keep) {
-  expect_true_labels(any_sheet(seed, keep))
+test "on any printed sheet, a label names the nearest line of its kind" (
+  seed: u32,
+  method: Method,
+) {
+  expect_true_labels(any_sheet(seed, method))
 }
 
 test "so it does at the frame, at the horizon and on the map" {

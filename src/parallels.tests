@@ -1,8 +1,10 @@
 import random
 import ./drawing { Marks }
 import ./features { Outline, Ring, Shape }
-import ./projection { Keep }
-import ./samples { any_position, any_region, distance_to_ink, feature, ring_at, view_for, view_of }
+import ./projection { Keep, Method }
+import ./samples {
+  any_position, any_region, distance_to_ink, feature, ring_at, view_for, view_on, view_of,
+}
 import ./sphere { Position }
 import ./view { Framing, View }
 import ./region
@@ -46,11 +48,11 @@ fn expect_ink_along(map: View, runs: [List<clip.Point>], lat: F64) {
 
 test "any parallels are inked wherever they're in view, at any scale" (
   seed: u32,
-  keep: Keep,
+  method: Method,
   framing: Framing,
 ) {
   var rng = random.new(seed)
-  map = view_for(samples.any_neighborhood(edit rng), keep, framing)
+  map = view_on(samples.any_neighborhood(edit rng), method, framing)
   (from, to) = any_ends(edit rng)
   lats = List.filled_by(2, _ => any_latitude(edit rng, map)).filter(lat => lat.abs() < 90.0)
   lines = lats.map(lat => spelled_out(from, to, lat, 1))
@@ -61,11 +63,11 @@ test "any parallels are inked wherever they're in view, at any scale" (
 
 test "any parallel is drawn, fitted and counted as if it had very many points" (
   seed: u32,
-  keep: Keep,
+  method: Method,
   framing: Framing,
 ) {
   var rng = random.new(seed)
-  given = view_for(any_region(edit rng), keep, framing)
+  given = view_on(any_region(edit rng), method, framing)
   (from, to) = any_ends(edit rng)
   lat = given.region.south + given.region.height() * (2.0 * rng.float() - 0.5)
   if lat.abs() >= 90.0 { return }
@@ -75,7 +77,7 @@ test "any parallel is drawn, fitted and counted as if it had very many points" (
   expected = region.around([feature([full])])
   expect fitted.west == expected.west and fitted.width == expected.width
   expect fitted.south.is_near(expected.south, 1e-4) and fitted.north.is_near(expected.north, 1e-4)
-  for map in [given, view_for(fitted, keep, :roomy)] {
+  for map in [given, view_on(fitted, method, :roomy)] {
     (marks, model) = (marks_of(map, [brief]), marks_of(map, [full]))
     expect marks.fate() == model.fate() and marks.routes.size == model.routes.size
     for run in marks.routes {
@@ -137,12 +139,12 @@ fn expect_land(edit rng: random.Rng, map: View, marks: Marks, is_land: fn(Positi
 
 test "any band, as a shore or a lake, lies just between its parallels, which are its coasts" (
   seed: u32,
-  keep: Keep,
+  method: Method,
   framing: Framing,
   is_lake: Bool,
 ) {
   var rng = random.new(seed)
-  map = view_for(samples.any_neighborhood(edit rng), keep, framing)
+  map = view_on(samples.any_neighborhood(edit rng), method, framing)
   (south, north) = any_latitudes(edit rng, map) else return
   ends = any_ends(edit rng)
   box = any_box(edit rng, ends, south, north)
@@ -174,9 +176,9 @@ test "a band is filled though its side or its corner is at the map's middle, sea
   }
 }
 
-test "any lake in a band stays water" (seed: u32, keep: Keep, framing: Framing) {
+test "any lake in a band stays water" (seed: u32, method: Method, framing: Framing) {
   var rng = random.new(seed)
-  map = view_for(any_region(edit rng), keep, framing)
+  map = view_on(any_region(edit rng), method, framing)
   (south, north) = any_latitudes(edit rng, map) else return
   middle = sphere.direction(map.region.middle_lon(), (south + north) / 2.0)
   [a, b, c] = [250.0, 130.0, 10.0].map(
@@ -191,16 +193,16 @@ test "any lake in a band stays water" (seed: u32, keep: Keep, framing: Framing) 
   })
 }
 
-test "a fitted map shows all of any band, and so does the world" (seed: u32, keep: Keep) {
+test "a fitted map shows all of any band, and so does the world" (seed: u32, method: Method) {
   var rng = random.new(seed)
-  near = view_for(samples.any_neighborhood(edit rng), keep)
+  near = view_on(samples.any_neighborhood(edit rng), method)
   (south, north) = any_latitudes(edit rng, near) else return
   band = Shape.outline(Outline { shore: any_box(edit rng, (-180.0, 180.0), south, north) })
   expect marks_of(view_of("world"), [band]).fate() == :whole
 
   fitted = region.around([feature([band])])
   expect fitted == region.Region { west: -180.0, width: 360.0, south, north }
-  map = view_for(fitted, keep, :roomy)
+  map = view_on(fitted, method, :roomy)
   is_off_mercator = map.projection.method == :mercator and max(-south, north) > 85.0
   expect marks_of(map, [band]).fate() == if is_off_mercator { :clipped } else { :whole }
 }

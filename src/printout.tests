@@ -2,10 +2,10 @@
 import html { Tag }
 import random
 import ./clip { Point }
-import ./projection { Keep }
+import ./projection { Method }
 import ./page { Paper, Spot }
 import ./samples
-import ./sheet { Request, Sheet }
+import ./sheet { Sheet }
 
 pub data Element {
   tags: List<Tag>,  // Its own, and then those of the elements around it.
@@ -15,12 +15,12 @@ pub data Element {
 pub data Printout { elements: List<Element> }
 
 // A few shapes on any paper, on a map that's either given or fitted to them.
-pub fn any_sheet(seed: Int, keep: Keep) -> Sheet {
+pub fn any_sheet(seed: Int, method: Method) -> Sheet {
   var rng = random.new(seed)
   near = samples.any_neighborhood(edit rng)
   given = List.filled_by(3, _ => samples.feature([samples.any_shape(edit rng, near)]))
   paper = Paper.all[rng.below(3)]
-  sheet.compose(given, Request { keep, paper, region: if rng.below(4) == 0 { none } else { near } })
+  samples.sheet_on(method, given, if rng.below(4) == 0 { none } else { near }, paper)
 }
 
 pub fn Printout.new(source: Str) -> Printout {

@@ -3,9 +3,10 @@ import random
 import ./choice
 import ./clip { Point, Rect }
 import ./features { Feature, Line, Outline, Ring, Shape }
-import ./page { Spot, spot_at }
-import ./projection { Keep }
+import ./page { Paper, Spot, spot_at }
+import ./projection { Keep, Method }
 import ./region { Region }
+import ./sheet { Request, Sheet }
 import ./sphere { Position, Vector }
 import ./trace
 import ./view { Framing, View }
@@ -46,6 +47,24 @@ pub fn view_for(shown: Region, keep: Keep, framing: Framing = :exact) -> View {
   View(choice.choose(shown, keep), shown, framing, :a4)
 }
 
+// Uses the automatic choice if the method doesn't suit, so a random method gives maps of both
+// sorts.
+pub fn view_on(shown: Region, method: Method, framing: Framing = :exact) -> View {
+  flattening = choice.named(shown, method) catch _ { choice.choose(shown, method.keeps) }
+  View(flattening, shown, framing, :a4)
+}
+
+// So does this.
+pub fn sheet_on(
+  method: Method,
+  given: [Feature],
+  shown: Region? = none,
+  paper: Paper = :a4,
+) -> Sheet {
+  request = Request { keep: method.keeps, region: shown, paper }
+  sheet.compose(given, Request { ..request, method }) catch _ { sheet.compose(given, request) }
+}
+
 pub fn view_of(edges: Str, keep: Keep = :area) -> View { view_for(region_at(edges), keep) }
 
 // A place in or near the region. Half of them have whole degrees or lie on the region's edge, to
@@ -73,12 +92,12 @@ pub fn any_position(edit rng: random.Rng, near: Region) -> Position {
   Position { lon: sphere.wrapped(lon), lat: lat.clamp(-90.0, 90.0) }
 }
 
-// From the whole globe down to a few centimeters, and often at a pole or on the date line.
+// From the whole globe down to a few centimeters, and often at a pole, at 85° or on the date line.
 pub fn any_neighborhood(edit rng: random.Rng) -> Region {
   if rng.below(2) == 0 { return any_region(edit rng) }
   size = 0.1.powi(rng.between(0, 7))
   west = [180.0 - size / 2.0, 180.0, 360.0 * rng.float() - 180.0][rng.below(3)]
-  south = [-90.0, 90.0 - size, 0.0, 178.0 * rng.float() - 89.0][rng.below(4)]
+  south = [-90.0, 90.0 - size, 85.0 - size / 2.0, 0.0, 178.0 * rng.float() - 89.0][rng.below(5)]
   Region { west, width: [size, 3.0 * size, 360.0][rng.below(3)], south, north: south + size }
 }
 

@@ -1,7 +1,7 @@
 import random
 import ./printout { Printout, any_sheet, degrees_in, meters_in, number_in }
-import ./projection { Keep }
-import ./samples { any_region, view_for, view_of }
+import ./projection { Keep, Method }
+import ./samples { any_region, view_for, view_on, view_of }
 import ./sheet { Request, Sheet }
 import ./sphere { Vector, direction }
 import ./svg
@@ -21,9 +21,12 @@ test "the note says where the scale is true" {
   expect note(view_of("-180,-90,180,-60")).ends_with("true at the South Pole")
 }
 
-test "on any map, the bar measures a short walk where the scale is true" (seed: u32, keep: Keep) {
+test "on any map, the bar measures a short walk where the scale is true" (
+  seed: u32,
+  method: Method,
+) {
   var rng = random.new(seed)
-  map = view_for(any_region(edit rng), keep)
+  map = view_on(any_region(edit rng), method)
   lat = match map.projection.contact {
     :cylinder(true_lat) | :cone(true_lat, _) | :plane(true_lat) => true_lat
   }
@@ -101,9 +104,9 @@ fn expect_true_scale(made: Sheet) {
 
 test "on any printed sheet, the bar and the ratio are true where the note says" (
   seed: u32,
-  keep: Keep,
+  method: Method,
 ) {
-  expect_true_scale(any_sheet(seed, keep))
+  expect_true_scale(any_sheet(seed, method))
 }
 
 test "so they are for each wording of the note" {

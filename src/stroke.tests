@@ -1,6 +1,8 @@
 import random
-import ./projection { Keep }
-import ./samples { along, any_position, any_region, distance_to_ink, path, view_for, view_of }
+import ./projection { Keep, Method }
+import ./samples {
+  along, any_position, any_region, distance_to_ink, path, view_for, view_on, view_of,
+}
 import ./view { Framing }
 
 fn drawn(map: View, degrees: [(Int, Int)]) -> Stroke { draw(map, sphere.corners(path(degrees))) }
@@ -50,11 +52,11 @@ test "so is a walk of a few steps around the South Pole" {
 
 test "any route is inked along its great circle, and nowhere else" (
   seed: u32,
-  keep: Keep,
+  method: Method,
   framing: Framing,
 ) {
   var rng = random.new(seed)
-  map = view_for(any_region(edit rng), keep, framing)
+  map = view_on(any_region(edit rng), method, framing)
   corners = sphere.corners(List.filled_by(3, _ => any_position(edit rng, map.region)))
   stroke = draw(map, corners)
   expect samples.longest_step(stroke.runs) <= trace.longest_step + 2.0

@@ -1,7 +1,7 @@
 import ./features
 import ./groups
 import ./printout { Printout, any_sheet }
-import ./projection { Keep }
+import ./projection { Method }
 import ./samples { feature, place, region_at }
 import ./sheet { Request }
 
@@ -52,9 +52,9 @@ test "an ellipse is turned counterclockwise" {
 
 test "the frame, the grid and every feature read back just as they were drawn" (
   seed: u32,
-  keep: Keep,
+  method: Method,
 ) {
-  made = any_sheet(seed, keep)
+  made = any_sheet(seed, method)
   paper = Printout(write(made))
   frame = paper.only("frame", "rect")
   expect frame.position().rounded() == made.view.frame.low

@@ -53,7 +53,9 @@ pub fn View.new(
     :roomy => (F64(room.width()), F64(room.height()))
   }
 
-  shown = shown.at_least(least_width / scale, least_height / scale).within(world)
+  shown = shown.at_least(least_width / scale, least_height / scale)
+  if framing == :exact { shown = shown.slid_into(world) }
+  shown = shown.within(world)
 
   // What's shown is settled by now, so a key can only make it smaller.
   var key_side: KeySide? = none
@@ -137,6 +139,12 @@ fn Bounds.at_least(self, width: F64, height: F64) -> Bounds {
     low: Flat { x: @low.x - wider, y: @low.y - taller },
     high: Flat { x: @high.x + wider, y: @high.y + taller },
   }
+}
+
+// A thin region at the top or the bottom of a cylinder only has room to grow on its other side.
+fn Bounds.slid_into(self, limit: Bounds) -> Bounds {
+  up = max(limit.low.y - @low.y, 0.0) - max(@high.y - limit.high.y, 0.0)
+  Bounds { low: Flat { x: @low.x, y: @low.y + up }, high: Flat { x: @high.x, y: @high.y + up } }
 }
 
 fn Bounds.within(self, limit: Bounds) -> Bounds {

@@ -1,7 +1,6 @@
 import random
-import ./choice
-import ./projection { Keep }
-import ./samples { any_region, view_for, view_of }
+import ./projection { Keep, Method }
+import ./samples { any_region, view_for, view_on, view_of }
 import ./sphere { direction }
 
 test "the paper turns to suit the region" {
@@ -22,9 +21,9 @@ test "a place behind the horizon is out of view, even where the frame has room" 
   expect map.locate(direction(45.0, -0.01)) is none
 }
 
-test "the frame fits the page and holds the region" (seed: u32, keep: Keep, framing: Framing) {
+test "the frame fits the page and holds the region" (seed: u32, method: Method, framing: Framing) {
   var rng = random.new(seed)
-  map = view_for(any_region(edit rng), keep, framing)
+  map = view_on(any_region(edit rng), method, framing)
   expect map.page.room().has(map.frame.low) and map.page.room().has(map.frame.high)
   for across in 0..=4 {
     for up in 0..=4 {
@@ -35,20 +34,26 @@ test "the frame fits the page and holds the region" (seed: u32, keep: Keep, fram
   }
 }
 
+test "any frame is at least 4 cm each way" (seed: u32, method: Method, framing: Framing) {
+  var rng = random.new(seed)
+  frame = view_on(samples.any_neighborhood(edit rng), method, framing).frame
+  expect min(frame.width(), frame.height()) >= 40 * mm - 1
+}
+
 test "a speck of a region is drawn at 1:2,500" {
   expect view_of("10,50,10.0000001,50.0000001").dots_per_radius == life_size / 2500.0
 }
 
 test "a key leaves the map showing the same ground, and no thinner than 4 cm" (
   seed: u32,
-  keep: Keep,
+  method: Method,
   framing: Framing,
   paper: Paper,
 ) {
   var rng = random.new(seed)
   shown = samples.any_neighborhood(edit rng)
   [plain, keyed] = [false, true].map(has_key => {
-    View(choice.choose(shown, keep), shown, framing, paper, has_key)
+    View(view_on(shown, method).projection, shown, framing, paper, has_key)
   }) else panic("two")
 
   shrink = keyed.dots_per_radius / plain.dots_per_radius

@@ -45,6 +45,8 @@ fn places_named(words: Str, any_lon: F64) -> List<Vector> {
   match words.words().list() {
     ["along", "the", "equator"] => [direction(any_lon, 0.0)]
     ["along", lat] => [direction(any_lon, degrees_in(lat))]
+    // Mercator stops there, so it's measured a meter short.
+    ["along", "85°N", "and", "85°S"] => [84.99999, -84.99999].map(lat => direction(any_lon, lat))
     ["along", one, "and", other] => [one, other].map(lat => direction(any_lon, degrees_in(lat)))
     ["at", "the", "North", "Pole"] => [direction(0.0, 90.0)]
     ["at", "the", "South", "Pole"] => [direction(0.0, -90.0)]
@@ -122,4 +124,10 @@ test "so they are for each wording of the note" {
     keep: each(Keep.all),
     region: samples.region_at(edges),
   }))
+}
+
+test "so they are on a Mercator map that's true at its limit" {
+  made = samples.sheet_on(:mercator, [], samples.region_at("10,84.99,11,90"))
+  expect note(made.view).ends_with("true along 85°N and 85°S")
+  expect_true_scale(made)
 }

@@ -61,6 +61,21 @@ pub table Misfit  | description: Str {
 pub data Unsuitable { method: Method, misfit: Misfit }
 
 pub fn named(region: Region, method: Method) -> Projection {
+  claim if succeeds { result.method == method }
+  claim every keep: Keep {
+    if choose(region, keep) returns automatic and automatic.method == method {
+      succeeds and identical(result, automatic)
+    }
+  }
+
+  claim if method == :cylindrical_equal_area { succeeds }
+  claim if method is :albers | :lambert_conic {
+    succeeds
+      == ((region.south >= 0.0 or region.north <= 0.0)
+        and region.south > -85.0
+        and region.north < 85.0)
+  }
+
   // The family that would have been chosen always suits.
   if method.family != setting_of(region).family and misfit_of(region, method) is some(misfit) {
     fail Unsuitable { method, misfit }

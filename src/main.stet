@@ -64,6 +64,9 @@ fn keep_from(options: Options) -> Keep {
 }
 
 fn request_from(options: Options) -> Request {
+  claim if succeeds and options.keep is some(keep) { result.keep == keep }
+  claim if succeeds { result.method == options.projection }
+
   var request = Request {
     keep: keep_from(options),
     method: options.projection,

@@ -52,6 +52,7 @@ pub fn compose(features: [Feature], request: Request) -> Sheet {
     result.view.projection.method is :mercator | :lambert_conic | :stereographic
   }
 
+  claim if succeeds and request.method is some(method) { result.view.projection.method == method }
   claim if succeeds {
     result.tally.whole + result.tally.clipped + result.tally.out_of_view == features.size
       and result.tally.whole == result.features.count(drawn => drawn.marks.fate() == :whole)

@@ -46,8 +46,8 @@ def run_on_atlas(*options):
     return subprocess.run(command, capture_output=True, text=True)
 
 
-def check(keep, region):
-    finished = run_on_atlas("-k", keep, "-r", region)
+def check(keep, region, *options):
+    finished = run_on_atlas("-k", keep, "-r", region, *options)
     report = finished.stderr
     assert finished.returncode == 0, report
     counts = re.search(r"(\S+) drawn whole, (\S+) clipped, (\S+) out of view", report).groups()
@@ -105,6 +105,11 @@ for continent in world["land"]:
 check("shape", "90,-90,-90,90")
 check("area", "120,30,-120,75")
 check("shape", "179.99,24.99,-179.99,25.01")
+
+# Maps that the automatic choice never makes: cones that go right round, and a cylinder by a pole.
+check("area", "-180,0,180,84", "--projection", "albers")
+check("shape", "-180,-84,180,0", "--projection", "lambert-conic")
+check("shape", "100,60,-100,90", "--projection", "mercator")
 
 assert len(check_groups(9, "-r", "world", "--by", "zone")) == 9
 assert len(check_groups(8, "-r", "world", "--by", "zone", "--breaks", "1,2,3,4,5,6")) == 8

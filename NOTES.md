@@ -43,6 +43,8 @@
 - The map is centered on the region. An azimuthal one is centered on the pole if the automatic map would be, and its horizon is then the equator.
 - Otherwise the scale is true somewhere in the region, to a tenth of a degree. On Mercator that's in the part short of 85°. A cylinder is never true nearer a pole than 89.9°, nor a cone only at the equator.
 - A projection "doesn't suit" a region, given or fitted, in just three cases: a cone if the region crosses the equator or reaches 85°, an azimuthal map if the region goes beyond its horizon, and Mercator if none of the region is short of 85°. A region that only touches the equator or the horizon is fine.
+- A thin region at the top or the bottom of a cylinder is at the frame's edge, since the map ends there.
+- The ellipses stand for a smaller circle if the usual ones wouldn't fit, as on an equal-area cylinder right by a pole.
 - The note ends with `as requested`, even if the automatic choice would have been the same.
 
 ### With `--by`

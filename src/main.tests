@@ -587,3 +587,30 @@ test "a projection has to be one of the six, and agree with any --keep" with sce
     )
   })
 }
+
+test "--by état finds the column État, but not the property État" with scenarios {
+  with_tool(() => {
+    write_file("towns.csv", "name,lat,lon,État\nLyon,45.8,4.8,France\n")
+    write_features([(`"name": "Paris", "état": "France"`, "Point", "[2.3,48.9]")])
+    (lines, paper) = shaded_map("in.geojson towns.csv --keep area --by état")
+    expect lines[1..] == [`Group "France": 2 features: 2 drawn whole, 0 clipped, 0 out of view`]
+    expect paper.key_listing() == ["état", "France: place"]
+    [paris, lyon] = paper.find("places", "path").filter(path => path.attribute("class") == "whole")
+      else panic("expected two places")
+    expect paper.look_of(paris) == paper.look_of(lyon)
+
+    expect shaded_map("in.geojson towns.csv --keep area --by État").0[2..]
+      == ["No group: 1 feature: 1 drawn whole, 0 clipped, 0 out of view"]
+  })
+}
+
+test "the headings Климат and климат both match, so they're refused" with scenarios {
+  with_tool(() => {
+    write_file("towns.csv", "name,lat,lon,Климат,климат\nСочи,43.6,39.7,тёплый,влажный\n")
+    expect_refused(
+      "towns.csv --keep area --by климат",
+      1,
+      "towns.csv: two columns have the same name, on line 1",
+    )
+  })
+}

@@ -1,4 +1,5 @@
 import random
+import unicode
 
 const suva = Feature { name: "Suva", shapes: [:place(Position { lon: 178.442, lat: -18.125 })] }
 
@@ -94,4 +95,40 @@ test "two columns for the value are refused" {
     line: 1,
     kind: :duplicate_column,
   }
+}
+
+fn finds(field: Str, heading: Str) -> Bool {
+  values("lat,lon,{heading}\n1,2,Hot", field) == ["Hot"]
+}
+
+fn expect_same_heading(one: Str, other: Str) {
+  expect finds(one, other) and finds(other, one)
+  both = "lat,lon,{one},{other}\n1,2,3,4"
+  expect read(both, one) fails csv.ParseError { line: 1, kind: :duplicate_column }
+  expect values(both, "lat") == ["1"]
+}
+
+test "every letter that has a capital matches it in a heading" {
+  for code in 0..0x2_0000 {
+    small = Char.of(u32(code)) else continue
+    capital = unicode.upper_char(small)
+    if capital != small { expect_same_heading("{small}", "{capital}") }
+  }
+}
+
+test "a heading matches however its language writes it in capitals" {
+  (small, capitals) = each(
+    ("größe", "GRÖSSE"),
+    ("οδός", "ΟΔΌΣ"),
+    ("iklim", "İklim"),
+    ("yağış", "YAĞIŞ"),
+    ("e\u{301}tat", "État"),
+  )
+  expect_same_heading(small, capitals)
+}
+
+test "accents count in a heading" {
+  (one, other) = each(("etat", "État"), ("все", "ВСЁ"), ("sıra", "sira"), ("İl", "Il"))
+  expect not finds(one, other) and not finds(other, one)
+  expect values("lat,lon,{other},{one}\n1,2,3,4", one) == ["4"]
 }

@@ -49,6 +49,7 @@
 
 ### With `--by`
 - Values are equal if they're spelled alike. So `10` and `"10"` are one group, but `10.0` is another, and so is `desert` beside `Desert`. A no-break space is an outer space too.
+- A CSV's heading matches by Unicode's rules for capitals or by Turkish ones, so `größe` finds `GRÖSSE` and `iklim` finds `İklim`. An accent may be typed as one character or two.
 - A feature is in view if the report doesn't count it out of view, even if shading covers it.
 - A file without the field is no mistake, so long as some feature has a value.
 - A value or a break may have a sign or an exponent. They're compared to about 15 digits. `true`, `false` and anything beyond 1e308 aren't numbers.

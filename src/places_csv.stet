@@ -1,5 +1,6 @@
 // Reads places from a spreadsheet that was saved as CSV.
 import csv
+import unicode
 import ./features { Feature }
 import ./sphere { Latitude, Longitude, Position }
 
@@ -50,13 +51,21 @@ pub fn read(text: Str, field: Str? = none) -> List<Feature> {
 fn find_column(text: Str, separator: csv.Separator, heading: Str) -> Int? {
   var rows = csv.reader(text, separator)
   if not rows.next() { return none }
-  names = rows.row.map(each => full_name(each))
-  wanted = full_name(heading)
-  if names.count(name => name == wanted) > 1 {
+  matches = rows.row.map(each => is_same_heading(each, heading))
+  if matches.count(is_match => is_match) > 1 {
     fail csv.ParseError { line: rows.line, kind: :duplicate_column }
   }
 
-  names.find(wanted)
+  matches.find(true)
+}
+
+fn is_same_heading(one: Str, other: Str) -> Bool {
+  full_name(one) == full_name(other) or turkish_name(one) == turkish_name(other)
+}
+
+// In Turkish the capital of i is İ, and I is the capital of ı. Unicode's own rules leave that out.
+fn turkish_name(heading: Str) -> Text {
+  full_name(unicode.nfc(heading).replace("İ", "i").replace("I", "ı"))
 }
 
 // The reader refuses any heading that's repeated. So if one is, this numbers the unused columns,
@@ -78,7 +87,7 @@ fn with_unused_headings_numbered(text: Str, separator: csv.Separator) -> Text {
 }
 
 fn full_name(heading: Str) -> Text {
-  name = heading.trim().lower_ascii()
+  name = unicode.name_key(heading)
   match name {
     "lat" => "latitude"
     "lon" | "long" | "lng" => "longitude"

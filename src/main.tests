@@ -614,3 +614,18 @@ test "the headings Климат and климат both match, so they're refused"
     )
   })
 }
+
+test "a map that lies in a lake has no coast where the file cuts that lake" with scenarios {
+  with_tool(() => {
+    shore = "[[140,-40],[-140,-40],[-140,40],[140,40],[140,-40]]"
+    west = "[[150,-30],[180,-30],[180,30],[150,30],[150,-30]]"
+    east = "[[-180,-30],[-150,-30],[-150,30],[-180,30],[-180,-30]]"
+    paper = saved_map(
+      "Polygon",
+      "[{shore},{west},{east}]",
+      "--keep area --region 170,-10,-170,10",
+      "1 feature: 0 drawn whole, 0 clipped, 1 out of view",
+    )
+    expect paper.layer("coasts").is_empty() and paper.layer("land").is_empty()
+  })
+}

@@ -140,6 +140,80 @@ test "a spit along the date line is in view, though it's too thin to fill" {
     and distance_to_ink(marks.coasts, dot) <= 5.0
 }
 
+// A box on the date line, which ends there if `west` or `east` is 180 or -180.
+fn across_date_line(west: F64, east: F64, south: F64, north: F64) -> Ring {
+  samples.ring_at([(west, south), (east, south), (east, north), (west, north)])
+}
+
+test "however a file cuts a lake at the date line, a map that lies in it shows nothing" (
+  seed: u32,
+  method: Method,
+) {
+  var rng = random.new(seed)
+  size = [0.001, 0.1, 1.0, 8.0][rng.below(4)]
+  south = 30.0 * rng.float() - 20.0
+  here = Region { west: 180.0 - size * rng.float(), width: size, south, north: south + size }
+  map = view_on(here, method)
+
+  cut = [180.0, 179.999_995][rng.below(2)]
+  is_reversed = rng.below(2) == 0
+  shores = [(120.0, -120.0), (120.0, cut), (-cut, -120.0)].map(
+    ((west, east)) => across_date_line(west, east, -60.0, 61.0)
+  )
+  lakes = [(150.0, -150.0), (150.0, cut), (-cut, -150.0)].map(((west, east)) => {
+    lake = across_date_line(west, east, -40.0, 45.0)
+    if is_reversed { lake.reversed() } else { lake }
+  })
+
+  world = across_date_line(-180.0, 180.0, -90.0, 90.0)
+  halves = [
+    Outline { shore: shores[1], holes: [lakes[1]] },
+    Outline { shore: shores[2], holes: [lakes[2]] },
+  ]
+  ways: List<List<Outline>> = [
+    [Outline { shore: shores[0], holes: [lakes[0]] }],
+    [Outline { shore: shores[0], holes: [lakes[1], lakes[2]] }],
+    [Outline { shore: world, holes: [lakes[2], lakes[1]] }],
+    halves,
+  ]
+  for outlines in ways {
+    expect draw(map, outlines.map(outline => Shape.outline(outline))).is_blank()
+  }
+}
+
+// All that's north of a parallel, cut open along the date line and closed along the pole.
+fn cap(lat: F64) -> Ring {
+  shore = [-180.0, -90.0, 0.0, 90.0, 180.0].map(lon => (lon, lat))
+  samples.ring_at(shore + [(180.0, 90.0), (-180.0, 90.0)])
+}
+
+test "nor does a map in a lake that the shore's own cut runs through" {
+  (edges, lake) = each(
+    ("178,58,-178,62", across_date_line(150.0, -150.0, 40.0, 70.0)),
+    ("175,75,-175,78", cap(50.0)),
+    ("-180,85,180,90", cap(50.0)),
+  )
+  map = view_on(samples.region_at(edges), each(Method.all))
+  expect draw(map, [:outline(Outline { shore: cap(10.0), holes: [lake] })]).is_blank()
+}
+
+test "land shows in a corner of the frame, though a lake that ends at the date line has the rest" {
+  map = view_of("-174.9,60,-150,70")
+  shore = across_date_line(150.0, -100.0, 20.0, 85.0)
+  lake = across_date_line(-180.0, -120.0, 30.0, 80.0)
+  marks = draw(map, [:outline(Outline { shore, holes: [lake] })])
+  expect marks.fate() == :clipped and marks.coasts.is_empty()
+  expect samples.winding(marks.land, Point { x: map.frame.low.x + mm, y: map.frame.low.y + mm })
+    == 1
+}
+
+test "an outline that's only a line along the date line is drawn" {
+  map = view_of(each("175,-5,-175,5", "140,-30,-140,30"))
+  marks = draw(map, [land([(180, -20), (180, 0), (each(180, -180), 20)])])
+  expect map.locate(sphere.direction(180.0, 2.0)) is some(dot)
+    and distance_to_ink(marks.coasts, dot) <= 5.0
+}
+
 test "land whose cut only touches the frame or the horizon is out of view" {
   beyond = land([(-180, -7), (-170, -7), (-170, 33), (-180, 33)])
   map = view_of(each("100,-5,180,5", "0,-90,180,90"), each(Keep.all))

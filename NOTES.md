@@ -15,6 +15,7 @@
 9. Every feature is counted in exactly one group or in none, and those counts add up to the totals.
 10. The note names the projection that's really drawn.
 11. Naming the projection that it would have chosen gives the same map, but for the note.
+12. A file's cut through a lake at the date line is never drawn as a coast.
 
 ## Other rules
 - GeoJSON and CSV are the inputs.
@@ -26,7 +27,7 @@
 - Any ring but a band encloses its smaller side, whichever way it runs, or its left side if it halves the globe. A fitted map then shows both halves. A ring needn't repeat its first corner.
 - A lake outside its shore is filled as land. A fitted map only makes room for it if it's a band.
 - Except in a band, an edge along 0° or 360° is a coast.
-- Except in a band, an outline's edge along the date line or a pole is taken for a cut in the file, so no coast is drawn there. That means within 1 m of either, or 220 m of a pole if the ring goes through all 360° of longitude there. A cut with no land beside it is drawn after all, if nothing else of the outline shows.
+- Except in a band, an outline's edge along the date line or a pole is taken for a cut in the file, so no coast is drawn there. That means within 1 m of either, or 220 m of a pole if the ring goes through all 360° of longitude there. A cut with no land beside it is drawn after all, if nothing else of the outline shows and none of its lakes is in view.
 - A segment between opposite points goes by way of the equator, halfway between their longitudes.
 - Longitudes may be from -360 to 360. The Earth is a sphere with a radius of 6,371 km.
 - A region is wide if it's over 1.25 times as wide as it's tall, on the ground. It's near the equator if its middle is within 15° and it's at most 90° tall. A cone isn't used across the equator, or within 5° of a pole.

@@ -176,6 +176,7 @@ fn draw_outline(view: View, outline: Outline) -> Marks {
   claim if has_hidden_corner(view, :outline(outline)) { result.fate() != :whole }
 
   var marks = draw_ring(view, outline.shore, is_hole: false)
+  shore_patches = marks.land.size
   for i, hole in outline.holes {
     invariant marks.is_cut
       == (not is_whole_ring(view, outline.shore, false)
@@ -193,16 +194,47 @@ fn draw_outline(view: View, outline: Outline) -> Marks {
 
   // A band from pole to pole can be whole with no coast at all.
   if not marks.is_cut or not marks.coasts.is_empty() { return marks }
-  var cuts = cuts_in_view(view, outline.shore)
-  for hole in outline.holes { cuts.extend(cuts_in_view(view, hole)) }
-  area = marks.land.map(ring => clip.signed_area(ring)).sum().abs()
+  area = area_of(marks.land)
+  shore_area = area_of(marks.land[..shore_patches])
+
+  // With a lake in view, no cut is a coast. If the lake's halves stop just short of the date line,
+  // the strip between them doesn't count as land either.
+  if shore_area - area >= sliver_area
+      or outline.holes.any(hole => not cuts_in_view(view, hole).is_empty()) {
+    has_land = area >= max(sliver_area, shore_area / 2.0)
+      or (area > 0.0 and land_ends_at_date_line(view, outline))
+    return if has_land { marks } else { Marks {} }
+  }
 
   // With no edge in view, the map is all land or all sea, and at sea the rings cancel out.
+  cuts = cuts_in_view(view, outline.shore)
   if cuts.is_empty() and area < sliver_area { return Marks {} }
 
   // An edge with no land beside it wasn't a cut after all, but a spit that's too thin to fill.
   if area == 0.0 { marks.coasts = cuts }
   marks
+}
+
+fn area_of(land: [List<Point>]) -> F64 { land.map(ring => clip.signed_area(ring)).sum().abs() }
+
+// Returns true if the map has a stretch of the date line with land on just one side. An odd number
+// of edges run along such a stretch, since each one parts land from water.
+fn land_ends_at_date_line(view: View, outline: Outline) -> Bool {
+  var ends = List<Position>()
+  for ring in [outline.shore] + outline.holes {
+    for i in 1..ring.size {
+      if is_along_date_line(ring[i - 1], ring[i]) { ends.extend(ring[i - 1..i + 1]) }
+    }
+  }
+
+  ends.sort_by(end => end.lat)
+  for stretch in ends.chunks(2) {
+    [south, north] = stretch else panic("each edge has two ends")
+    meridian = [south, Position { lon: south.lon, lat: north.lat }]
+    if south.lat < north.lat and stroke.comes_inside(view, trail_of(view, meridian)) { return true }
+  }
+
+  false
 }
 
 // Returns the lines that the file's cuts would make, for those that come inside the map.
@@ -339,7 +371,9 @@ fn is_file_cut(from: Position, to: Position, polar: F64) -> Bool {
     179.999_989 < from.lon.abs() < 180.000_011 and 179.999_989 < to.lon.abs() < 180.000_011
   }
 
-  [from, to].all(end => end.lon.abs().is_near(180.0, hair))
-    or min(from.lat, to.lat) > polar
-    or max(from.lat, to.lat) < -polar
+  is_along_date_line(from, to) or min(from.lat, to.lat) > polar or max(from.lat, to.lat) < -polar
+}
+
+fn is_along_date_line(from: Position, to: Position) -> Bool {
+  from.lon.abs().is_near(180.0, hair) and to.lon.abs().is_near(180.0, hair)
 }

@@ -5,6 +5,7 @@ import ./clip { Point }
 import ./printout { Printout }
 import ./samples
 import ./sphere
+import ./typeset
 import ./view { View }
 
 const pacific = `
@@ -627,5 +628,29 @@ test "a map that lies in a lake has no coast where the file cuts that lake" with
       "1 feature: 0 drawn whole, 0 clipped, 1 out of view",
     )
     expect paper.layer("coasts").is_empty() and paper.layer("land").is_empty()
+  })
+}
+
+const far_east =
+  "name,lat,lon,kind\nЮЖНО-САХАЛИНСК,46.96,142.73,port\nКОМСОМОЛЬСК-НА-АМУРЕ,50.55,137.01,town\n"
+
+test "names in Cyrillic capitals stand beside their dots and symbols" with scenarios {
+  with_tool(() => {
+    write_file("towns.csv", far_east)
+    (lines, paper) =
+      shaded_map(each("towns.csv --keep area", "towns.csv --keep area -r 125,44,155,54 --by kind"))
+    expect lines[0] == "2 features: 2 drawn whole, 0 clipped, 0 out of view"
+    expect paper.find("place-labels", "g").count(name => name.tags[0].get("id") is none) == 2
+    typeset.expect_clear_names(paper)
+  })
+}
+
+test "a long title in Cyrillic capitals is on the paper" with scenarios {
+  with_tool(() => {
+    write_file("towns.csv", far_east)
+    title = "ПОЛИТИЧЕСКАЯ КАРТА МИРА: ВАЖНЕЙШИЕ МОРСКИЕ И ВОЗДУШНЫЕ МАРШРУТЫ В 2026 ГОДУ"
+    (_, paper) = shaded_map("towns.csv --keep area -r 125,44,155,54 --by kind --title '{title}'")
+    expect paper.only("title", "text").text == title
+    typeset.expect_title_on_paper(paper)
   })
 }

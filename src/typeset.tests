@@ -1,0 +1,109 @@
+// Sets a sheet's text as a viewer with Arial would, so that tests can see where its ink is.
+import random
+import unicode
+import ./clip { Point, Rect }
+import ./lettering
+import ./page
+import ./printout { Element, Printout }
+import ./styles
+
+// In thousandths of the font's size. `ink` is from the letter's start on the baseline, with y up.
+data Glyph { width: Int, bold_width: Int, ink: Rect }
+
+const measures: [u8] = embed "../test/arial.txt"
+const glyphs: Map<Char, Glyph> = read_glyphs()
+
+fn read_glyphs() -> Map<Char, Glyph> {
+  var found = Map<Char, Glyph>()
+  for line in measures.utf8_lossy().lines()[2..] {
+    char = line.char_list()[0]
+    [width, bold_width, left, bottom, right, top] =
+      line[char.utf8_size()..].words().filter_map(word => word.to_int()) else panic("six numbers")
+    ink = Rect { low: Point { x: left, y: bottom }, high: Point { x: right, y: top } }
+    found[char] = Glyph { width, bold_width, ink }
+  }
+
+  found
+}
+
+// Every character that was measured, but the space.
+pub fn characters() -> List<Char> { glyphs.keys()[1..] }
+
+// A few neighboring characters, so that the errors in their widths don't cancel out.
+pub fn any_word(edit rng: random.Rng, length: Int) -> Text {
+  all = characters()
+  variety = [1, 3, 30][rng.below(3)]
+  first = rng.below(all.size - variety + 1)
+  word = List.filled_by(length, _ => "{all[first + rng.below(variety)]}").join("")
+  if rng.below(4) == 0 { unicode.nfd(word) } else { word }
+}
+
+// Returns the smallest rectangle around a text's letters.
+pub fn ink_of(text: Element) -> Rect {
+  var ink = Rect { low: Point { x: 0, y: 0 }, high: Point { x: 0, y: 0 } }, width = 0
+  for char in unicode.nfc(text.text).chars {
+    glyph = glyphs.get(char) else panic("that character wasn't measured")
+    extra = if text.style("font-weight") == "bold" { glyph.bold_width - glyph.width } else { 0 }
+    ink.low.x = min(ink.low.x, width + glyph.ink.low.x)
+    ink.high.x = max(ink.high.x, width + glyph.ink.high.x + extra)
+    ink.low.y = min(ink.low.y, glyph.ink.low.y)
+    ink.high.y = max(ink.high.y, glyph.ink.high.y)
+    width += glyph.width + extra
+  }
+
+  start = match text.style("text-anchor") else "start" {
+    "middle" => -width / 2
+    "end" => -width
+    else => 0
+  }
+
+  scale = printout.number_in(text.style("font-size") else panic("expected a size")) / 1000.0
+  (x, y) = (text.number("x") + F64(start) * scale, text.number("y"))
+  Rect {
+    low: text.on_page(x + F64(ink.low.x) * scale, y - F64(ink.high.y) * scale).rounded(),
+    high: text.on_page(x + F64(ink.high.x) * scale, y - F64(ink.low.y) * scale).rounded(),
+  }
+}
+
+// In dots. It's 0 if they touch.
+pub fn distance_between(a: Rect, b: Rect) -> F64 {
+  across = max(max(a.low.x - b.high.x, b.low.x - a.high.x), 0)
+  down = max(max(a.low.y - b.high.y, b.low.y - a.high.y), 0)
+  F64(across).hypot(F64(down))
+}
+
+// Returns a square around each dot and symbol in these paths.
+pub fn places_in(paths: [Element]) -> List<Rect> {
+  var squares = List<Rect>()
+  for path in paths {
+    for move in (path.attribute("d") else "").split('M').list()[1..] {
+      (position, symbol) = move.trim_suffix("h0").cut('m')
+      [x, y] = position.words().map(word => printout.number_in(word)) else panic("a point")
+      reach = if symbol is none { page.nearest(path.width() / 2.0) } else { styles.symbol_reach }
+      squares.push(lettering.around(path.on_page(x, y).rounded(), reach, reach))
+    }
+  }
+
+  squares
+}
+
+// No name, or the white behind it, touches a place or another name, and each is beside a place.
+pub fn expect_clear_names(paper: Printout) {
+  places = places_in(paper.find("places", "path"))
+  halos = paper.find("place-labels", "text").filter(text => text.attribute("stroke") == "white")
+  names = halos.map(text => ink_of(text))
+  for i, name in names {
+    white = halos[i].width() / 2.0
+    expect (places + names[..i]).all(other => distance_between(name, other) > white)
+    expect places.any(place => distance_between(name, place) < 400.0)
+  }
+}
+
+pub fn expect_title_on_paper(paper: Printout) {
+  width = paper.elements.first_where(each => each.tags[0].name == "rect")?.number("width")
+    else panic("expected the paper")
+  title = ink_of(paper.only("title", "text"))
+  margin = 10 * page.mm  // A printer can't reach the edge.
+  expect title.low.x >= margin and title.high.x <= page.nearest(width) - margin
+  expect title.low.y >= margin and title.width() > 0
+}

@@ -16,6 +16,7 @@
 10. The note names the projection that's really drawn.
 11. Naming the projection that it would have chosen gives the same map, but for the note.
 12. A file's cut through a lake at the date line is never drawn as a coast.
+13. No place is hidden by its own name, and the title is on the paper.
 
 ## Other rules
 - GeoJSON and CSV are the inputs.

@@ -2,7 +2,7 @@
 // map.
 import ./clip { Point, Rect }
 import ./grid { Grid, GridLine, Kind, to_degrees }
-import ./lettering { Label, Space, beside }
+import ./lettering { Label, Space }
 import ./page { mm, spot_at }
 import ./projection { Chart }
 import ./sphere { direction }
@@ -62,7 +62,7 @@ fn outside_frame(frame: Rect, line: GridLine, end: Point, edges_for: Kind) -> Li
     else => return []
   }
 
-  [beside(line.name(), size, end, heading, gap)]
+  [Label(line.name(), end, size).moved_aside(heading, gap)]
 }
 
 fn outside_horizon(view: View, line: GridLine, end: Point) -> List<Label> {
@@ -73,7 +73,7 @@ fn outside_horizon(view: View, line: GridLine, end: Point) -> List<Label> {
   heading = ((F64(end.x) - center.x) / radius, (F64(end.y) - center.y) / radius)
 
   // Where the horizon runs close to the frame, the label has to go out beyond both.
-  [1, 2, 3, 4, 5].map(gaps => beside(line.name(), size, end, heading, gaps * gap))
+  [1, 2, 3, 4, 5].map(gaps => Label(line.name(), end, size).moved_aside(heading, gaps * gap))
 }
 
 // Halfway between two crossings, and as near to the map's middle as can be, so that they line up.
@@ -96,7 +96,7 @@ fn on_the_line(view: View, grid: Grid, line: GridLine) -> List<Label> {
 
       center = view.locate(place) else continue
       steps_away = page.nearest(2.0 * offset.abs() / to_degrees(step))
-      choices.push((steps_away, Label { text: line.name(), center, size }))
+      choices.push((steps_away, Label(line.name(), center, size)))
     }
   }
 

@@ -1,49 +1,65 @@
 // Finds room on the page for labels, so that no two overlap.
 import printf
-import unicode
+import ./arial { Weight }
 import ./clip { Point, Rect }
 import ./page { Page, mm }
 
-// `size` is the font's, in dots.
-pub data Label { text: Text, center: Point, size: Int }
+// The part of a label that stays put if the viewer's letters are wider or narrower than expected.
+pub type Anchor = start | middle | end
+
+// In dots. `size` is the font's. Accents add `rise` above that, and tails add `drop` below.
+pub data Label {
+  text: Text,
+  center: Point,
+  size: Int,
+  width: Int,
+  rise: Int,
+  drop: Int,
+  anchor: Anchor = :middle,
+}
+
+pub fn Label.new(text: Str, center: Point, size: Int) -> Label {
+  (rise, drop) = arial.rise_and_drop(text)
+  Label {
+    text,
+    center,
+    size,
+    width: text_width(text, size),
+    rise: in_dots(rise, size),
+    drop: in_dots(drop, size),
+  }
+}
+
+pub fn Label.anchor_x(self) -> Int {
+  match @anchor {
+    :start => @center.x - @width / 2
+    :middle => @center.x
+    :end => @center.x + @width / 2
+  }
+}
 
 // Puts a name on one line, with nothing in it that could control a terminal.
 pub fn cleaned(name: Str) -> Text { printf.replace_control_chars(name.words().list().join(" ")) }
 
-// The viewer chooses the font, so this is a slightly generous guess.
-pub fn text_width(text: Str, size: Int) -> Int {
-  var percent = 0
-  for char in text.chars { percent += char_percent(char) }
-  (percent * size).ceil_div(100)
+// In dots. The viewer chooses the font, so this is slightly generous.
+pub fn text_width(text: Str, size: Int, weight: Weight = :regular) -> Int {
+  in_dots(arial.width(text, weight), size)
 }
 
-fn char_percent(char: Char) -> Int {
-  match char {
-    ' ' | 'f' | 'i' | 'j' | 'l' | 't' | 'I' | '.' | ',' | '′' => 32
-    'r' | '°' | '\u{2033}' => 42
-    'm' | 'w' | 'M' | 'W' => 92
-    'A'..='Z' => 74
-    else => if Int(char) < 0x2E80 { 58 } else { 105 }  // Chinese characters and emoji are square.
-  }
-}
+fn in_dots(thousandths: Int, size: Int) -> Int { (thousandths * size).ceil_div(1000) }
 
-// For text that has to fit, even if it's bold or full of wide letters.
-pub fn width_at_most(text: Str, size: Int) -> Int {
-  var percent = 0
-  for char in text.chars {
-    percent += match char {
-      '@' | '%' | '&' => 100
-      ' '..='~' => char_percent(char)
-      else => if unicode.is_lower(char) { 80 } else { 115 }
-    }
-  }
-
-  (11 * percent * size).ceil_div(1000)
+// This isn't rounded to dots, which would make a very long text vanish.
+pub fn size_to_fit(text: Str, size: Int, room: Int, weight: Weight = :regular) -> F64 {
+  width = text_width(text, size, weight)
+  if width <= room { F64(size) } else { F64(size) * F64(room) / F64(width) }
 }
 
 // This has a little room at each end, so that neighbors don't read as one label.
 pub fn Label.bounds(self) -> Rect {
-  around(@center, text_width(@text, @size) / 2 + 40, @size / 2)
+  var area = around(@center, @width / 2 + 40, @size / 2)
+  area.low.y -= @rise
+  area.high.y += @drop
+  area
 }
 
 pub fn around(center: Point, half_width: Int, half_height: Int) -> Rect {
@@ -53,14 +69,16 @@ pub fn around(center: Point, half_width: Int, half_height: Int) -> Rect {
   }
 }
 
-// Returns a label that's `gap` clear of the anchor. Each part of `heading` is from -1 to 1.
-pub fn beside(text: Str, size: Int, anchor: Point, heading: (F64, F64), gap: Int) -> Label {
+// Moves a label until it's `gap` clear of where its center was. Each part of `heading` is from -1
+// to 1.
+pub fn Label.moved_aside(self, heading: (F64, F64), gap: Int) -> Label {
+  overhang = if heading.1 < 0.0 { @drop } else { @rise }
   center = Point {
-    x: anchor.x + page.nearest(heading.0 * F64(text_width(text, size) / 2 + gap)),
-    y: anchor.y + page.nearest(heading.1 * F64(size / 2 + gap)),
+    x: @center.x + page.nearest(heading.0 * F64(@width / 2 + gap)),
+    y: @center.y + page.nearest(heading.1 * F64(@size / 2 + overhang + gap)),
   }
 
-  Label { text, center, size }
+  Label { ..self, center }
 }
 
 const cell = mm / 2

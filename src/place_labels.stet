@@ -10,8 +10,9 @@ pub const dot_radius = 80
 const size = 300
 const gap = 100
 
-// This leaves room for the white behind a name's letters too.
-const symbol_radius = styles.symbol_reach + 70
+// These leave room for the white behind a name's letters too.
+const dot_room = dot_radius + 30
+const symbol_room = styles.symbol_reach + 70
 
 // The sides to try, best first. y is down.
 const headings: List<(F64, F64)> = [
@@ -35,8 +36,7 @@ pub fn place(
   has_symbols: fn(Int) -> Bool,
   edit space: Space,
 ) -> PlaceLabels {
-  radii =
-    List.filled_by(features.size, i => if has_symbols(i) { symbol_radius } else { dot_radius })
+  radii = List.filled_by(features.size, i => if has_symbols(i) { symbol_room } else { dot_room })
 
   for i, feature in features {
     for dot in feature.marks.places { space.reserve(lettering.around(dot, radii[i], radii[i])) }
@@ -47,8 +47,9 @@ pub fn place(
   for i, feature in features {
     if feature.name.is_blank() { continue }
     dot = feature.marks.places.first() else continue
+    name = Label(feature.name, dot, size)
     choices = headings
-      .map(heading => lettering.beside(feature.name, size, dot, heading, radii[i] + gap))
+      .map(heading => beside(name, heading, radii[i]))
       .filter(label => frame.has(label.center))
 
     // A name goes across a route only if no other side has room.
@@ -59,6 +60,16 @@ pub fn place(
   }
 
   named
+}
+
+// A name is anchored by the end that's nearer its place, so in no font can it grow over it.
+fn beside(name: Label, heading: (F64, F64), radius: Int) -> Label {
+  var label = name.moved_aside(heading, radius + gap)
+  if heading.0 != 0.0 {
+    label.anchor = if heading.0 > 0.0 { :start } else { :end }
+  }
+
+  label
 }
 
 // A route's steps are short, so a rectangle around each is close enough.

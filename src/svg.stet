@@ -7,7 +7,7 @@ import ./clip { Point }
 import ./drawing { Marks }
 import ./ellipses { Ellipse }
 import ./key { Entry, Key, Kinds }
-import ./lettering { Label }
+import ./lettering { Label, size_to_fit }
 import ./page { mm }
 import ./place_labels
 import ./scale { Bar }
@@ -81,9 +81,9 @@ pub fn write(sheet: Sheet) -> Text {
     {layer(sheet, in_order, :symbol, (marks, style) => places_data(marks.places, style))}</g>
     <path id="rim" fill="none" stroke="{ink}" stroke-width="20" d="{globe}"/>
     <rect id="frame" x="{frame.low.x}" y="{frame.low.y}" width="{frame.width()}" height="{frame.height()}" fill="none" stroke="{ink}" stroke-width="35"/>
-    <g id="grid-labels" fill="{grid_label_ink}" text-anchor="middle">
+    <g id="grid-labels" fill="{grid_label_ink}">
     {sheet.grid_labels.map(label => lettered(label, backdrop))}</g>
-    <g id="place-labels" text-anchor="middle">
+    <g id="place-labels">
     {sheet.place_labels.labels.map(label => lettered(label, backdrop))}</g>
     {heading(sheet)}{legend(sheet, backdrop)}{map_key(sheet)}</svg>
 
@@ -151,7 +151,7 @@ fn ellipse(shape: Ellipse) -> Html {
 fn lettered(label: Label, backdrop: Backdrop) -> Html {
   baseline = label.center.y + label.size * 35 / 100
   """
-    <g transform="translate({label.center.x} {baseline})" font-size="{label.size}"><text aria-hidden="true" stroke="white" stroke-opacity="{backdrop.halo_opacity}" stroke-width="{backdrop.halo_width}">{label.text}</text><text>{label.text}</text></g>
+    <g transform="translate({label.anchor_x()} {baseline})" font-size="{label.size}" text-anchor="{label.anchor.name}"><text aria-hidden="true" stroke="white" stroke-opacity="{backdrop.halo_opacity}" stroke-width="{backdrop.halo_width}">{label.text}</text><text>{label.text}</text></g>
 
     """
 }
@@ -162,10 +162,7 @@ fn heading(sheet: Sheet) -> Html {
   if sheet.title.is_empty() { return "" }
 
   // A long title is set smaller, to fit between the margins.
-  size = min(
-    title_size,
-    title_size * sheet.view.page.room().width() / lettering.text_width(sheet.title, title_size),
-  )
+  size = size_to_fit(sheet.title, title_size, sheet.view.page.room().width(), :bold)
   """
     <text id="title" x="{sheet.view.page.width / 2}" y="{sheet.view.frame.low.y - 9 * mm}" text-anchor="middle" font-size="{size}" font-weight="bold">{sheet.title}</text>
 

@@ -34,7 +34,7 @@ test "a long title shrinks to fit the page" {
   short = picture([], Request { keep: :area, title: "Ooze" })
   long = picture([], Request { keep: :area, title: "Ooze ".repeat(30) })
   expect short.contains(`font-size="650" font-weight`)
-    and long.contains(`font-size="301" font-weight`)
+    and long.contains(`font-size="290.8045977011494" font-weight`)
 }
 
 test "the globe is only blue if there's land to set against it" {

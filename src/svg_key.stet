@@ -32,7 +32,7 @@ fn map_key(sheet: Sheet) -> Html {
   columns = max(entries.size.ceil_div((area.height() - key_heading_height) / row_height), 1)
   rows = entries.size.ceil_div(columns)
   names = entries.map(entry => lettering.cleaned(entry.name))
-  widest = names.map(name => lettering.width_at_most(name, entry_size)).max() else 0
+  widest = names.map(name => lettering.text_width(name, entry_size)).max() else 0
   name_room = min(widest, (area.width() + column_gap) / columns - column_gap - tabs.name)
 
   var lines = List<Html>()
@@ -49,16 +49,10 @@ fn map_key(sheet: Sheet) -> Html {
   title = lettering.cleaned(field)
   """
     <g id="key" transform="translate({area.low.x} {area.low.y})">
-    <text y="{key_heading_size + 70}" font-size="{size_to_fit(title, key_heading_size, area.width())}" font-weight="bold">{title}</text>
+    <text y="{key_heading_size + 70}" font-size="{size_to_fit(title, key_heading_size, area.width(), :bold)}" font-weight="bold">{title}</text>
     {lines}</g>
 
     """
-}
-
-// This isn't rounded to dots, which would make a very long name vanish.
-fn size_to_fit(text: Str, size: Int, room: Int) -> F64 {
-  width = lettering.width_at_most(text, size)
-  if width <= room { F64(size) } else { F64(size) * F64(room) / F64(width) }
 }
 
 fn samples(entry: Entry, tabs: Tabs) -> List<Html> {

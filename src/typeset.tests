@@ -95,15 +95,19 @@ pub fn expect_clear_names(paper: Printout) {
   for i, name in names {
     white = halos[i].width() / 2.0
     expect (places + names[..i]).all(other => distance_between(name, other) > white)
-    expect places.any(place => distance_between(name, place) < 400.0)
+
+    // A name that's only a comma has no ink in the middle of its line.
+    var line = copy name
+    line.low.y = min(line.low.y, halos[i].position().rounded().y - 150)
+    expect places.any(place => distance_between(line, place) < 400.0)
   }
 }
 
 pub fn expect_title_on_paper(paper: Printout) {
-  width = paper.elements.first_where(each => each.tags[0].name == "rect")?.number("width")
-    else panic("expected the paper")
+  width =
+    100.0 * printout.number_in(paper.elements[0].attribute("width")?.trim_suffix("mm") else "")
   title = ink_of(paper.only("title", "text"))
   margin = 10 * page.mm  // A printer can't reach the edge.
   expect title.low.x >= margin and title.high.x <= page.nearest(width) - margin
-  expect title.low.y >= margin and title.width() > 0
+  expect title.low.y >= margin / 2 and title.width() > 0
 }

@@ -654,3 +654,22 @@ test "a long title in Cyrillic capitals is on the paper" with scenarios {
     typeset.expect_title_on_paper(paper)
   })
 }
+
+test "in a key of zones and routes, each name is by its own sample" with scenarios {
+  with_tool(() => {
+    write_features([
+      (`"zone": "Tropical rainforest"`, "Polygon", "[[[-100,-20],[-70,-20],[-70,20],[-100,20]]]"),
+      (`"zone": "Desert"`, "Polygon", "[[[-60,-20],[-30,-20],[-30,20],[-60,20]]]"),
+      (`"zone": "Savanna"`, "Polygon", "[[[-20,-20],[10,-20],[10,20],[-20,20]]]"),
+      (`"zone": "Steppe"`, "Polygon", "[[[20,-20],[50,-20],[50,20],[20,20]]]"),
+      (`"zone": "Trade route"`, "LineString", "[[-100,30],[-70,50]]"),
+      (`"zone": "Railway"`, "LineString", "[[-60,30],[-30,50]]"),
+      (`"zone": "Pipeline"`, "LineString", "[[-20,30],[10,50]]"),
+      (`"zone": "Ice road"`, "LineString", "[[20,30],[50,50]]"),
+    ])
+    (lines, paper) = shaded_map("in.geojson --keep area --region world --by zone")
+    expect lines[0] == "8 features: 8 drawn whole, 0 clipped, 0 out of view"
+    expect paper.key_listing().size == 9
+    typeset.expect_names_by_own_samples(paper)
+  })
+}

@@ -111,3 +111,49 @@ pub fn expect_title_on_paper(paper: Printout) {
   expect title.low.x >= margin and title.high.x <= page.nearest(width) - margin
   expect title.low.y >= margin / 2 and title.width() > 0
 }
+
+// A rectangle around a sample in the key, and how far short of its ends the ink may stop.
+fn sample_bounds(path: Element) -> (Rect, F64) {
+  if path.attribute("data-sample") == "place" {
+    return (places_in([path])[0], 60.0)  // A square is smaller than the largest symbol.
+  }
+
+  data = path.attribute("d") else panic("expected a path")
+  numbers = data.split_in(ascii_set("MHVZh ")).filter_map(part => part.to_float())
+  (left, top, right, bottom, shortfall) = match numbers {
+    [x, y, length] => (x, y, x + length, y, 100.0 + path.width() / 2.0)  // It may end in a gap.
+    [x, y, far_x, far_y, _] => (x, y, far_x, far_y, 0.0)
+    else => panic("expected a line or a box")
+  }
+
+  edge = if path.attribute("data-sample") == "land" { 0.0 } else { path.width() / 2.0 }
+  bounds = Rect {
+    low: path.on_page(left - edge, top - edge).rounded(),
+    high: path.on_page(right + edge, bottom + edge).rounded(),
+  }
+
+  (bounds, shortfall)
+}
+
+// In its row, each name is at most half as far from its own nearest sample as from any other's.
+pub fn expect_names_by_own_samples(paper: Printout) {
+  names = paper.find("key", "text")[1..].map(text => (text.on_page(0.0, 0.0).y, ink_of(text)))
+  samples = List.filled_by(names.size, i => {
+    paper.find("key-entry-{i + 1}", "path")
+      .filter(path => path.attribute("data-sample") is not none)
+      .map(path => sample_bounds(path))
+  })
+
+  for i, (row, name) in names {
+    own = samples[i].map(((bounds, shortfall)) => gap_across(name, bounds) + shortfall).min()
+      else panic("an entry has a sample")
+    for other, (other_row, _) in names {
+      if other_row != row { continue }
+      for (bounds, _) in samples[other] {
+        expect gap_across(name, bounds) > if other == i { 0.0 } else { 2.0 * own }
+      }
+    }
+  }
+}
+
+fn gap_across(a: Rect, b: Rect) -> F64 { F64(max(a.low.x - b.high.x, b.low.x - a.high.x)) }

@@ -1,9 +1,10 @@
 // Reads back whole sheets, and checks where their text comes out in Arial.
 import random
-import ./features { Feature }
+import ./features { Feature, Shape }
 import ./groups { Grouping }
 import ./page { Paper }
 import ./printout { Printout }
+import ./ranges
 import ./samples
 import ./sheet { Request }
 import ./sphere { Position }
@@ -59,4 +60,37 @@ test "a title of any letters and any length is on the paper" (seed: u32, paper: 
     made.title = typeset.any_word(edit rng, length)
     typeset.expect_title_on_paper(Printout(svg.write(made)))
   }
+}
+
+test "in any key, each name is at most half as far from its own samples as from another's" (
+  seed: u32,
+  paper: Paper,
+) {
+  var rng = random.new(seed)
+  kinds: List<Shape> = [
+    samples.land([(1, 1), (9, 1), (1, 9)]),
+    samples.route([(1, 2), (9, 2)]),
+    :coast(samples.path([(1, 3), (9, 3)])),
+    samples.place(5, 5),
+  ]
+  has_ranges = rng.below(3) == 0
+  longest = [3, 20, 100][rng.below(3)]
+  values = List.filled_by(rng.between(3, 8), i => {
+    some(if has_ranges { "{i}" } else { typeset.any_word(edit rng, rng.between(1, longest)) })
+  })
+
+  given = (values + [none]).map(value => Feature {
+    shapes: List.filled_by(rng.between(1, 4), _ => kinds[rng.below(4)]),
+    value,
+  })
+
+  breaks = if has_ranges { ranges.parse("1,2,3,4,5,6") } else { none }
+  made = sheet.compose(given, Request {
+    keep: :area,
+    region: samples.region_at(["world", "0,0,10,10", "0,0,10,14", "0,-30,10,30"][rng.below(4)]),
+    paper,
+    groups: groups.sort(given, Grouping { field: "n", breaks }),
+  })
+
+  typeset.expect_names_by_own_samples(Printout(svg.write(made)))
 }

@@ -17,6 +17,7 @@
 11. Naming the projection that it would have chosen gives the same map, but for the note.
 12. A file's cut through a lake at the date line is never drawn as a coast.
 13. No place is hidden by its own name, and the title is on the paper.
+14. In its row of the key, each name is at most half as far from its own nearest sample as from any other entry's.
 
 ## Other rules
 - GeoJSON and CSV are the inputs.

@@ -130,7 +130,7 @@ fn samples_for_empty_range(of_range: [Kinds]) -> Kinds {
   if in_view == Kinds {} { Kinds { land: true } } else { in_view }
 }
 
-pub fn kinds_listed(entries: [Entry]) -> Kinds {
+fn kinds_listed(entries: [Entry]) -> Kinds {
   var listed = Kinds {}
   for entry in entries { listed.add(entry.samples) }
   listed

@@ -9,35 +9,39 @@ const entry_size = 290
 const land_sample_width = 10 * mm
 const line_sample_width = 14 * mm
 const sample_gap = 250
-const column_gap = 5 * mm
 
-// How far along an entry each of its parts starts. Samples of one kind line up under each other.
+// This is over twice as far as a name can be from the ink of its own sample.
+const column_gap = 9 * mm
+
+// How far along an entry each of its parts starts. It leaves no room for a kind that it lacks.
 data Tabs { line: Int, place: Int, name: Int }
 
-fn tabs_for(listed: Kinds) -> Tabs {
-  line = if listed.land { land_sample_width + sample_gap } else { 0 }
-  place = line + if listed.has_line() { line_sample_width + sample_gap } else { 0 }
+fn tabs_for(kinds: Kinds) -> Tabs {
+  line = if kinds.land { land_sample_width + sample_gap } else { 0 }
+  place = line + if kinds.has_line() { line_sample_width + sample_gap } else { 0 }
   Tabs {
     line,
     place,
-    name: place + if listed.place { 2 * styles.symbol_reach + sample_gap } else { 0 },
+    name: place + if kinds.place { 2 * styles.symbol_reach + sample_gap } else { 0 },
   }
 }
 
-// The entries run down each column, in as few columns as will hold them.
+// The entries run down each column, in as few columns as will hold them. The names line up, and
+// each entry's samples stand right against its name.
 fn map_key(sheet: Sheet) -> Html {
   Key { heading: field, entries, .. } = sheet.grouped?.key else return ""
   area = sheet.view.key_area else panic("a map with groups has room for a key")
-  tabs = tabs_for(key.kinds_listed(entries))
+  sample_room = entries.map(entry => tabs_for(entry.samples).name).max() else 0
   columns = max(entries.size.ceil_div((area.height() - key_heading_height) / row_height), 1)
   rows = entries.size.ceil_div(columns)
   names = entries.map(entry => lettering.cleaned(entry.name))
   widest = names.map(name => lettering.text_width(name, entry_size)).max() else 0
-  name_room = min(widest, (area.width() + column_gap) / columns - column_gap - tabs.name)
+  name_room = min(widest, (area.width() + column_gap) / columns - column_gap - sample_room)
 
   var lines = List<Html>()
   for i, entry in entries {
-    x = i / rows * (tabs.name + name_room + column_gap)
+    tabs = tabs_for(entry.samples)
+    x = i / rows * (sample_room + name_room + column_gap) + sample_room - tabs.name
     y = key_heading_height + i % rows * row_height + row_height / 2
     slant = if entry.style is none { "italic" } else { "normal" }
     lines.push("""

@@ -673,3 +673,26 @@ test "in a key of zones and routes, each name is by its own sample" with scenari
     typeset.expect_names_by_own_samples(paper)
   })
 }
+
+test "a round trip by way of another airport is dashed from end to end" with scenarios {
+  (airline, trip) = each(
+    ("Iberia", "[[-3.57,40.49],[-58.54,-34.82],[-58.42,-34.56],[-3.57,40.49]]"),
+    ("BA", "[[-0.45,51.47],[-73.78,40.64],[-0.19,51.15]]"),
+  )
+  with_tool(() => {
+    write_features([
+      ("\"airline\": \"{airline}\"", "LineString", trip),
+      ("", "LineString", "[[-0.45,51.47],[18.6,-33.97]]"),
+    ])
+    (lines, paper) = shaded_map("in.geojson --keep area --region world --by airline")
+    expect lines[1] == "Group \"{airline}\": 1 feature: 1 drawn whole, 0 clipped, 0 out of view"
+    [dashed, solid] = paper.find("routes", "path")
+        .filter(path => path.attribute("class") == "whole")
+      else panic("expected two routes")
+    expect dashed.style("stroke-dasharray") == "220 170" and solid.style("stroke-dasharray") is none
+    expect dashed.spoiled_length() == 0
+
+    [run] = dashed.runs() else panic("expected one run")
+    expect page.spot_at(run[0]).distance_to(page.spot_at(run[run.size - 1])) > 5000.0
+  })
+}

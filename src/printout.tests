@@ -140,6 +140,48 @@ pub fn Element.runs(self, is_closed: Bool = false) -> List<List<Point>> {
   })
 }
 
+// Returns how many dots of a path's length can't show its pattern. That's where the pen runs over
+// another part of the path, or where 3 mm of it fold into much less.
+pub fn Element.spoiled_length(self) -> Int {
+  pace = 30
+  walks = @runs().map(run => evenly_spaced(run, F64(pace)))
+  width = @width()
+  var spoiled = 0
+  for walk_index, walk in walks {
+    for i, spot in walk {
+      var is_spoiled = walk.get(i + 10) is some(ahead) and spot.distance_to(ahead) < 255.0
+      for other_index, other_walk in walks {
+        for j, other in other_walk {
+          is_apart = other_index != walk_index or (i - j).abs() > 10
+          if is_apart and spot.distance_to(other) < width { is_spoiled = true }
+        }
+      }
+
+      if is_spoiled { spoiled += pace }
+    }
+  }
+
+  spoiled
+}
+
+pub fn evenly_spaced(run: [Point], pace: F64) -> List<Spot> {
+  var spots: List<Spot> = [page.spot_at(run[0])]
+  var next = pace
+  for i in 1..run.size {
+    (from, to) = (page.spot_at(run[i - 1]), page.spot_at(run[i]))
+    length = from.distance_to(to)
+    while next <= length {
+      share = next / length
+      spots.push(Spot { x: from.x + share * (to.x - from.x), y: from.y + share * (to.y - from.y) })
+      next += pace
+    }
+
+    next -= length
+  }
+
+  spots
+}
+
 // Reads a distance such as "2,000 km".
 pub fn meters_in(text: Str) -> F64 {
   match text.words().list() {

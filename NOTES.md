@@ -11,7 +11,7 @@
 5. A long segment follows its great circle, except under rule 7, and the land is filled where the land is.
 6. The grid's labels, the scale bar and the ellipses tell the truth about the map.
 7. A parallel that's given by its two ends, or a band by its four corners, is drawn at its own latitudes all the way round, wherever it's in view, on every projection. But within 11 m of a pole that the map stretches into an edge, a parallel or a band's coast is a dot.
-8. The key tells the truth: every piece of a grouped feature looks like its own group's sample and no other's, however the map cuts it.
+8. The key tells the truth: every piece of a grouped feature looks like its own group's sample and no other's, however the map cuts it, within README.md's limits.
 9. Every feature is counted in exactly one group or in none, and those counts add up to the totals.
 10. The note names the projection that's really drawn.
 11. Naming the projection that it would have chosen gives the same map, but for the note.
@@ -62,6 +62,7 @@
 - Grouped land lies over ungrouped land, and otherwise later over earlier. Coasts, the grid, routes, places and names stay legible on every fill, and names keep clear of symbols.
 - Where they cross shaded land, lines and dots get a white edge, and plain coasts are bolder. On a map with any shaded land, the grid is darker and the ellipses are hollow, since their tint would change a fill.
 - An outline's coast is part of its land, so it's thin and solid, in the group's color. Only routes and coast lines get the group's line.
+- A grouped line that's simplified to keep its pattern still counts as whole. That goes by feature, so a part that runs close beside an earlier part is left out too. Where it crosses itself at under about 30°, the later pass has a gap.
 - A symbol or a wide line at the frame overlaps it, as a dot does, since half of one could pass for another.
 - The key lists each group with something in view, or every range, with a sample of each kind of mark that it has in view. A range with nothing in view shows the kinds that the other ranges have in view, or just its fill if they have none. If no group is in view, the key is just its heading.
 - The key ends with `Other`, or `No data` with ranges, if ungrouped marks of a kind in the key are in view. That's in italics, since a group may have the same name.

@@ -13,6 +13,7 @@ import ./place_labels
 import ./scale { Bar }
 import ./sheet { Sheet }
 import ./styles { Style }
+import ./untangle
 
 const ink = "#22303a"
 const sea = "#e3f0f7"
@@ -131,7 +132,8 @@ fn path_data(runs: [List<Point>], ending: Str = "") -> Text {
 }
 
 fn lines_data(runs: [List<Point>], style: Style?) -> Text {
-  if style is none { path_data(runs) } else { path_data(without_retracing(runs)) }
+  pen = style?.pen else return path_data(runs)
+  path_data(untangle.for_pattern(runs, pen.width))
 }
 
 fn places_data(places: [Point], style: Style?) -> Text {

@@ -38,25 +38,6 @@ fn painted(path: Html, data: Str, paint: Paint, style: Style?) -> Html {
   }
 }
 
-// Leaves out each step that's been drawn already. On a round trip, the dashes of the way back would
-// fill the gaps of the way out, and make another pattern.
-fn without_retracing(runs: [List<Point>]) -> List<List<Point>> {
-  var kept = List<List<Point>>(), drawn = Set<(Point, Point)>()
-  for run in runs {
-    if run.size == 1 { kept.push(run) }
-    for i in 1..run.size {
-      (from, to) = (run[i - 1], run[i])
-      if drawn.has((to, from)) or not drawn.add((from, to)) { continue }
-
-      // Joining one part to the next keeps the dashes going, however short the parts are.
-      if kept.last()?.last() != from { kept.push([from]) }
-      kept[kept.size - 1].push(to)
-    }
-  }
-
-  kept
-}
-
 fn patterns(sheet: Sheet) -> Html {
   entries = sheet.grouped?.key.entries else return ""
   var tiles = List<Html>()

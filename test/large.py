@@ -118,3 +118,11 @@ assert len(check_groups(8, "-r", "world", "--by", "zone", "--breaks", "1,2,3,4,5
 assert len(check_groups(1, "-r", "179.99,0,180,0.01", "--by", "name")) == len(features)
 crowded = run_on_atlas("-k", "area", "--by", "name")
 assert crowded.returncode == 2 and "too many groups" in crowded.stderr
+
+# One grouped feature that keeps coming back to the same 3 mm of the page, in 200,000 parts.
+scribble = [[[random.uniform(0, 5), random.uniform(0, 5)] for _ in range(3)] for _ in range(200_000)]
+geometry = {"type": "MultiLineString", "coordinates": scribble}
+features = [{"type": "Feature", "properties": {"zone": 1}, "geometry": geometry}]
+with open("atlas.json", "w") as file:
+    file.write(json.dumps({"type": "FeatureCollection", "features": features}))
+assert check_groups(1, "-r", "world", "--by", "zone") == [[1, 0, 0]]

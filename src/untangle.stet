@@ -1,0 +1,205 @@
+// Simplifies a grouped feature's lines, so that their pattern shows. A viewer spaces dashes along
+// the path, so fine bends would shrink them, and a way back would fill the gaps of the way out.
+import ./clip { Point }
+import ./page { Spot, mm, spot_at }
+import ./stroke { Run }
+
+pub fn for_pattern(runs: [Run], pen_width: Int) -> List<Run> {
+  without_doubling(without_retracing(runs).map(run => smoothed(run)), pen_width)
+}
+
+// Bends are too fine to follow if there are several within this distance.
+const bend_span = F64(2 * mm)
+
+fn distance(from: Point, to: Point) -> F64 { spot_at(from).distance_to(spot_at(to)) }
+
+// Leaves out each step that's been drawn already.
+fn without_retracing(runs: [Run]) -> List<Run> {
+  var kept = List<Run>(), drawn = Set<(Point, Point)>()
+  var is_unbroken = false  // The given line has had no gap since the last step that was kept.
+  for index, run in runs {
+    if runs.get(index - 1)?.last() != run[0] { is_unbroken = false }
+    if run.size == 1 { kept.push(run) }
+    for i in 1..run.size {
+      (from, to) = (run[i - 1], run[i])
+      if drawn.has((to, from)) or not drawn.add((from, to)) { continue }
+
+      // Keeping the pen down keeps the dashes going, from one part to the next and past a spur.
+      match kept.last()?.last() {
+        some(last) if last == from => {}
+        some(last) if is_unbroken and distance(last, from) <= bend_span =>
+          kept[kept.size - 1].push(from)
+        else => kept.push([from])
+      }
+
+      kept[kept.size - 1].push(to)
+      is_unbroken = true
+    }
+  }
+
+  kept
+}
+
+// Takes the run a short stretch at a time, and goes through the middle of each one that winds.
+fn smoothed(run: Run) -> Run {
+  var kept: Run = [run[0]]
+  var start = 0, was_winding = false
+  while start < run.size - 1 {
+    beyond = run[start..].find_where(point => distance(run[start], point) > bend_span)
+    stretch = run[start..start + max(beyond else run.size - start, 2)]
+    middle = middle_if_winding(stretch)
+    if middle is some(point) {
+      if was_winding { kept.truncate(kept.size - 1) }
+      kept.extend([point, stretch[stretch.size - 1]])
+    } else {
+      kept.extend(stretch[1..])
+    }
+
+    was_winding = middle is not none
+    start += stretch.size - 1
+  }
+
+  kept
+}
+
+// A stretch winds if it's a tenth longer than it could be with just one of its corners.
+fn middle_if_winding(stretch: [Point]) -> Point? {
+  (first, last) = (stretch[0], stretch[stretch.size - 1])
+  var length = 0.0, with_one_corner = 0.0, x = 0.0, y = 0.0
+  for i in 1..stretch.size {
+    (from, to) = (stretch[i - 1], stretch[i])
+    step = distance(from, to)
+    length += step
+    with_one_corner = max(with_one_corner, distance(first, to) + distance(to, last))
+    x += step * F64(from.x + to.x) / 2.0
+    y += step * F64(from.y + to.y) / 2.0
+  }
+
+  if length > 1.1 * with_one_corner {
+    Spot { x: x / length, y: y / length }.rounded()
+  } else {
+    none
+  }
+}
+
+// A point of a line, and how far the pen has traveled to reach it.
+data Stop { spot: Spot, traveled: F64, is_corner: Bool }
+
+// This is several times as fast as `hypot`, and nothing on a page can overflow it.
+fn Stop.distance_to(self, other: Stop) -> F64 {
+  (across, down) = (@spot.x - other.spot.x, @spot.y - other.spot.y)
+  (across * across + down * down).sqrt()
+}
+
+const stop_spacing = 40.0
+
+// Two passes are close if there's less white than this between them. They stay close until there's
+// a little more, so that one which hovers at the limit isn't broken into specks.
+const closing_gap = 40
+const parting_gap = 60
+
+// A close pass that's shorter than this has no room to spoil the pattern.
+const shortest_pass = F64(3 * mm)
+
+// Leaves out each stretch that runs close beside what's been drawn already.
+fn without_doubling(runs: [Run], pen_width: Int) -> List<Run> {
+  var kept = List<Run>(), ink = Ink { reach: F64(pen_width + parting_gap) }, traveled = 0.0
+  for run in runs {
+    stops = stops_along(run, traveled)
+    var start = 0, next = 0
+    while next < stops.size {
+      first = next
+      var distances = List<F64>()
+      while stops.get(next) is some(stop) and ink.distance_to(stop) is some(found) {
+        distances.push(found)
+        next += 1
+      }
+
+      is_midway = first > 0 and next < stops.size
+      if runs_beside(stops[first..next], distances, is_midway, pen_width) {
+        if start < first { kept.push(run_through(stops[start..first])) }
+        start = next
+      } else {
+        next = max(next, first + 1)
+        for stop in stops[first..next] { ink.add(stop) }
+      }
+    }
+
+    if start < stops.size { kept.push(run_through(stops[start..])) }
+
+    // The pen is lifted, so the next run doesn't follow on from this one.
+    traveled = stops[stops.size - 1].traveled + 2.0 * ink.reach
+  }
+
+  kept
+}
+
+// A line that crosses or joins another soon changes its distance from it, and is drawn in full.
+fn runs_beside(stops: [Stop], distances: [F64], is_midway: Bool, pen_width: Int) -> Bool {
+  (some(nearest), some(farthest)) = (distances.min(), distances.max()) else return false
+  length = stops[stops.size - 1].traveled - stops[0].traveled
+  nearest < F64(pen_width + closing_gap)
+    and length > 4.0 * (farthest - nearest)
+    and (length > shortest_pass or not is_midway)
+}
+
+fn stops_along(run: Run, traveled: F64) -> List<Stop> {
+  var stops: List<Stop> = [Stop { spot: spot_at(run[0]), traveled, is_corner: true }]
+  for corner in run[1..] {
+    (from, to) = (stops[stops.size - 1], spot_at(corner))
+    length = from.spot.distance_to(to)
+    parts = page.nearest((length / stop_spacing).ceil())
+    for part in 1..=parts {
+      share = F64(part) / F64(parts)
+      stops.push(Stop {
+        spot: Spot {
+          x: from.spot.x + share * (to.x - from.spot.x),
+          y: from.spot.y + share * (to.y - from.spot.y),
+        },
+        traveled: from.traveled + share * length,
+        is_corner: part == parts,
+      })
+    }
+  }
+
+  stops
+}
+
+fn run_through(stops: [Stop]) -> Run {
+  var run = List<Point>()
+  for i, stop in stops {
+    if stop.is_corner or i == 0 or i == stops.size - 1 { run.push(stop.spot.rounded()) }
+  }
+
+  run
+}
+
+// The stops that have been drawn, by the square of the page that they're in. Its side is twice
+// `reach`.
+type Ink { reach: F64, by_square: Map<(Int, Int), List<Stop>> = Map() }
+
+fn Ink.square_at(self, x: F64, y: F64) -> (Int, Int) {
+  (page.nearest(x / (2.0 * @reach)), page.nearest(y / (2.0 * @reach)))
+}
+
+// A stop that's almost on another adds nothing, and leaving it out keeps each square's list short.
+fn Ink.add(edit self, stop: Stop) {
+  square = @square_at(stop.spot.x, stop.spot.y)
+  edit others = @by_square.get_or_insert(square, [])
+  if others.all(other => other.distance_to(stop) > stop_spacing / 2.0) { others.push(stop) }
+}
+
+// Returns the distance to the nearest ink that's within reach. What's just behind the pen doesn't
+// count, unless the line has turned sharply since.
+fn Ink.distance_to(self, stop: Stop) -> F64? {
+  var nearest = @reach
+  (left, top) = @square_at(stop.spot.x - @reach, stop.spot.y - @reach)
+  for square in [(left, top), (left + 1, top), (left, top + 1), (left + 1, top + 1)] {
+    for other in @by_square.get(square) else continue {
+      apart = other.distance_to(stop)
+      if stop.traveled - other.traveled > 2.0 * apart { nearest = min(nearest, apart) }
+    }
+  }
+
+  if nearest < @reach { nearest } else { none }
+}

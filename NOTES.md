@@ -1,7 +1,7 @@
 # Notes
 
 ## Open questions
-- Where should the scale be true on an azimuthal map that's centered on a pole outside the region, such as `-180,55,180,70`? The ticket wants it true in the region, but also the same map as the automatic one, which is true at the pole. I kept rule 11, so it's true at the pole, and the sheet says so.
+None.
 
 ## Rules that must always hold
 1. A shape that crosses the date line never streaks across the page.
@@ -43,7 +43,7 @@
 
 ### With `--projection`
 - `--keep` may be given too, but under rule 2 it's refused if the projection keeps the other thing.
-- The map is centered on the region. An azimuthal one is centered on the pole if the automatic map would be, and its horizon is then the equator.
+- The map is centered on the region. An azimuthal one is centered on the pole if the automatic map would be, and its horizon is then the equator. It's true at the pole, even if the region stops short of it.
 - Otherwise the scale is true somewhere in the region, to a tenth of a degree. On Mercator that's in the part short of 85°. A cylinder is never true nearer a pole than 89.9°, nor a cone only at the equator.
 - A projection "doesn't suit" a region, given or fitted, in just three cases: a cone if the region crosses the equator or reaches 85°, an azimuthal map if the region goes beyond its horizon, and Mercator if none of the region is short of 85°. A region that only touches the equator or the horizon is fine.
 - A thin region at the top or the bottom of a cylinder is at the frame's edge, since the map ends there.

@@ -63,3 +63,10 @@ test "a symbol leaves room for its own name, at its right" {
   dot = Point { x: 9000 + each(0..50), y: 9000 }
   expect labeled([dot], has_symbols: _ => true).labels[0].bounds().low.x > dot.x
 }
+
+test "a name beside its dot is anchored by the nearer end, so wider letters grow away from it" {
+  dots = [Point { x: 9000, y: 9000 }, Point { x: frame.high.x, y: 9000 }]
+  [right, left] = labeled(dots).labels else panic("expected two names")
+  expect right.anchor == :start and right.anchor_x() > dots[0].x + dot_radius
+  expect left.anchor == :end and left.anchor_x() < dots[1].x - dot_radius
+}

@@ -114,7 +114,7 @@ spec fn is_tally_of(tally: Tally, groups: Groups, drawn: [Drawn], end: Int, grou
     and tally.out_of_view == number_in(groups, drawn, end, group, :out_of_view)
 }
 
-// Rule 9: each feature is counted in its own group, or in none.
+// Rule 3: each feature is counted in its own group, or in none.
 pub spec fn Counts.are_of(self, groups: Groups, drawn: [Drawn]) -> Bool {
   @of_group.size == groups.names.size
     and is_tally_of(@ungrouped, groups, drawn, drawn.size, none)

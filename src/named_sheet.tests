@@ -43,7 +43,7 @@ fn on_cone(radius: F64, turn: F64) -> Spot {
   Spot { x: radius * turn.sin(), y: -radius * turn.cos() }
 }
 
-test "rule 10: places are where the projection that's named in the note puts them" {
+test "rule 9: places are where the projection that's named in the note puts them" {
   method = each(Method.all)
   (west, south) = each((-40, 20), (150, -75))
   steps = [0, 10, 50].flat_map(east => [0, 15, 50].map(north => (east, north)))
@@ -71,7 +71,7 @@ test "rule 10: places are where the projection that's named in the note puts the
   }
 }
 
-test "rule 11: naming the automatic choice changes only the note" (
+test "rule 10: naming the automatic choice changes only the note" (
   seed: u32,
   keep: Keep,
   paper: Paper,

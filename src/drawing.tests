@@ -220,17 +220,6 @@ test "land whose cut only touches the frame or the horizon is out of view" {
   expect draw(map, [beyond]).fate() == :out_of_view
 }
 
-test "the summary counts each feature once" {
-  features = [
-    feature([place(0, 0), place(1, 1)]),
-    feature([]),
-    feature([route([(0, 0), (90, 0)])]),
-    feature([place(90, 0)]),
-  ]
-  expect tally(draw_all(view_of(tropics), features)).summary()
-    == "4 features: 1 drawn whole, 1 clipped, 2 out of view"
-}
-
 test "a triangle's fate agrees with which of its points are in view" (seed: u32, method: Method) {
   var rng = random.new(seed)
   map = view_on(any_region(edit rng), method, :roomy)

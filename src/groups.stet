@@ -1,7 +1,8 @@
 // Sorts features into groups by their values, and counts what became of each group.
-import ./drawing { Drawn, Fate, Tally }
+import ./drawing { Drawn, Fate }
 import ./features { Feature }
 import ./ranges { Breaks }
+import ./tally { Tally }
 
 // With breaks, each range is a group. Otherwise each value is.
 pub data Grouping { field: Text, breaks: Breaks? = none }

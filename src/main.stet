@@ -3,7 +3,6 @@ import cli
 import io
 import system
 import ./choice
-import ./drawing { Tally }
 import ./features { Feature }
 import ./geojson
 import ./groups { Grouping, Groups }
@@ -17,6 +16,7 @@ import ./region
 import ./sheet { Grouped, Request, Sheet }
 import ./styles
 import ./svg
+import ./tally { Tally }
 
 // Draws the outlines, routes and places in GeoJSON and CSV files as a map sheet in SVG.
 data Options {

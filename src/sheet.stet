@@ -1,6 +1,6 @@
 // Everything that goes on the handout, worked out and ready to be written.
 import ./clip { Point }
-import ./drawing { Drawn, Tally }
+import ./drawing { Drawn }
 import ./ellipses { Ellipses }
 import ./features { Feature }
 import ./grid { Grid }
@@ -13,6 +13,7 @@ import ./place_labels { PlaceLabels }
 import ./projection { Keep, Method }
 import ./region { Region }
 import ./styles { Style }
+import ./tally { Tally }
 import ./view { Framing, View }
 import ./choice
 import ./fill
@@ -122,7 +123,7 @@ pub fn compose(features: [Feature], request: Request) -> Sheet {
     grid_labels: grid_labels.place(view, lines, edit space),
     ellipses: ellipses.draw(view, lines),
     grid: lines,
-    tally: drawing.tally(drawn),
+    tally: tally.of(drawn),
     grouped,
     features: drawn,
   }

@@ -10,6 +10,22 @@ pub spec fn fits(frame: Rect, marks: Marks) -> Bool {
     and every point in marks.places { frame.has(point) }
 }
 
+spec fn has_corner(lines: [List<Position>], corner: Position) -> Bool {
+  any line in lines {
+    any position in line { identical(position, corner) }
+  }
+}
+
+spec fn is_edge_at(line: [Position], i: Int, from: Position, to: Position) -> Bool {
+  1 <= i < line.size and identical(line[i - 1], from) and identical(line[i], to)
+}
+
+spec fn has_edge(lines: [List<Position>], from: Position, to: Position) -> Bool {
+  any line in lines {
+    any i in 1..line.size { is_edge_at(line, i, from, to) }
+  }
+}
+
 spec fn is_ink_of(view: View, line: [Position], course: Course, run: [Point]) -> Bool {
   trail_of(view, line, course) returns _
     and stroke.has_no_streak(view, trail_of(view, line, course), run)

@@ -2,6 +2,36 @@
 // along the pole, and as coasts those edges would show as lines across the land.
 part of drawing
 
+data Cut { from: Position, to: Position }
+
+// Returns the stretches of a ring that are real coast, and the cuts between them. A ring that's all
+// cuts is only a line, and is its own coast.
+fn coasts_and_cuts(ring: Ring) -> (List<List<Position>>, List<Cut>) {
+  claim every coast in result.0 { coast.size >= 2 }
+  claim result.0.size > 0 and has_all_but_cuts(result.0, ring)
+  claim are_edges_of(ring, result.1)
+
+  polar = polar_latitude(ring)
+  var coasts = List<List<Position>>(), cuts = List<Cut>(), start = 0
+  for end in 1..ring.size + 1 {
+    invariant 0 <= start < end and (end <= ring.size or start == ring.size)
+    invariant every i in 1..min(start + 1, ring.size) {
+      is_file_cut(ring[i - 1], ring[i], polar) or has_edge(coasts, ring[i - 1], ring[i])
+    }
+
+    if end < ring.size {
+      if not is_file_cut(ring[end - 1], ring[end], polar) { continue }
+      cuts.push(Cut { from: ring[end - 1], to: ring[end] })
+    }
+
+    if end - start >= 2 { coasts.push(ring[start..end]) }
+    start = end
+  }
+
+  if coasts.is_empty() { coasts.push(ring) }
+  (coasts, cuts)
+}
+
 // In degrees. Files put their cuts this far short of 180 and of 90 as often as on them.
 const hair = 1e-5
 

@@ -10,7 +10,8 @@ fn draw_outline(view: View, outline: Outline) -> Marks {
   claim (result.fate() == :whole) == is_whole(view, :outline(outline))
   claim if has_hidden_corner(view, :outline(outline)) { result.fate() != :whole }
 
-  var marks = draw_ring(view, outline.shore, is_hole: false)
+  (shore, shore_cuts) = draw_ring(view, outline.shore, is_hole: false)
+  var marks = shore, lake_cuts = List<Cut>()
   shore_patches = marks.land.size
   for i, hole in outline.holes {
     invariant marks.is_cut
@@ -23,8 +24,9 @@ fn draw_outline(view: View, outline: Outline) -> Marks {
         and not has_hidden_coast(view, outline.shore)
         and every j in 0..i { not has_hidden_coast(view, outline.holes[j]) })
 
-    part = draw_ring(view, hole, is_hole: true)
-    marks.add(part)
+    (lake, cuts) = draw_ring(view, hole, is_hole: true)
+    marks.add(lake)
+    lake_cuts.append(cuts)
   }
 
   // A band from pole to pole can be whole with no coast at all.
@@ -34,15 +36,14 @@ fn draw_outline(view: View, outline: Outline) -> Marks {
 
   // With a lake in view, no cut is a coast. If the lake's halves stop just short of the date line,
   // the strip between them doesn't count as land either.
-  if shore_area - area >= sliver_area
-      or outline.holes.any(hole => not cuts_in_view(view, hole).is_empty()) {
+  if shore_area - area >= sliver_area or not cuts_in_view(view, lake_cuts).is_empty() {
     has_land = area >= max(sliver_area, shore_area / 2.0)
       or (area > 0.0 and land_ends_at_date_line(view, outline))
     return if has_land { marks } else { Marks {} }
   }
 
   // With no edge in view, the map is all land or all sea, and at sea the rings cancel out.
-  cuts = cuts_in_view(view, outline.shore)
+  cuts = cuts_in_view(view, shore_cuts)
   if cuts.is_empty() and area < sliver_area { return Marks {} }
 
   // An edge with no land beside it wasn't a cut after all, but a spit that's too thin to fill.
@@ -72,98 +73,100 @@ fn land_ends_at_date_line(view: View, outline: Outline) -> Bool {
   false
 }
 
-// Returns the lines that the file's cuts would make, for those that come inside the map.
-fn cuts_in_view(view: View, ring: Ring) -> List<Run> {
+// Returns the lines that these cuts of a file would make, for those that come inside the map.
+fn cuts_in_view(view: View, cuts: [Cut]) -> List<Run> {
   claim all_inside(view.frame, result)
-  claim every run in result { is_coast_of(view, ring, run) }
+  claim every run in result {
+    any cut in cuts { is_ink_of(view, [cut.from, cut.to], :great_circle, run) }
+  }
 
-  if is_band(ring) { return [] }
-  polar = polar_latitude(ring)
   var runs = List<Run>()
-  for i in 1..ring.size {
-    if not is_file_cut(ring[i - 1], ring[i], polar) { continue }
-    trail = trail_of(view, [ring[i - 1], ring[i]])
+  for cut in cuts {
+    trail = trail_of(view, [cut.from, cut.to])
     if stroke.comes_inside(view, trail) { runs.extend(stroke.of_trail(view, trail).runs) }
   }
 
   runs
 }
 
-fn draw_ring(view: View, ring: Ring, is_hole: Bool) -> Marks {
-  claim fits(view.frame, result) and result.routes.is_empty() and result.coast_lines.is_empty()
-  claim every patch in result.land { is_fill_of(view, ring, patch) }
-  claim every run in result.coasts { is_coast_of(view, ring, run) }
-  claim result.is_cut == not is_whole_ring(view, ring, is_hole)
-  claim if result.is_blank() or has_hidden_coast(view, ring) { result.is_cut }
+// Also returns the file's cuts in the ring, which it leaves undrawn.
+fn draw_ring(view: View, ring: Ring, is_hole: Bool) -> (Marks, List<Cut>) {
+  claim fits(view.frame, result.0)
+    and result.0.routes.is_empty()
+    and result.0.coast_lines.is_empty()
+  claim every patch in result.0.land { is_fill_of(view, ring, patch) }
+  claim every run in result.0.coasts { is_coast_of(view, ring, run) }
+  claim result.0.is_cut == not is_whole_ring(view, ring, is_hole)
+  claim if result.0.is_blank() or has_hidden_coast(view, ring) { result.0.is_cut }
+  claim are_edges_of(ring, result.1)
 
-  filled = fill_of(view, ring, is_hole)
+  boundary = boundary_of(ring)
+  filled = boundary.fill(view, is_hole)
   spec is_fill_cut = filled.is_cut
   var marks = Marks { land: filled.rings, is_cut: filled.is_cut }
-  coasts = coasts_of(ring)
-  for i, coast in coasts {
+  for i, coast in boundary.coasts {
     invariant marks.is_cut
-      == (is_fill_cut or any j in 0..i { not is_whole_line(view, coasts[j], coast_course(ring)) })
+      == (is_fill_cut
+        or any j in 0..i { not is_whole_line(view, boundary.coasts[j], boundary.course) })
     invariant marks.is_cut or marks.coasts.size == i
     invariant marks.is_cut or every j in 0..i {
-      every corner in coasts[j] { not is_hidden(view, corner) }
+      every corner in boundary.coasts[j] { not is_hidden(view, corner) }
     }
 
-    ink = stroke.of_trail(view, trail_of(view, coast, coast_course(ring)))
+    ink = stroke.of_trail(view, trail_of(view, coast, boundary.course))
     marks.coasts.extend(ink.runs)
     if ink.is_cut { marks.is_cut = true }
   }
 
   if marks.is_blank() { marks.is_cut = true }
-  marks
+  (marks, boundary.cuts)
 }
 
-fn is_band(ring: Ring) -> Bool { parallels.band_of(ring) is not none }
+// All that's needed to draw a ring, whether it's a band or not.
+data Boundary {
+  corners: List<Vector>,  // These go round its land, along its coasts and its cuts alike.
+  course: Course,
+  aim: F64,  // The area to aim for, which decides the side that's filled.
+  coasts: List<List<Position>>,
+  cuts: List<Cut>,
+}
 
-fn coast_course(ring: Ring) -> Course {
+fn boundary_of(ring: Ring) -> Boundary {
   // The claims against streaks go by this.
-  claim (result == :great_circle) == not parallels.goes_round_box(ring)
+  claim (result.course == :great_circle) == not parallels.goes_round_box(ring)
 
-  if is_band(ring) { :grid_line } else { :great_circle }
-}
-
-fn aim_of(ring: Ring) -> F64 { parallels.band_of(ring)?.area() else fill.smaller_side }
-
-// A ring's way across the chart, with its coasts and its cuts alike.
-fn border_of(view: View, ring: Ring) -> Trail {
-  band = parallels.band_of(ring) else return trail_of(view, ring)
-  trace.follow(view, band.border(), :grid_line)
-}
-
-fn fill_of(view: View, ring: Ring, is_hole: Bool) -> fill.Patch {
-  fill.inside(view, border_of(view, ring), aim_of(ring), is_hole)
-}
-
-// Returns the stretches of a ring that are real coast, and not the file's cuts.
-fn coasts_of(ring: Ring) -> List<List<Position>> {
-  claim every coast in result { coast.size >= 2 }
-  claim is_band(ring) or result.size > 0
-  claim if is_band(ring) {
-    every corner in ring[..4] { corner.lat.abs() == 90.0 or has_corner(result, corner) }
-  }
-
-  claim is_band(ring) or every i in 1..ring.size {
-    is_file_cut(ring[i - 1], ring[i], polar_latitude(ring))
-      or has_edge(result, ring[i - 1], ring[i])
-  }
-
-  if parallels.band_of(ring) is some(band) { return band.coasts() }
-  polar = polar_latitude(ring)
-  var coasts = List<List<Position>>(), start = 0
-  for end in 1..ring.size + 1 {
-    invariant 0 <= start < end and (end <= ring.size or start == ring.size)
-    invariant every i in 1..min(start + 1, ring.size) {
-      is_file_cut(ring[i - 1], ring[i], polar) or has_edge(coasts, ring[i - 1], ring[i])
+  claim every coast in result.coasts { coast.size >= 2 }
+  claim are_edges_of(ring, result.cuts)
+  claim if parallels.goes_round_box(ring) {
+    every corner in ring[..4] {
+      corner.lat.abs() == 90.0 or has_corner(result.coasts, corner)
     }
-
-    if end < ring.size and not is_file_cut(ring[end - 1], ring[end], polar) { continue }
-    if end - start >= 2 { coasts.push(ring[start..end]) }
-    start = end
+  } else {
+    result.coasts.size > 0 and has_all_but_cuts(result.coasts, ring)
   }
 
-  if coasts.is_empty() { [ring] } else { coasts }
+  if parallels.band_of(ring) is some(band) {
+    return Boundary {
+      corners: band.border(),
+      course: :grid_line,
+      aim: band.area(),
+      coasts: band.coasts(),
+      cuts: [],
+    }
+  }
+
+  (coasts, cuts) = coasts_and_cuts(ring)
+  Boundary {
+    corners: sphere.corners(ring),
+    course: :great_circle,
+    aim: fill.smaller_side,
+    coasts,
+    cuts,
+  }
+}
+
+fn Boundary.trail(self, view: View) -> Trail { trace.follow(view, @corners, @course) }
+
+fn Boundary.fill(self, view: View, is_hole: Bool) -> fill.Patch {
+  fill.inside(view, @trail(view), @aim, is_hole)
 }

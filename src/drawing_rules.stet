@@ -26,6 +26,19 @@ spec fn has_edge(lines: [List<Position>], from: Position, to: Position) -> Bool 
   }
 }
 
+spec fn has_all_but_cuts(coasts: [List<Position>], ring: Ring) -> Bool {
+  every i in 1..ring.size {
+    is_file_cut(ring[i - 1], ring[i], polar_latitude(ring))
+      or has_edge(coasts, ring[i - 1], ring[i])
+  }
+}
+
+spec fn are_edges_of(ring: Ring, cuts: [Cut]) -> Bool {
+  every cut in cuts {
+    any i in 1..ring.size { is_edge_at(ring, i, cut.from, cut.to) }
+  }
+}
+
 spec fn is_ink_of(view: View, line: [Position], course: Course, run: [Point]) -> Bool {
   trail_of(view, line, course) returns _
     and stroke.has_no_streak(view, trail_of(view, line, course), run)
@@ -33,9 +46,9 @@ spec fn is_ink_of(view: View, line: [Position], course: Course, run: [Point]) ->
 
 spec fn is_coast_of(view: View, ring: Ring, run: [Point]) -> Bool {
   opaque
-  (coasts_of(ring) returns _
-      and any coast in coasts_of(ring) { is_ink_of(view, coast, coast_course(ring), run) })
-    or any i in 1..ring.size { is_ink_of(view, [ring[i - 1], ring[i]], :great_circle, run) }
+  (boundary_of(ring) returns _ and any coast in boundary_of(ring).coasts {
+    is_ink_of(view, coast, boundary_of(ring).course, run)
+  }) or any i in 1..ring.size { is_ink_of(view, [ring[i - 1], ring[i]], :great_circle, run) }
 }
 
 spec fn is_line_of(view: View, shape: Shape, run: [Point]) -> Bool {
@@ -49,7 +62,9 @@ spec fn is_line_of(view: View, shape: Shape, run: [Point]) -> Bool {
 
 spec fn is_fill_of(view: View, ring: Ring, patch: [Point]) -> Bool {
   opaque
-  border_of(view, ring) returns _ and fill.has_no_streak(view, border_of(view, ring), patch)
+  boundary_of(ring) returns _
+    and boundary_of(ring).trail(view) returns _
+    and fill.has_no_streak(view, boundary_of(ring).trail(view), patch)
 }
 
 spec fn is_land_of(view: View, shape: Shape, patch: [Point]) -> Bool {
@@ -93,12 +108,13 @@ spec fn is_whole_line(view: View, line: [Position], course: Course) -> Bool {
 
 spec fn is_whole_ring(view: View, ring: Ring, is_hole: Bool) -> Bool {
   opaque
-  border_of(view, ring) returns _
-    and fill.stays_in_view(view, border_of(view, ring), aim_of(ring), is_hole)
-    and coasts_of(ring) returns _
-    and every coast in coasts_of(ring) { is_whole_line(view, coast, coast_course(ring)) }
-    and (coasts_of(ring).size > 0
-      or (fill_of(view, ring, is_hole) returns _ and fill_of(view, ring, is_hole).rings.size > 0))
+  if not (boundary_of(ring) returns _) { return false }
+  boundary = boundary_of(ring)
+  boundary.trail(view) returns _
+    and fill.stays_in_view(view, boundary.trail(view), boundary.aim, is_hole)
+    and every coast in boundary.coasts { is_whole_line(view, coast, boundary.course) }
+    and (boundary.coasts.size > 0
+      or (boundary.fill(view, is_hole) returns _ and boundary.fill(view, is_hole).rings.size > 0))
 }
 
 // Rule 3: a shape is whole if all of it is in view, and each of its lines is in one piece.
@@ -126,7 +142,7 @@ spec fn is_hidden(view: View, corner: Position) -> Bool {
 }
 
 spec fn has_hidden_coast(view: View, ring: Ring) -> Bool {
-  if is_band(ring) {
+  if parallels.goes_round_box(ring) {
     return any corner in ring[..4] { corner.lat.abs() < 90.0 and is_hidden(view, corner) }
   }
 

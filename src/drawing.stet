@@ -1,5 +1,5 @@
 // Draws each feature, and decides what became of it.
-part drawing_outlines, drawing_cuts, drawing_rules
+part drawing_outlines, drawing_coastless, drawing_cuts, drawing_rules
 
 import ./clip { Point, Rect }
 import ./features { Feature, Line, Outline, Ring, Shape }

@@ -207,6 +207,16 @@ test "land shows in a corner of the frame, though a lake that ends at the date l
     == 1
 }
 
+test "land that covers the map is drawn, though a lake with no area runs down the date line" {
+  map = view_of("175,-5,-175,5")
+  shore = across_date_line(150.0, -150.0, -40.0, 40.0)
+  lake = ring([(180, 30), (180, -20), (180, 30), (170, 35), (170, 30)])
+  marks = draw(map, [:outline(Outline { shore, holes: [lake] })])
+  expect marks.fate() == :clipped and marks.coasts.is_empty()
+  expect map.locate(sphere.direction(178.0, 0.0)) is some(dot)
+    and samples.winding(marks.land, dot) == 1
+}
+
 test "an outline that's only a line along the date line is drawn" {
   map = view_of(each("175,-5,-175,5", "140,-30,-140,30"))
   marks = draw(map, [land([(180, -20), (180, 0), (each(180, -180), 20)])])

@@ -59,3 +59,13 @@ fn is_file_cut(from: Position, to: Position, polar: F64) -> Bool {
 fn is_along_date_line(from: Position, to: Position) -> Bool {
   from.lon.abs().is_near(180.0, hair) and to.lon.abs().is_near(180.0, hair)
 }
+
+// Returns both ends of each of the ring's edges that run along the date line.
+fn ends_on_date_line(ring: Ring) -> List<Position> {
+  var ends = List<Position>()
+  for i in 1..ring.size {
+    if is_along_date_line(ring[i - 1], ring[i]) { ends.extend(ring[i - 1..i + 1]) }
+  }
+
+  ends
+}

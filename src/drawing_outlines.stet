@@ -1,9 +1,6 @@
 // Draws an outline: its land, its lakes and their coasts.
 part of drawing
 
-// In square dots. Rounding leaves slivers along the map's rim that add up to less than this.
-const sliver_area = F64(10 * mm * mm)
-
 fn draw_outline(view: View, outline: Outline) -> Marks {
   claim fits(view.frame, result)
   claim has_no_streak(view, [:outline(outline)], result)
@@ -29,64 +26,16 @@ fn draw_outline(view: View, outline: Outline) -> Marks {
     lake_cuts.append(cuts)
   }
 
-  // A band from pole to pole can be whole with no coast at all.
+  // An outline is kept if it has a coast in view, or is whole without one, as a band from pole to
+  // pole can be. Any other may be in view only by its fill.
   if not marks.is_cut or not marks.coasts.is_empty() { return marks }
-  area = area_of(marks.land)
-  shore_area = area_of(marks.land[..shore_patches])
 
-  // With a lake in view, no cut is a coast. If the lake's halves stop just short of the date line,
-  // the strip between them doesn't count as land either.
-  if shore_area - area >= sliver_area or not cuts_in_view(view, lake_cuts).is_empty() {
-    has_land = area >= max(sliver_area, shore_area / 2.0)
-      or (area > 0.0 and land_ends_at_date_line(view, outline))
-    return if has_land { marks } else { Marks {} }
+  areas = Areas { in_shore: area_of(marks.land[..shore_patches]), land: area_of(marks.land) }
+  match what_shows(scene_of(view, outline, areas, shore_cuts, lake_cuts), areas.land_left()) {
+    :land => marks
+    :spit => Marks { ..marks, coasts: ink_of_cuts(view, shore_cuts) }
+    :nothing => Marks {}
   }
-
-  // With no edge in view, the map is all land or all sea, and at sea the rings cancel out.
-  cuts = cuts_in_view(view, shore_cuts)
-  if cuts.is_empty() and area < sliver_area { return Marks {} }
-
-  // An edge with no land beside it wasn't a cut after all, but a spit that's too thin to fill.
-  if area == 0.0 { marks.coasts = cuts }
-  marks
-}
-
-fn area_of(land: [List<Point>]) -> F64 { land.map(ring => clip.signed_area(ring)).sum().abs() }
-
-// Returns true if the map has a stretch of the date line with land on just one side. An odd number
-// of edges run along such a stretch, since each one parts land from water.
-fn land_ends_at_date_line(view: View, outline: Outline) -> Bool {
-  var ends = List<Position>()
-  for ring in [outline.shore] + outline.holes {
-    for i in 1..ring.size {
-      if is_along_date_line(ring[i - 1], ring[i]) { ends.extend(ring[i - 1..i + 1]) }
-    }
-  }
-
-  ends.sort_by(end => end.lat)
-  for stretch in ends.chunks(2) {
-    [south, north] = stretch else panic("each edge has two ends")
-    meridian = [south, Position { lon: south.lon, lat: north.lat }]
-    if south.lat < north.lat and stroke.comes_inside(view, trail_of(view, meridian)) { return true }
-  }
-
-  false
-}
-
-// Returns the lines that these cuts of a file would make, for those that come inside the map.
-fn cuts_in_view(view: View, cuts: [Cut]) -> List<Run> {
-  claim all_inside(view.frame, result)
-  claim every run in result {
-    any cut in cuts { is_ink_of(view, [cut.from, cut.to], :great_circle, run) }
-  }
-
-  var runs = List<Run>()
-  for cut in cuts {
-    trail = trail_of(view, [cut.from, cut.to])
-    if stroke.comes_inside(view, trail) { runs.extend(stroke.of_trail(view, trail).runs) }
-  }
-
-  runs
 }
 
 // Also returns the file's cuts in the ring, which it leaves undrawn.

@@ -2,15 +2,15 @@ import random
 import ./projection { Keep, Method }
 import ./region { Region }
 import ./samples {
-  any_position, any_region, distance_to_ink, feature, land, place, ring, route, view_for, view_on,
-  view_of,
+  any_position, any_region, chosen_view, chosen_view_at, distance_to_ink, feature, land,
+  named_or_chosen_view, place, ring, route,
 }
 import ./view { Framing }
 
 // An equal-area cylinder, whose frame is just these meridians and parallels.
 const tropics = "-40,-20,40,20"
 
-fn fate_on(edges: Str, shapes: [Shape]) -> Fate { draw(view_of(edges), shapes).fate() }
+fn fate_on(edges: Str, shapes: [Shape]) -> Fate { draw(chosen_view_at(edges), shapes).fate() }
 
 fn box(size: Int) -> Ring {
   ring([(-size, -size), (size, -size), (size, size), (-size, size)])
@@ -37,7 +37,7 @@ test "land that covers the whole map is clipped, and a lake that does is out of 
 }
 
 test "a lake outside its shore is filled as land" {
-  map = view_of(tropics)
+  map = chosen_view_at(tropics)
   lake = ring([(20, -5), (30, -5), (25, 5)])
   marks = draw(map, [:outline(Outline { shore: box(10), holes: [lake] })])
   expect map.locate(sphere.direction(25.0, 0.0)) is some(dot)
@@ -45,7 +45,7 @@ test "a lake outside its shore is filled as land" {
 }
 
 test "an edge along 0 or 360 is a coast" {
-  map = view_of(tropics)
+  map = chosen_view_at(tropics)
   east = each(0, 360)
   marks = draw(map, [land([(east - 10, 0), (east, 0), (east, 10), (east - 10, 10)])])
   expect map.locate(sphere.direction(0.0, 5.0)) is some(dot)
@@ -68,7 +68,7 @@ test "a feature with many parts has the marks of them all" {
     route([(170, 0), (-170, 9)]),
     :outline(Outline { shore: box(10), holes: [box(5)] }),
   ]
-  marks = draw(view_of("world"), [0, 1, 2, 0, 1, 2].map(i => parts[i]))
+  marks = draw(chosen_view_at("world"), [0, 1, 2, 0, 1, 2].map(i => parts[i]))
   expect [marks.places.size, marks.routes.size, marks.land.size, marks.coasts.size] == [2, 4, 4, 4]
 }
 
@@ -80,7 +80,7 @@ test "a shape that the map's edge cuts in two is clipped" {
 
 test "no coast is drawn where a file has cut its land along the date line" {
   west_half = land([(170, 0), (180, 0), (180, 10), (170, 10)])
-  map = view_of("160,-5,-160,15")
+  map = chosen_view_at("160,-5,-160,15")
   marks = draw(map, [west_half])
   expect marks.fate() == :whole and marks.coasts.size == 2
   expect map.locate(sphere.direction(180.0, 5.0)) is some(cut)
@@ -97,7 +97,7 @@ test "a coast beside the date line is inked, on either side, unless it's within 
   near = each(-180.0, 180.0) + side * gap
   far = near + side * 0.09
   island = outline_at([(far, -16.9), (near, -16.9), (near, -16.8), (far, -16.8)])
-  map = view_for(region.around([feature([island])]), :area, :roomy)
+  map = chosen_view(region.around([feature([island])]), :area, :roomy)
   marks = draw(map, [island])
   expect marks.fate() == :whole
   expect map.locate(sphere.direction(near, -16.85)) is some(dot)
@@ -105,7 +105,7 @@ test "a coast beside the date line is inked, on either side, unless it's within 
 }
 
 test "an outline beside the South Pole has all of its edges" {
-  map = view_of("-180,-90,180,-89.996")
+  map = chosen_view_at("-180,-90,180,-89.996")
   station = outline_at([(0.0, -89.999), (80.0, -89.9985), (90.0, -89.997), (0.0, -89.997)])
   marks = draw(map, [station])
   expect marks.fate() == :whole
@@ -119,13 +119,13 @@ test "no coast is drawn where a file closes Antarctica, even if that's short of 
   shore = [-180.0, -90.0, 0.0, 90.0, 180.0].map(lon => (lon, -70.0))
   closure = [180.0, 90.0, 0.0, -90.0, -180.0].map(lon => (lon, pole))
   antarctica = outline_at(shore + closure)
-  marks = draw(view_of(each("world", "-180,-90,180,-60")), [antarctica])
+  marks = draw(chosen_view_at(each("world", "-180,-90,180,-60")), [antarctica])
   expect marks.fate() == :whole and marks.coasts.size == 1
-  expect draw(view_of("-180,-90,180,-89.99"), [antarctica]).coasts.is_empty()
+  expect draw(chosen_view_at("-180,-90,180,-89.99"), [antarctica]).coasts.is_empty()
 }
 
 test "land shows in a corner of the frame, though its only edge there is the file's cut" {
-  map = view_of("-174.9,60,-150,70")
+  map = chosen_view_at("-174.9,60,-150,70")
   marks = draw(map, [land([(150, 30), (180, 30), (180, 80), (150, 80)])])
   expect marks.fate() == :clipped and marks.coasts.is_empty()
   expect samples.winding(marks.land, Point { x: map.frame.low.x + mm, y: map.frame.low.y + mm })
@@ -133,7 +133,7 @@ test "land shows in a corner of the frame, though its only edge there is the fil
 }
 
 test "a spit along the date line is in view, though it's too thin to fill" {
-  map = view_of("175,-5,-175,5")
+  map = chosen_view_at("175,-5,-175,5")
   marks = draw(map, [land([(180, 20), (180, 0), (180, 20), (170, 30), (170, 20)])])
   expect marks.fate() == :clipped
   expect map.locate(sphere.direction(180.0, 2.0)) is some(dot)
@@ -153,7 +153,7 @@ test "however a file cuts a lake at the date line, a map that lies in it shows n
   size = [0.001, 0.1, 1.0, 8.0][rng.below(4)]
   south = 30.0 * rng.float() - 20.0
   here = Region { west: 180.0 - size * rng.float(), width: size, south, north: south + size }
-  map = view_on(here, method)
+  map = named_or_chosen_view(here, method)
 
   cut = [180.0, 179.999_995][rng.below(2)]
   is_reversed = rng.below(2) == 0
@@ -193,12 +193,12 @@ test "nor does a map in a lake that the shore's own cut runs through" {
     ("175,75,-175,78", cap(50.0)),
     ("-180,85,180,90", cap(50.0)),
   )
-  map = view_on(samples.region_at(edges), each(Method.all))
+  map = named_or_chosen_view(samples.region_at(edges), each(Method.all))
   expect draw(map, [:outline(Outline { shore: cap(10.0), holes: [lake] })]).is_blank()
 }
 
 test "land shows in a corner of the frame, though a lake that ends at the date line has the rest" {
-  map = view_of("-174.9,60,-150,70")
+  map = chosen_view_at("-174.9,60,-150,70")
   shore = across_date_line(150.0, -100.0, 20.0, 85.0)
   lake = across_date_line(-180.0, -120.0, 30.0, 80.0)
   marks = draw(map, [:outline(Outline { shore, holes: [lake] })])
@@ -208,7 +208,7 @@ test "land shows in a corner of the frame, though a lake that ends at the date l
 }
 
 test "land that covers the map is drawn, though a lake with no area runs down the date line" {
-  map = view_of("175,-5,-175,5")
+  map = chosen_view_at("175,-5,-175,5")
   shore = across_date_line(150.0, -150.0, -40.0, 40.0)
   lake = ring([(180, 30), (180, -20), (180, 30), (170, 35), (170, 30)])
   marks = draw(map, [:outline(Outline { shore, holes: [lake] })])
@@ -218,7 +218,7 @@ test "land that covers the map is drawn, though a lake with no area runs down th
 }
 
 test "an outline that's only a line along the date line is drawn" {
-  map = view_of(each("175,-5,-175,5", "140,-30,-140,30"))
+  map = chosen_view_at(each("175,-5,-175,5", "140,-30,-140,30"))
   marks = draw(map, [land([(180, -20), (180, 0), (each(180, -180), 20)])])
   expect map.locate(sphere.direction(180.0, 2.0)) is some(dot)
     and distance_to_ink(marks.coasts, dot) <= 5.0
@@ -226,13 +226,13 @@ test "an outline that's only a line along the date line is drawn" {
 
 test "land whose cut only touches the frame or the horizon is out of view" {
   beyond = land([(-180, -7), (-170, -7), (-170, 33), (-180, 33)])
-  map = view_of(each("100,-5,180,5", "0,-90,180,90"), each(Keep.all))
+  map = chosen_view_at(each("100,-5,180,5", "0,-90,180,90"), each(Keep.all))
   expect draw(map, [beyond]).fate() == :out_of_view
 }
 
 test "a triangle's fate agrees with which of its points are in view" (seed: u32, method: Method) {
   var rng = random.new(seed)
-  map = view_on(any_region(edit rng), method, :roomy)
+  map = named_or_chosen_view(any_region(edit rng), method, :roomy)
   shore =
     features.ring_through(List.filled_by(3, _ => any_position(edit rng, map.region))) else return
   [a, b, c, _] = sphere.corners(shore) else return  // Two corners are opposite.
@@ -250,7 +250,7 @@ test "any shape's fate agrees with which of its points are in view" (
   framing: Framing,
 ) {
   var rng = random.new(seed)
-  map = view_on(samples.any_neighborhood(edit rng), method, framing)
+  map = named_or_chosen_view(samples.any_neighborhood(edit rng), method, framing)
   for _ in 0..5 {
     shape = samples.any_shape(edit rng, map.region)
     fate = draw(map, [shape]).fate()
@@ -296,12 +296,12 @@ test "land that barely enters the frame shows as much at the date line as anywhe
   south = 80.0 * rng.float() - 50.0
   north = south + 1.0 + 19.0 * rng.float()
   here = Region { west: 0.0, width: 1.0 + 40.0 * rng.float(), south, north }
-  map = view_for(here, keep)
+  map = chosen_view(here, keep)
   coast_lon = farthest_lon(map, side) - side * here.width * 0.1.pow(1.0 + 2.0 * rng.float())
   with_coast = draw_beyond(map, coast_lon, side)
 
   // This is the same map and the same land, turned until that coast is on the date line.
-  with_cut = draw_beyond(view_for(Region { ..here, west: 180.0 - coast_lon }, keep), 180.0, side)
+  with_cut = draw_beyond(chosen_view(Region { ..here, west: 180.0 - coast_lon }, keep), 180.0, side)
   expect with_coast.fate() == :clipped and with_cut.fate() == :clipped
   [area, expected] = [with_cut, with_coast].map(
     marks => marks.land.map(each => clip.signed_area(each)).sum()
@@ -327,7 +327,7 @@ test "any island that a file hasn't cut has ink all along its coast" (seed: u32,
   middle = samples.walk(sphere.direction(0.0, lat), 360.0 * rng.float(), 2.0 * size * rng.float())
   reaches = List.filled_by(rng.between(3, 12), _ => size * (0.2 + 0.8 * rng.float()))
   island = Shape.outline(Outline { shore: star(middle, reaches, rng.below(2) == 0) })
-  map = view_for(region.around([feature([island])]), keep, :roomy)
+  map = chosen_view(region.around([feature([island])]), keep, :roomy)
   coasts = draw(map, [island]).coasts
   for point in samples.points_along(island) {
     expect map.locate(point) is some(dot) and distance_to_ink(coasts, dot) <= 5.0
@@ -356,7 +356,7 @@ test "any jagged island with a lake is filled just where it is" (
   framing: Framing,
 ) {
   var rng = random.new(seed)
-  map = view_on(samples.any_neighborhood(edit rng), method, framing)
+  map = named_or_chosen_view(samples.any_neighborhood(edit rng), method, framing)
   middle = any_position(edit rng, map.region).vector()
   size = map.region.height().clamp(0.001, 80.0)
   reaches = List.filled_by(rng.between(4, 12), _ => size * (0.2 + 0.8 * rng.float()))

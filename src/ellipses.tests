@@ -1,14 +1,14 @@
 import random
 import ./printout { Element, Printout, any_sheet, meters_in }
 import ./projection { Keep, Method }
-import ./samples { any_region, view_for, view_on, view_of }
+import ./samples { any_region, chosen_view_at, named_or_chosen_view }
 import ./sheet { Request, Sheet }
 import ./svg
 import ./view { Framing }
 import ./scale
 
 test "on Mercator, a circle at 60 degrees is twice as wide as one on the equator" {
-  map = view_of("world", :shape)
+  map = chosen_view_at("world", :shape)
   found = draw(map, grid.draw(map))
   radius = scale.to_dots(map, found.meters)
   expect found.meters == 500_000 and found.drawn.size == 25
@@ -17,7 +17,7 @@ test "on Mercator, a circle at 60 degrees is twice as wide as one on the equator
 }
 
 test "a small circle on the ground lands on its ellipse" {
-  map = view_of("-90,-90,90,90")
+  map = chosen_view_at("-90,-90,90,90")
   place = sphere.direction(each(-60.0, 45.0), each(-50.0, 30.0))
   ellipse = ellipse_at(map, place, 1000) else panic("that's in view")
   center = map.spot(map.projection.chart(place))
@@ -40,7 +40,7 @@ test "any map has ellipses, all equal in area or all round" (
   framing: Framing,
 ) {
   var rng = random.new(seed)
-  map = view_on(any_region(edit rng), method, framing)
+  map = named_or_chosen_view(any_region(edit rng), method, framing)
   found = draw(map, grid.draw(map))
   radius = scale.to_dots(map, found.meters)
   expect not found.drawn.is_empty()

@@ -2,7 +2,8 @@ import random
 import ./projection { Keep, Method }
 import ./region
 import ./samples {
-  any_position, any_region, distance_to_ink, ring, view_for, view_on, view_of, winding,
+  any_position, any_region, chosen_view, chosen_view_at, distance_to_ink, named_or_chosen_view,
+  ring, winding,
 }
 import ./sphere { Vector, direction }
 import ./view { Framing }
@@ -25,7 +26,7 @@ fn Patch.area(self, map: View) -> F64 {
 }
 
 test "an island on the date line becomes two narrow pieces" {
-  map = view_of("world", each(Keep.all))
+  map = chosen_view_at("world", each(Keep.all))
   island = filled(map, [(175, -20), (-175, -20), (-175, -10), (175, -10)])
   expect island.is_cut and island.rings.size == 2
   for piece in island.rings {
@@ -36,12 +37,12 @@ test "an island on the date line becomes two narrow pieces" {
 }
 
 test "an island that only touches the date line is whole" {
-  island = filled(view_of("world"), [(175, -20), (each(180, -180), -20), (180, -10)])
+  island = filled(chosen_view_at("world"), [(175, -20), (each(180, -180), -20), (180, -10)])
   expect not island.is_cut and island.rings.size == 1
 }
 
 test "a continent round the pole is filled down to it, however it's written" {
-  map = view_of(each("world", "-180,-90,180,-40", "-40,-80,100,-20"), each(Keep.all))
+  map = chosen_view_at(each("world", "-180,-90,180,-40", "-40,-80,100,-20"), each(Keep.all))
   var shore: List<(Int, Int)> = [(-180, -70), (-90, -65), (0, -70), (90, -65)]
   if each(false, true) { shore.extend([(180, -70), (180, -90), (-180, -90)]) }
   if each(false, true) { shore.reverse() }
@@ -50,13 +51,13 @@ test "a continent round the pole is filled down to it, however it's written" {
 }
 
 test "land around the middle of an azimuthal map is whole, and land behind it isn't drawn" {
-  map = view_of("-180,0,180,90")
+  map = chosen_view_at("-180,0,180,90")
   expect not filled(map, [(0, 60), (120, 60), (-120, 60)]).is_cut
   expect filled(map, [(0, -60), (120, -60), (-120, -60)]).rings.is_empty()
 }
 
 test "a strip of land can hold both poles" {
-  map = view_of("world")
+  map = chosen_view_at("world")
   strip = filled(map, [
     (10, 0),
     (90, 80),
@@ -72,20 +73,20 @@ test "a strip of land can hold both poles" {
 }
 
 test "the northern hemisphere is the same half of the globe on every map" {
-  map = view_of(each("world", "-180,0,180,90", "10,10,50,40", "10,10,30,40"), each(Keep.all))
+  map = chosen_view_at(each("world", "-180,0,180,90", "10,10,50,40", "10,10,30,40"), each(Keep.all))
   north = filled(map, [(-180, 0), (-90, 0), (0, 0), (90, 0), (180, 0), (180, 90), (-180, 90)])
   expect north.depth_at(map, 25, 25) == 1
 }
 
 test "the globe on an equal-area map has the globe's area" {
-  expect globe(view_of("world")).area(view_of("world")).is_near(globe_area, 0.002)
-  hemisphere = view_of("-90,-90,90,90")
+  expect globe(chosen_view_at("world")).area(chosen_view_at("world")).is_near(globe_area, 0.002)
+  hemisphere = chosen_view_at("-90,-90,90,90")
   expect globe(hemisphere).area(hemisphere).is_near(globe_area / 2.0, 0.002)
 }
 
 test "any triangle keeps its area on the equal-area world map" (seed: u32) {
   var rng = random.new(seed)
-  map = view_for(region.world, :area)
+  map = chosen_view(region.world, :area)
   [a, b, c] =
     List.filled_by(3, _ => any_position(edit rng, region.world).vector()) else panic("three")
   volume = a.cross(b).dot(c).abs()
@@ -101,7 +102,7 @@ test "any triangle on any map is filled just where it is" (
   is_hole: Bool,
 ) {
   var rng = random.new(seed)
-  map = view_on(any_region(edit rng), method, framing)
+  map = named_or_chosen_view(any_region(edit rng), method, framing)
   [a, b, c] =
     List.filled_by(3, _ => any_position(edit rng, map.region).vector()) else panic("three")
   volume = a.cross(b).dot(c)
@@ -125,7 +126,7 @@ test "any ring that halves the globe has its land on its left, on any map" (
   framing: Framing,
 ) {
   var rng = random.new(seed)
-  map = view_on(any_region(edit rng), method, framing)
+  map = named_or_chosen_view(any_region(edit rng), method, framing)
   middle = any_position(edit rng, region.world).vector()
   count = rng.between(3, 6)
   start = [0.0, 360.0 * rng.float()][rng.below(2)]

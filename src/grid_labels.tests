@@ -1,7 +1,7 @@
 import random
 import ./printout { Printout, any_sheet, degrees_in, number_in }
 import ./projection { Keep, Method }
-import ./samples { any_region, distance_to_ink, view_for, view_on, view_of }
+import ./samples { any_region, chosen_view_at, distance_to_ink, named_or_chosen_view }
 import ./sheet { Request, Sheet }
 import ./svg
 import ./view { Framing }
@@ -13,7 +13,7 @@ fn labels_on(map: View) -> List<Label> {
 }
 
 test "a world map has longitudes above and below, and latitudes at the sides" {
-  map = view_of("world")
+  map = chosen_view_at("world")
   labels = labels_on(map)
   expect labels.count(label => label.center.y < map.frame.low.y) == 13
   expect labels.count(label => label.center.y > map.frame.high.y) == 13
@@ -30,7 +30,7 @@ test "every line of these maps is named" {
     "27,41,-169,78",
     "-76,-56,-66,-17",
   )
-  map = view_of(edges, each(Keep.all))
+  map = chosen_view_at(edges, each(Keep.all))
   lines = grid.draw(map)
   labels = labels_on(map)
   for line in lines.meridians + lines.parallels {
@@ -44,7 +44,7 @@ test "on any map, a label is by its line and clear of the others" (
   framing: Framing,
 ) {
   var rng = random.new(seed)
-  map = view_on(any_region(edit rng), method, framing)
+  map = named_or_chosen_view(any_region(edit rng), method, framing)
   lines = grid.draw(map)
   labels = labels_on(map)
   expect labels.size >= 2

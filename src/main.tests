@@ -133,7 +133,7 @@ const africa = "-20,-35,55,38"
 test "the Tropic of Cancer crosses Africa from side to side" with scenarios {
   with_tool(() => {
     paper = saved_map("LineString", "[[-180,23.5],[180,23.5]]", "-k area -r {africa}", "1 clipped")
-    map = samples.view_of(africa)
+    map = samples.chosen_view_at(africa)
     [tropic] = paper.layer("routes") else panic("expected one run")
     expect tropic[0].x == map.frame.low.x and tropic.last()?.x == map.frame.high.x
     for lon in -20..=55 {
@@ -148,7 +148,7 @@ test "the Arctic Circle gets a map of the pole, and goes right round it" with sc
     paper = saved_map("LineString", "[[360,66.5],[0,66.5]]", "-k area", "around a pole")
     expect paper.only("routes", "path").attribute("class") == "whole"
     [circle] = paper.layer("routes") else panic("expected one run")
-    map = samples.view_for(samples.region_at("-180,66.5,180,90"), :area, :roomy)
+    map = samples.chosen_view(samples.region_at("-180,66.5,180,90"), :area, :roomy)
     pole = page.spot_at(map.locate(sphere.direction(0.0, 90.0)) else panic("it's in view"))
     radius = pole.distance_to(page.spot_at(circle[0]))
     expect circle.last() == circle[0] and clip.signed_area(circle).abs() > 3.14 * radius * radius
@@ -196,7 +196,7 @@ test "an island that stops 1 km short of the date line has all four coasts" with
     island = "[[[179.9,-16.9],[179.99,-16.9],[179.99,-16.8],[179.9,-16.8],[179.9,-16.9]]]"
     edges = "179.8,-17,-179.9,-16.7"
     coasts = saved_map("Polygon", island, "-k area -r {edges}", "1 drawn whole").layer("coasts")
-    map = samples.view_of(edges)
+    map = samples.chosen_view_at(edges)
     for (lon, lat) in [(179.95, -16.9), (179.99, -16.85), (179.95, -16.8), (179.9, -16.85)] {
       expect map.locate(sphere.direction(lon, lat)) is some(dot)
         and samples.distance_to_ink(coasts, dot) <= 5.0
@@ -291,7 +291,7 @@ test "climate zones and a town are grouped across files" with scenarios {
     (lines, paper) = shaded_map("in.geojson towns.csv --keep area --region 0,0,40,30 --by climate")
     expect paper.key_listing() == ["climate", "Desert: land place", "Forest: land", "Other: land"]
     map = View(
-      samples.view_of("0,0,40,30").projection,
+      samples.chosen_view_at("0,0,40,30").projection,
       samples.region_at("0,0,40,30"),
       :exact,
       :a4,

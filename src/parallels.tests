@@ -3,7 +3,7 @@ import ./drawing { Marks }
 import ./features { Outline, Ring, Shape }
 import ./projection { Keep, Method }
 import ./samples {
-  any_position, any_region, distance_to_ink, feature, ring_at, view_for, view_on, view_of,
+  any_position, any_region, chosen_view_at, distance_to_ink, feature, named_or_chosen_view, ring_at,
 }
 import ./sphere { Position }
 import ./view { Framing, View }
@@ -52,7 +52,7 @@ test "any parallels are inked wherever they're in view, at any scale" (
   framing: Framing,
 ) {
   var rng = random.new(seed)
-  map = view_on(samples.any_neighborhood(edit rng), method, framing)
+  map = named_or_chosen_view(samples.any_neighborhood(edit rng), method, framing)
   (from, to) = any_ends(edit rng)
   lats = List.filled_by(2, _ => any_latitude(edit rng, map)).filter(lat => lat.abs() < 90.0)
   lines = lats.map(lat => spelled_out(from, to, lat, 1))
@@ -67,7 +67,7 @@ test "any parallel is drawn, fitted and counted as if it had very many points" (
   framing: Framing,
 ) {
   var rng = random.new(seed)
-  given = view_on(any_region(edit rng), method, framing)
+  given = named_or_chosen_view(any_region(edit rng), method, framing)
   (from, to) = any_ends(edit rng)
   lat = given.region.south + given.region.height() * (2.0 * rng.float() - 0.5)
   if lat.abs() >= 90.0 { return }
@@ -77,7 +77,7 @@ test "any parallel is drawn, fitted and counted as if it had very many points" (
   expected = region.around([feature([full])])
   expect fitted.west == expected.west and fitted.width == expected.width
   expect fitted.south.is_near(expected.south, 1e-4) and fitted.north.is_near(expected.north, 1e-4)
-  for map in [given, view_on(fitted, method, :roomy)] {
+  for map in [given, named_or_chosen_view(fitted, method, :roomy)] {
     (marks, model) = (marks_of(map, [brief]), marks_of(map, [full]))
     expect marks.fate() == model.fate() and marks.routes.size == model.routes.size
     for run in marks.routes {
@@ -100,7 +100,7 @@ test "no other line goes round the world, however like a parallel it is" {
     [(179.0, 10.0), (180.0, 10.0), (-180.0, 10.0)],
   )
   line = degrees.map(((lon, lat)) => Position { lon: side * lon, lat: side * lat })
-  marks = marks_of(view_of("world"), [:route(line), :coast(line)])
+  marks = marks_of(chosen_view_at("world"), [:route(line), :coast(line)])
   for run in marks.routes + marks.coast_lines {
     expect run.all(dot => (dot.x - run[0].x).abs() <= page.mm)
   }
@@ -144,7 +144,7 @@ test "any band, as a shore or a lake, lies just between its parallels, which are
   is_lake: Bool,
 ) {
   var rng = random.new(seed)
-  map = view_on(samples.any_neighborhood(edit rng), method, framing)
+  map = named_or_chosen_view(samples.any_neighborhood(edit rng), method, framing)
   (south, north) = any_latitudes(edit rng, map) else return
   ends = any_ends(edit rng)
   box = any_box(edit rng, ends, south, north)
@@ -164,7 +164,7 @@ test "any band, as a shore or a lake, lies just between its parallels, which are
 test "a band is filled though its side or its corner is at the map's middle, seam or horizon" {
   var rng = random.new(0)
   edges = each("-20,10,20,50", "-90,-90,90,90", "-180,0,180,90", "-180,-90,180,-20", "-60,20,60,50")
-  map = view_of(edges, each(Keep.all))
+  map = chosen_view_at(edges, each(Keep.all))
   west = each(-180.0, -90.0, 0.0)
   lats = [-90.0, -30.0, 0.0, 30.0, 90.0]
   for i, north in lats {
@@ -178,7 +178,7 @@ test "a band is filled though its side or its corner is at the map's middle, sea
 
 test "any lake in a band stays water" (seed: u32, method: Method, framing: Framing) {
   var rng = random.new(seed)
-  map = view_on(any_region(edit rng), method, framing)
+  map = named_or_chosen_view(any_region(edit rng), method, framing)
   (south, north) = any_latitudes(edit rng, map) else return
   middle = sphere.direction(map.region.middle_lon(), (south + north) / 2.0)
   [a, b, c] = [250.0, 130.0, 10.0].map(
@@ -195,14 +195,14 @@ test "any lake in a band stays water" (seed: u32, method: Method, framing: Frami
 
 test "a fitted map shows all of any band, and so does the world" (seed: u32, method: Method) {
   var rng = random.new(seed)
-  near = view_on(samples.any_neighborhood(edit rng), method)
+  near = named_or_chosen_view(samples.any_neighborhood(edit rng), method)
   (south, north) = any_latitudes(edit rng, near) else return
   band = Shape.outline(Outline { shore: any_box(edit rng, (-180.0, 180.0), south, north) })
-  expect marks_of(view_of("world"), [band]).fate() == :whole
+  expect marks_of(chosen_view_at("world"), [band]).fate() == :whole
 
   fitted = region.around([feature([band])])
   expect fitted == region.Region { west: -180.0, width: 360.0, south, north }
-  map = view_on(fitted, method, :roomy)
+  map = named_or_chosen_view(fitted, method, :roomy)
   is_off_mercator = map.projection.method == :mercator and max(-south, north) > 85.0
   expect marks_of(map, [band]).fate() == if is_off_mercator { :clipped } else { :whole }
 }
@@ -211,7 +211,7 @@ test "a band is counted as other outlines are" {
   var rng = random.new(0)
   tropics = Shape.outline(Outline { shore: any_box(edit rng, (0.0, 360.0), -23.5, 23.5) })
   fates = ["0,-30,360,30", "world", "-20,-35,55,38", "-10,35,40,70", "-180,0,180,90"].map(
-    edges => marks_of(view_of(edges), [tropics]).fate()
+    edges => marks_of(chosen_view_at(edges), [tropics]).fate()
   )
   expect fates == [:whole, :clipped, :clipped, :out_of_view, :clipped]
 }
@@ -230,6 +230,6 @@ test "no other ring goes round the world, however like a band it is" {
   )
   start = each(0..3)
   shore = ring_at(degrees[start..] + degrees[..start])
-  marks = marks_of(view_of("-20,-35,55,38"), [:outline(Outline { shore })])
+  marks = marks_of(chosen_view_at("-20,-35,55,38"), [:outline(Outline { shore })])
   expect marks.fate() == :out_of_view
 }

@@ -20,7 +20,7 @@ pub fn any_sheet(seed: Int, method: Method) -> Sheet {
   near = samples.any_neighborhood(edit rng)
   given = List.filled_by(3, _ => samples.feature([samples.any_shape(edit rng, near)]))
   paper = Paper.all[rng.below(3)]
-  samples.sheet_on(method, given, if rng.below(4) == 0 { none } else { near }, paper)
+  samples.named_or_chosen_sheet(method, given, if rng.below(4) == 0 { none } else { near }, paper)
 }
 
 pub fn Printout.new(source: Str) -> Printout {

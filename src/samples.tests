@@ -2,7 +2,7 @@
 import random
 import ./choice
 import ./clip { Point, Rect }
-import ./features { Feature, Line, Outline, Ring, Shape }
+import ./features { Feature, Outline, Ring, Shape }
 import ./page { Paper, Spot, spot_at }
 import ./projection { Keep, Method }
 import ./region { Region }
@@ -43,19 +43,23 @@ pub fn any_region(edit rng: random.Rng) -> Region {
 
 pub fn region_at(edges: Str) -> Region { region.parse(edges) else panic("that's a region") }
 
-pub fn view_for(shown: Region, keep: Keep, framing: Framing = :exact) -> View {
+// These two use the projection that the program would choose.
+pub fn chosen_view(shown: Region, keep: Keep, framing: Framing = :exact) -> View {
   View(choice.choose(shown, keep), shown, framing, :a4)
 }
 
-// Uses the automatic choice if the method doesn't suit, so a random method gives maps of both
-// sorts.
-pub fn view_on(shown: Region, method: Method, framing: Framing = :exact) -> View {
+pub fn chosen_view_at(edges: Str, keep: Keep = :area) -> View {
+  chosen_view(region_at(edges), keep)
+}
+
+// These two use the named method if it suits the region, and otherwise the program's own choice. So
+// a random method gives maps of both sorts.
+pub fn named_or_chosen_view(shown: Region, method: Method, framing: Framing = :exact) -> View {
   flattening = choice.named(shown, method) catch _ { choice.choose(shown, method.keeps) }
   View(flattening, shown, framing, :a4)
 }
 
-// So does this.
-pub fn sheet_on(
+pub fn named_or_chosen_sheet(
   method: Method,
   given: [Feature],
   shown: Region? = none,
@@ -64,8 +68,6 @@ pub fn sheet_on(
   request = Request { keep: method.keeps, region: shown, paper }
   sheet.compose(given, Request { ..request, method }) catch _ { sheet.compose(given, request) }
 }
-
-pub fn view_of(edges: Str, keep: Keep = :area) -> View { view_for(region_at(edges), keep) }
 
 // A place in or near the region. Half of them have whole degrees or lie on the region's edge, to
 // hit the poles, the seam and the horizon exactly.

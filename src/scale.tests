@@ -1,13 +1,13 @@
 import random
 import ./printout { Printout, any_sheet, degrees_in, meters_in, number_in }
 import ./projection { Keep, Method }
-import ./samples { any_region, view_for, view_on, view_of }
+import ./samples { any_region, chosen_view_at, named_or_chosen_view }
 import ./sheet { Request, Sheet }
 import ./sphere { Vector, direction }
 import ./svg
 
 test "on Mercator, the bar matches the equator's 40,030 km" {
-  map = view_of("world", :shape)
+  map = chosen_view_at("world", :shape)
   found = bar(map)
   expect distance_name(found.meters) == "10,000 km"
   expect (F64(map.frame.width()) / F64(found.length)).is_near(4.003, 0.001)
@@ -15,10 +15,10 @@ test "on Mercator, the bar matches the equator's 40,030 km" {
 }
 
 test "the note says where the scale is true" {
-  expect note(view_of("world")).ends_with("true along 35°N and 35°S")
-  expect note(view_of("-125,24,-66,48")).ends_with("true along 28°N and 44°N")
-  expect note(view_of("-76,-56,-66,-17")).ends_with("true at 36.5°S 71°W")
-  expect note(view_of("-180,-90,180,-60")).ends_with("true at the South Pole")
+  expect note(chosen_view_at("world")).ends_with("true along 35°N and 35°S")
+  expect note(chosen_view_at("-125,24,-66,48")).ends_with("true along 28°N and 44°N")
+  expect note(chosen_view_at("-76,-56,-66,-17")).ends_with("true at 36.5°S 71°W")
+  expect note(chosen_view_at("-180,-90,180,-60")).ends_with("true at the South Pole")
 }
 
 test "on any map, the bar measures a short walk where the scale is true" (
@@ -26,7 +26,7 @@ test "on any map, the bar measures a short walk where the scale is true" (
   method: Method,
 ) {
   var rng = random.new(seed)
-  map = view_on(any_region(edit rng), method)
+  map = named_or_chosen_view(any_region(edit rng), method)
   lat = match map.projection.contact {
     :cylinder(true_lat) | :cone(true_lat, _) | :plane(true_lat) => true_lat
   }
@@ -127,7 +127,7 @@ test "so they are for each wording of the note" {
 }
 
 test "so they are on a Mercator map that's true at its limit" {
-  made = samples.sheet_on(:mercator, [], samples.region_at("10,84.99,11,90"))
+  made = samples.named_or_chosen_sheet(:mercator, [], samples.region_at("10,84.99,11,90"))
   expect note(made.view).ends_with("true along 85°N and 85°S")
   expect_true_scale(made)
 }

@@ -23,7 +23,7 @@ fn is_off_mercator(map: View, place: Vector) -> Bool {
 }
 
 fn expect_all_shown(shapes: [Shape], method: Method) {
-  made = samples.sheet_on(method, shapes.map(shape => feature([shape])))
+  made = samples.named_or_chosen_sheet(method, shapes.map(shape => feature([shape])))
   map = made.view
   for i, shape in shapes {
     marks = made.features[i].marks
@@ -69,7 +69,7 @@ fn expect_diamond_shown(middle: Vector, bearing: F64, long: F64, wide: F64, meth
 
   shore = features.ring_through(tips.map(tip => Position { lon: tip.lon(), lat: tip.lat() }))
     else panic("it has four corners")
-  made = samples.sheet_on(method, [feature([:outline(Outline { shore })])])
+  made = samples.named_or_chosen_sheet(method, [feature([:outline(Outline { shore })])])
   land = made.features[0].marks.land
   borders = land.map(ring => ring + [ring[0]])
   for tip in tips {
@@ -104,7 +104,7 @@ test "any region gives a sheet with a grid and ellipses, and no streak" (
   var rng = random.new(seed)
   near = any_neighborhood(edit rng)
   given = List.filled_by(3, _ => feature([any_shape(edit rng, near)]))
-  made = samples.sheet_on(method, given, near, Paper.all[rng.below(3)])
+  made = samples.named_or_chosen_sheet(method, given, near, Paper.all[rng.below(3)])
   expect not made.grid_labels.is_empty() and not made.ellipses.drawn.is_empty()
   for drawn in made.features {
     expect samples.longest_step(drawn.marks.coasts + drawn.marks.coast_lines + drawn.marks.routes)

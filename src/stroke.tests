@@ -1,14 +1,14 @@
 import random
 import ./projection { Keep, Method }
 import ./samples {
-  along, any_position, any_region, distance_to_ink, path, view_for, view_on, view_of,
+  along, any_position, any_region, chosen_view_at, distance_to_ink, named_or_chosen_view, path,
 }
 import ./view { Framing }
 
 fn drawn(map: View, degrees: [(Int, Int)]) -> Stroke { draw(map, sphere.corners(path(degrees))) }
 
 test "a flight over the date line leaves at the right edge and comes back at the left" {
-  map = view_of("world", each(Keep.all))
+  map = chosen_view_at("world", each(Keep.all))
   flight = drawn(map, [(140, 36), (-122, 38)])
   [first, second] = flight.runs else panic("expected two runs")
   leaves = first[first.size - 1]
@@ -17,26 +17,27 @@ test "a flight over the date line leaves at the right edge and comes back at the
 }
 
 test "on a map of the Pacific, that flight is one line" {
-  flight = drawn(view_of("120,20,-110,65", each(Keep.all)), [(140, 36), (-122, 38)])
+  flight = drawn(chosen_view_at("120,20,-110,65", each(Keep.all)), [(140, 36), (-122, 38)])
   expect flight.runs.size == 1 and not flight.is_cut
 }
 
 test "a flight over the pole isn't drawn along the top of the map" {
-  map = view_of("world", each(Keep.all))
+  map = chosen_view_at("world", each(Keep.all))
   flight = drawn(map, [(-90, 60), (90, 60)])
   expect flight.runs.size == 2
   expect flight.runs.all(run => run.all(point => point.x == run[0].x))
 }
 
 test "a route stops at the horizon" {
-  map = view_of("-180,0,180,90", each(Keep.all))
+  map = chosen_view_at("-180,0,180,90", each(Keep.all))
   route = drawn(map, [(45, 30), (45, -60)])
   expect route.is_cut and route.runs[0].last() == map.locate(sphere.direction(45.0, 0.0))
   expect drawn(map, [(45, -1), (-100, -1)]).runs.is_empty()
 }
 
 test "a route that's smaller than a dot is still drawn" {
-  speck = draw(view_of("world"), [sphere.direction(10.0, 10.0), sphere.direction(10.00001, 10.0)])
+  speck =
+    draw(chosen_view_at("world"), [sphere.direction(10.0, 10.0), sphere.direction(10.00001, 10.0)])
   expect speck.runs.size == 1 and not speck.is_cut
 }
 
@@ -46,7 +47,7 @@ test "so is a walk of a few steps around the South Pole" {
     sphere.direction(-144.1, -89.99998),
     sphere.direction(0.5, -89.99994),
   ]
-  speck = draw(view_of("world"), walk)
+  speck = draw(chosen_view_at("world"), walk)
   expect speck.runs.size == 1 and speck.runs[0].size == 1 and not speck.is_cut
 }
 
@@ -56,7 +57,7 @@ test "any route is inked along its great circle, and nowhere else" (
   framing: Framing,
 ) {
   var rng = random.new(seed)
-  map = view_on(any_region(edit rng), method, framing)
+  map = named_or_chosen_view(any_region(edit rng), method, framing)
   corners = sphere.corners(List.filled_by(3, _ => any_position(edit rng, map.region)))
   stroke = draw(map, corners)
   expect samples.longest_step(stroke.runs) <= trace.longest_step + 2.0

@@ -1,4 +1,4 @@
-import ./samples { feature, place, route, view_of }
+import ./samples { chosen_view_at, feature, place, route }
 
 test "the summary counts each feature once" {
   features = [
@@ -7,6 +7,6 @@ test "the summary counts each feature once" {
     feature([route([(0, 0), (90, 0)])]),
     feature([place(90, 0)]),
   ]
-  expect of(drawing.draw_all(view_of("-40,-20,40,20"), features)).summary()
+  expect of(drawing.draw_all(chosen_view_at("-40,-20,40,20"), features)).summary()
     == "4 features: 1 drawn whole, 1 clipped, 2 out of view"
 }

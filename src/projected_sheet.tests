@@ -1,4 +1,5 @@
-// Reads back whole sheets on a named projection. The rules are numbered as in NOTES.md.
+// Reads back whole sheets, and checks which projection they're on. The rules are numbered as in
+// NOTES.md.
 import math { pi }
 import random
 import ./page { Paper, Spot }

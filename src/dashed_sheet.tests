@@ -3,14 +3,13 @@ import math { tau }
 import random
 import ./clip { Point }
 import ./features { Feature, Shape }
-import ./groups { Grouping }
 import ./page { mm, spot_at }
-import ./printout { Element, Printout }
+import ./printout { Element }
+import ./projection { Keep }
 import ./samples { distance_to_ink }
 import ./sheet { Request }
 import ./sphere { Position }
 import ./styles { Pen }
-import ./svg
 
 // Points are given in millimeters from the middle of the map, or near enough.
 type Way = List<(F64, F64)>
@@ -28,14 +27,9 @@ fn drawn_in(pen: Pen, ways: [Way], angle: F64, is_coast: Bool) -> (Element, List
 
   earlier = List.filled_by(Int(pen), i => Feature { shapes: [samples.place(0, 0)], value: "{i}" })
   given = earlier + [Feature { shapes, value: "line" }]
-  made = sheet.compose(given, Request {
-    keep: :shape,
-    region: samples.region_at("-12,-6,12,6"),
-    groups: groups.sort(given, Grouping { field: "n" }),
-  })
-
-  path = Printout(svg.write(made))
-      .find(if is_coast { "coasts" } else { "routes" }, "path")
+  (made, paper) =
+    printout.grouped(given, Request { keep: :shape, region: samples.region_at("-12,-6,12,6") })
+  path = paper.find(if is_coast { "coasts" } else { "routes" }, "path")
       .first_where(each => each.attribute("class") == "whole")
     else panic("expected the line")
   expect path.width() == F64(pen.width)
@@ -116,4 +110,25 @@ test "a line that turns, closes, crosses itself or branches is drawn just as it 
 
   (path, truth) = drawn_in(each(Pen.all), ways, each(0.0, 1.0), is_coast: false)
   expect path.runs() == truth
+}
+
+test "a round trip, or a route in short parts, has the same dashes as a single line" (
+  seed: u32,
+  keep: Keep,
+) {
+  var rng = random.new(seed)
+  [a, b, c] = List.filled_by(3, i => (60 * i + rng.between(-70, -50), rng.between(-60, 60)))
+    else panic("three")
+  ways: List<List<Shape>> = [
+    [samples.route([a, b, c])],
+    [samples.route([a, b, c, b, a, b])],
+    [samples.route([a, b]), samples.route([b, c]), samples.route([b, a])],
+  ]
+  request = Request { keep, region: samples.region_at("-40,-30,40,30") }
+  [single, round_trip, parts] = ways.map(shapes => {
+    (_, paper) = printout.grouped([Feature { shapes, value: "A" }], request)
+    paper.find("routes", "path").first()?.runs()
+  }) else panic("three")
+
+  expect round_trip == single and parts == single
 }

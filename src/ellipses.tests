@@ -3,7 +3,6 @@ import ./printout { Element, Printout, any_sheet, meters_in }
 import ./projection { Keep, Method }
 import ./samples { any_region, chosen_view_at, named_or_chosen_view }
 import ./sheet { Request, Sheet }
-import ./svg
 import ./view { Framing }
 import ./scale
 
@@ -89,7 +88,7 @@ fn reach_of(ellipse: Element, heading: (F64, F64)) -> F64 {
 }
 
 fn expect_true_ellipses(made: Sheet) {
-  paper = Printout(svg.write(made))
+  paper = Printout(made)
   meters = key_meters(paper, made.view)
   printed = paper.find("ellipses", "ellipse")
   expect printed.size == made.ellipses.drawn.size and not printed.is_empty()

@@ -3,7 +3,6 @@ import ./printout { Printout, any_sheet, degrees_in, number_in }
 import ./projection { Keep, Method }
 import ./samples { any_region, chosen_view_at, distance_to_ink, named_or_chosen_view }
 import ./sheet { Request, Sheet }
-import ./svg
 import ./view { Framing }
 
 fn labels_on(map: View) -> List<Label> {
@@ -66,7 +65,7 @@ fn is_named_by(line: GridLine, text: Str) -> Bool {
 }
 
 fn expect_true_labels(made: Sheet) {
-  paper = Printout(svg.write(made))
+  paper = Printout(made)
   lines = made.grid.meridians + made.grid.parallels
   printed = paper.find("grid-labels", "text").filter(each => each.attribute("aria-hidden") is none)
   expect printed.size == made.grid_labels.size and not printed.is_empty()

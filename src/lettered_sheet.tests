@@ -1,14 +1,11 @@
 // Reads back whole sheets, and checks where their text comes out in Arial.
 import random
 import ./features { Feature, Shape }
-import ./groups { Grouping }
 import ./page { Paper }
 import ./printout { Printout }
-import ./ranges
 import ./samples
 import ./sheet { Request }
 import ./sphere { Position }
-import ./svg
 import ./typeset
 
 const shown = samples.region_at("-40,-20,40,20")
@@ -32,11 +29,17 @@ test "in a crowd, every name stands clear of dots, symbols and other names" (see
 
   // The white behind a name is wider on a map with shaded land.
   given.push(Feature { shapes: [samples.land([(0, 0), (9, 0), (0, 9)])], value: "zone" })
-  found = if rng.below(2) == 0 { groups.sort(given, Grouping { field: "n" }) } else { none }
-  made = sheet.compose(given, Request { keep: :area, region: shown, groups: found })
+  request = Request { keep: :area, region: shown }
+  (made, paper) = if rng.below(2) == 0 {
+    printout.grouped(given, request)
+  } else {
+    plain = sheet.compose(given, request)
+    (plain, Printout(plain))
+  }
+
   expect made.place_labels.labels.size >= 5
   expect made.place_labels.labels.size + made.place_labels.left_off == 80
-  typeset.expect_clear_names(Printout(svg.write(made)))
+  typeset.expect_clear_names(paper)
 }
 
 test "a name of any one letter, however wide, is beside its dot on either side" {
@@ -49,7 +52,7 @@ test "a name of any one letter, however wide, is beside its dot on either side" 
 
   made = sheet.compose(given, Request { keep: :area, region: shown, paper: :a3 })
   expect made.place_labels.left_off == 0
-  typeset.expect_clear_names(Printout(svg.write(made)))
+  typeset.expect_clear_names(Printout(made))
 }
 
 test "a title of any letters and any length is on the paper" (seed: u32, paper: Paper) {
@@ -58,7 +61,7 @@ test "a title of any letters and any length is on the paper" (seed: u32, paper: 
   var made = sheet.compose([], Request { keep: :area, region, paper })
   for length in [10, 30, 50, 80, 300, 50_000] {
     made.title = typeset.any_word(edit rng, length)
-    typeset.expect_title_on_paper(Printout(svg.write(made)))
+    typeset.expect_title_on_paper(Printout(made))
   }
 }
 
@@ -84,13 +87,8 @@ test "in any key, each name is at most half as far from its own samples as from 
     value,
   })
 
-  breaks = if has_ranges { ranges.parse("1,2,3,4,5,6") } else { none }
-  made = sheet.compose(given, Request {
-    keep: :area,
-    region: samples.region_at(["world", "0,0,10,10", "0,0,10,14", "0,-30,10,30"][rng.below(4)]),
-    paper,
-    groups: groups.sort(given, Grouping { field: "n", breaks }),
-  })
-
-  typeset.expect_names_by_own_samples(Printout(svg.write(made)))
+  region = samples.region_at(["world", "0,0,10,10", "0,0,10,14", "0,-30,10,30"][rng.below(4)])
+  breaks = if has_ranges { "1,2,3,4,5,6" } else { "" }
+  (_, printed) = printout.grouped(given, Request { keep: :area, region, paper }, breaks)
+  typeset.expect_names_by_own_samples(printed)
 }

@@ -115,7 +115,7 @@ fn saved_map(kind: Str, coordinates: Str, options: Str, reported: Str) -> Printo
   write_file("in.geojson", "\{\"type\": \"{kind}\", \"coordinates\": {coordinates}}")
   run = run_command("in.geojson {options} -o map.svg")
   expect run.exit_code == 0 and run.stdout == "" and run.stderr.contains(reported)
-  Printout(read_file("map.svg") else panic("expected a map"))
+  printout.parse(read_file("map.svg") else panic("expected a map"))
 }
 
 fn Printout.layer(self, id: Str) -> List<List<Point>> {
@@ -261,7 +261,7 @@ fn shaded_map(arguments: Str) -> (List<Text>, Printout) {
     if not line.contains(" projection, for ") { lines.push(line) }
   }
 
-  (lines, Printout(read_file("map.svg") else panic("expected a map")))
+  (lines, printout.parse(read_file("map.svg") else panic("expected a map")))
 }
 
 // Returns the fill of the land that's on top there.
@@ -490,7 +490,7 @@ test "Europe on Albers has curved parallels" with scenarios {
     write_file("towns.csv", two_towns)
     run = run_command("towns.csv --keep area --projection albers --region -10,35,40,70")
     note = "Albers equal-area conic projection, for true area, as requested"
-    paper = Printout(run.stdout)
+    paper = printout.parse(run.stdout)
     expect run.exit_code == 0 and run.stderr.lines()[0] == note and paper.has_note(note)
 
     // A parallel ends level with its start, and sags in between.

@@ -2,10 +2,14 @@
 import html { Tag }
 import random
 import ./clip { Point }
+import ./features { Feature }
+import ./groups { Grouping }
 import ./projection { Method }
 import ./page { Paper, Spot }
+import ./ranges
 import ./samples
-import ./sheet { Sheet }
+import ./sheet { Request, Sheet }
+import ./svg
 
 pub data Element {
   tags: List<Tag>,  // Its own, and then those of the elements around it.
@@ -23,7 +27,23 @@ pub fn any_sheet(seed: Int, method: Method) -> Sheet {
   samples.named_or_chosen_sheet(method, given, if rng.below(4) == 0 { none } else { near }, paper)
 }
 
-pub fn Printout.new(source: Str) -> Printout {
+// Returns a sheet that's grouped by the features' values, as --by and any --breaks would do it, and
+// its printout.
+pub fn grouped(
+  given: [Feature],
+  request: Request,
+  breaks: Str = "",
+  field: Str = "zone",
+) -> (Sheet, Printout) {
+  found = groups.sort(given, Grouping { field, breaks: ranges.parse(breaks) })
+  made = sheet.compose(given, Request { ..request, groups: found })
+  paper = Printout(made)
+  (made, paper)
+}
+
+pub fn Printout.new(made: Sheet) -> Printout { parse(svg.write(made)) }
+
+pub fn parse(source: Str) -> Printout {
   var elements = List<Element>(), open = List<Int>()
   for token in html.tokens(source) {
     match token {

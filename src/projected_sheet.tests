@@ -50,7 +50,7 @@ test "rule 9: places are where the projection that's named in the note puts them
   steps = [0, 10, 50].flat_map(east => [0, 15, 50].map(north => (east, north)))
   given = steps.map(((east, north)) => samples.feature([samples.place(west + east, south + north)]))
   made = sheet.compose(given, Request { keep: method.keeps, method: each(some(method), none) })
-  paper = Printout(svg.write(made))
+  paper = Printout(made)
   [.., scale_note, note, _] = paper.find("legend", "text") else panic("expected three notes")
   (one, other) = match scale_note.text.trim_suffix(".").words().list() {
     [.., "along", low, "and", high] => (degrees_in(low).to_radians(), degrees_in(high).to_radians())

@@ -4,7 +4,6 @@ import ./projection { Keep, Method }
 import ./samples { any_region, chosen_view_at, named_or_chosen_view }
 import ./sheet { Request, Sheet }
 import ./sphere { Vector, direction }
-import ./svg
 
 test "on Mercator, the bar matches the equator's 40,030 km" {
   map = chosen_view_at("world", :shape)
@@ -77,7 +76,7 @@ fn measured_bar(paper: Printout) -> F64 {
 }
 
 fn expect_true_scale(made: Sheet) {
-  paper = Printout(svg.write(made))
+  paper = Printout(made)
   line = paper.find("legend", "text").first_where(each => each.text.starts_with("Scale about 1:"))
     else panic("expected a note on the scale")
   (ratio, some(words)) = line.text.trim_prefix("Scale about 1:")

@@ -2,18 +2,15 @@
 import random
 import ./clip { Point, Rect }
 import ./features { Feature, Shape }
-import ./groups { Grouping }
 import ./lettering
 import ./page { Paper, mm }
 import ./printout { Element, Printout }
 import ./projection { Keep }
-import ./ranges
 import ./samples { overlap }
 import ./sheet { Request }
 import ./sphere
-import ./svg
 
-data Example { given: List<Feature>, request: Request }
+data Example { given: List<Feature>, request: Request, breaks: Text }
 
 // The values are from 0 to 7, and any breaks are 1, 2 and so on.
 fn any_example(seed: Int, keep: Keep) -> Example {
@@ -35,10 +32,9 @@ fn any_example(seed: Int, keep: Keep) -> Example {
     keep,
     paper: Paper.all[rng.below(3)],
     region: if rng.below(4) == 0 { none } else { near },
-    groups: groups.sort(given, Grouping { field: "n", breaks: ranges.parse(breaks.join(",")) }),
   }
 
-  Example { given, request }
+  Example { given, request, breaks: breaks.join(",") }
 }
 
 // Goes by the entry's words alone, as a pupil would.
@@ -57,8 +53,8 @@ test "every piece of a feature looks like its own entry's sample, and no other's
   seed: u32,
   keep: Keep,
 ) {
-  Example { given, request } = any_example(seed, keep)
-  paper = Printout(svg.write(sheet.compose(given, request)))
+  Example { given, request, breaks } = any_example(seed, keep)
+  (_, paper) = printout.grouped(given, request, breaks)
   var listed = List<(Text, Text, Text)>()
   for i, name in paper.find("key", "text") {
     for path in paper.find("key-entry-{i}", "path") {
@@ -102,9 +98,9 @@ test "every piece of a feature looks like its own entry's sample, and no other's
 }
 
 test "a feature with no group looks as it does on a map without groups" (seed: u32, keep: Keep) {
-  Example { given, request } = any_example(seed, keep)
-  shaded = Printout(svg.write(sheet.compose(given, request)))
-  plain = Printout(svg.write(sheet.compose(given, Request { ..request, groups: none })))
+  Example { given, request, breaks } = any_example(seed, keep)
+  (_, shaded) = printout.grouped(given, request, breaks)
+  plain = Printout(sheet.compose(given, request))
   for layer in ["land", "coasts", "routes", "places"] {
     usual = plain.find(layer, "path").first() else continue
     for path in shaded.find(layer, "path") {
@@ -158,9 +154,8 @@ test "the key is on the paper and covers nothing, however long its names are" (
   long = "W".repeat([1, 12, 60, 20_000][rng.below(4)])
   values = List.filled_by(rng.between(1, 8), i => some(long + "W".repeat(i))) + [none]
   given = values.map(value => Feature { shapes, value })
-  found = groups.sort(given, Grouping { field: long })
-  made = sheet.compose(given, Request { keep, paper: paper_size, region: near, groups: found })
-  paper = Printout(svg.write(made))
+  (made, paper) =
+    printout.grouped(given, Request { keep, paper: paper_size, region: near }, field: long)
   expect paper.find("key", "text").all(
     text => text.number("font-size") > 0.0 and (text.text.starts_with(long) or text.text == "Other")
   )
@@ -178,31 +173,4 @@ test "the key is on the paper and covers nothing, however long its names are" (
     expect taken.all(other => not overlap(row, other))
     taken.push(row)
   }
-}
-
-test "a round trip, or a route in short parts, has the same dashes as a single line" (
-  seed: u32,
-  keep: Keep,
-) {
-  var rng = random.new(seed)
-  [a, b, c] = List.filled_by(3, i => (60 * i + rng.between(-70, -50), rng.between(-60, 60)))
-    else panic("three")
-  ways: List<List<Shape>> = [
-    [samples.route([a, b, c])],
-    [samples.route([a, b, c, b, a, b])],
-    [samples.route([a, b]), samples.route([b, c]), samples.route([b, a])],
-  ]
-  [single, round_trip, parts] = ways.map(shapes => {
-    given = [Feature { shapes, value: "A" }]
-    found = groups.sort(given, Grouping { field: "n" })
-    made = sheet.compose(given, Request {
-      keep,
-      region: samples.region_at("-40,-30,40,30"),
-      groups: found,
-    })
-
-    Printout(svg.write(made)).find("routes", "path").first()?.runs()
-  }) else panic("three")
-
-  expect round_trip == single and parts == single
 }

@@ -1,5 +1,4 @@
 import ./features
-import ./groups
 import ./printout { Printout, any_sheet }
 import ./projection { Method }
 import ./samples { feature, place, region_at }
@@ -55,7 +54,7 @@ test "the frame, the grid and every feature read back just as they were drawn" (
   method: Method,
 ) {
   made = any_sheet(seed, method)
-  paper = Printout(write(made))
+  paper = Printout(made)
   frame = paper.only("frame", "rect")
   expect frame.position().rounded() == made.view.frame.low
   expect frame.number("width") == F64(made.view.frame.width())
@@ -94,7 +93,7 @@ test "a coast line is kept apart from an outline's coast, but is drawn like one"
   made = sheet.compose([feature(shapes)], Request { keep: :area })
   marks = made.features[0].marks
   expect marks.coasts.size == 1 and marks.coast_lines.size == 1
-  expect Printout(write(made)).only("coasts", "path").runs() == marks.coasts + marks.coast_lines
+  expect Printout(made).only("coasts", "path").runs() == marks.coasts + marks.coast_lines
 }
 
 fn square(west: Int, value: Text?) -> features.Feature {
@@ -102,14 +101,10 @@ fn square(west: Int, value: Text?) -> features.Feature {
   features.Feature { shapes: [shore], value }
 }
 
-fn grouped_picture(given: [features.Feature]) -> Printout {
-  found = groups.sort(given, groups.Grouping { field: "zone" })
-  Printout(write(sheet.compose(given, Request { keep: :area, groups: found })))
-}
-
 test "grouped land lies over ungrouped land, and otherwise later over earlier" {
   values: List<Text?> = ["A", none, "B", "A", none]
-  paper = grouped_picture(List.filled_by(5, i => square(i, values[i])))
+  given = List.filled_by(5, i => square(i, values[i]))
+  (_, paper) = printout.grouped(given, Request { keep: :area })
   paths = paper.find("land", "path")
   expect paths.map(path => path.attribute("data-feature")) == ["2", "5", "1", "3", "4"]
   expect paths.map(path => path.style("fill"))
@@ -118,7 +113,8 @@ test "grouped land lies over ungrouped land, and otherwise later over earlier" {
 
 test "what's drawn over the shading has white behind it, but only there" {
   lines = [samples.route([(0, 1), (30, 1)]), :coast(samples.path([(0, 2), (30, 2)])), place(3, 3)]
-  paper = grouped_picture([square(0, "A"), square(5, none), feature(lines)])
+  given = [square(0, "A"), square(5, none), feature(lines)]
+  (_, paper) = printout.grouped(given, Request { keep: :area })
   expect paper.only("shaded-land", "path").attribute("d")
     == paper.find("land", "path")[1].attribute("d")
   halos = paper.find("halos", "path")

@@ -1,5 +1,5 @@
 import random
-import ./printout { Printout, any_sheet, degrees_in, number_in }
+import ./printout { Printout, any_sheet, degrees_in }
 import ./projection { Keep, Method }
 import ./samples { any_region, chosen_view_at, distance_to_ink, named_or_chosen_view }
 import ./sheet { Request, Sheet }
@@ -71,7 +71,7 @@ fn expect_true_labels(made: Sheet) {
   expect printed.size == made.grid_labels.size and not printed.is_empty()
   for i, label in printed {
     // Digits are about 0.7 of the font's size tall.
-    font_size = number_in(label.style("font-size") else "none")
+    font_size = label.font_size()
     center = label.on_page(label.number("x"), label.number("y") - 0.35 * font_size).rounded()
     expect label.style("text-anchor") == "middle" and font_size == F64(size)
     expect center == made.grid_labels[i].center and label.text == made.grid_labels[i].text

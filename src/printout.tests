@@ -118,6 +118,10 @@ pub fn Element.number(self, name: Str) -> F64 { number_in(@attribute(name) else 
 
 pub fn Element.width(self) -> F64 { number_in(@style("stroke-width") else "1") }
 
+pub fn Element.font_size(self) -> F64 {
+  number_in(@style("font-size") else panic("expected a size"))
+}
+
 pub fn number_in(text: Str) -> F64 {
   text.replace(",", "").to_float() else panic("expected a number")
 }

@@ -2,13 +2,13 @@
 import random
 import ./clip { Point, Rect }
 import ./features { Feature, Shape }
-import ./lettering
 import ./page { Paper, mm }
-import ./printout { Element, Printout }
+import ./printout { Printout }
 import ./projection { Keep }
 import ./samples { overlap }
 import ./sheet { Request }
 import ./sphere
+import ./typeset
 
 data Example { given: List<Feature>, request: Request, breaks: Text }
 
@@ -110,20 +110,10 @@ test "a feature with no group looks as it does on a map without groups" (seed: u
   }
 }
 
-// `width` is in dots. Letters reach a little below their baseline.
-fn bounds_of(text: Element, width: F64) -> Rect {
-  start = text.position().rounded()
-  size = printout.number_in(text.style("font-size") else panic("expected a size"))
-  Rect {
-    low: Point { x: start.x, y: start.y - page.nearest(size) },
-    high: Point { x: start.x + page.nearest(width), y: start.y + page.nearest(size / 4.0) },
-  }
-}
-
-// Each has an entry's samples and its name, which is all W, the widest letter in Helvetica.
+// The first has the heading, and each of the others an entry's samples and its name.
 fn rows_of_key(paper: Printout) -> List<Rect> {
   paper.find("key", "text").map(text => {
-    var row = bounds_of(text, 0.944 * text.number("font-size") * F64(text.text.size))
+    var row = typeset.line_of(text)
     if text.attribute("font-weight") is none {
       middle = text.on_page(0.0, 0.0).rounded()
       row.low = Point { x: middle.x, y: middle.y - 230 }
@@ -162,8 +152,12 @@ test "the key is on the paper and covers nothing, however long its names are" (
 
   var taken: List<Rect> = [made.view.frame]
   taken.extend(made.grid_labels.map(label => label.bounds()))
+
+  // A line of the legend gets the paper's whole width, so that it could be of any length.
   for note in paper.find("legend", "text") {
-    taken.push(bounds_of(note, F64(lettering.text_width(note.text, 290))))
+    var line = typeset.line_of(note)
+    (line.low.x, line.high.x) = (0, made.view.page.width)
+    taken.push(line)
   }
 
   for row in rows_of_key(paper) {

@@ -57,12 +57,21 @@ pub fn ink_of(text: Element) -> Rect {
     else => 0
   }
 
-  scale = printout.number_in(text.style("font-size") else panic("expected a size")) / 1000.0
+  scale = text.font_size() / 1000.0
   (x, y) = (text.number("x") + F64(start) * scale, text.number("y"))
   Rect {
     low: text.on_page(x + F64(ink.low.x) * scale, y - F64(ink.high.y) * scale).rounded(),
     high: text.on_page(x + F64(ink.high.x) * scale, y - F64(ink.low.y) * scale).rounded(),
   }
+}
+
+// Returns a text's ink, grown to the height of its line, which reaches a little below the baseline.
+pub fn line_of(text: Element) -> Rect {
+  var line = ink_of(text)
+  baseline = text.position().rounded().y
+  line.low.y = min(line.low.y, baseline - page.nearest(text.font_size()))
+  line.high.y = max(line.high.y, baseline + page.nearest(text.font_size() / 4.0))
+  line
 }
 
 // In dots. It's 0 if they touch.

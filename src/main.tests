@@ -30,6 +30,36 @@ fn refusal(exit_code: Int, message: Str) -> CommandResult {
   CommandResult { exit_code, stderr: "mapsheet: {message}\n" }
 }
 
+fn write_geometry(kind: Str, coordinates: Str) {
+  write_file("in.geojson", "\{\"type\": \"{kind}\", \"coordinates\": {coordinates}}")
+}
+
+// Each row has a feature's properties, its kind of geometry and its coordinates.
+fn write_features(rows: [(Str, Str, Str)]) {
+  items = rows.map(((properties, kind, coordinates)) => """
+    \{"type": "Feature", "properties": \{{properties}}, "geometry": \{"type": "{kind}", "coordinates": {coordinates}}}
+    """)
+  write_file("in.geojson", `{"type": "FeatureCollection", "features": [` + items.join(",") + "]}")
+}
+
+// Runs the command, which has to succeed with `reporting` somewhere in its report. Returns that
+// report, less its line on the projection, and the map that was saved.
+fn saved_map(arguments: Str, reporting: Str = "") -> (List<Text>, Printout) {
+  run = run_command("{arguments} -o map.svg")
+  expect run.exit_code == 0 and run.stdout == "" and run.stderr.contains(reporting)
+  var lines = List<Text>()
+  for line in run.stderr.lines() {
+    if not line.contains(" projection, for ") { lines.push(line) }
+  }
+
+  (lines, printout.parse(read_file("map.svg") else panic("expected a map")))
+}
+
+fn expect_refused(arguments: Str, exit_code: Int, message: Str) {
+  expect run_command("{arguments} -o map.svg") == refusal(exit_code, message)
+  expect read_file("map.svg") is none
+}
+
 test "the map is printed, and the projection and the count are reported" with scenarios {
   with_tool(() => {
     run = run_command("pacific.json --keep area --title Fiji")
@@ -110,29 +140,12 @@ test "a spreadsheet may have two columns of notes, but not of latitudes" with sc
   })
 }
 
-// Runs the command on one geometry, and reads back the map that it saves.
-fn saved_map(kind: Str, coordinates: Str, options: Str, reported: Str) -> Printout {
-  write_file("in.geojson", "\{\"type\": \"{kind}\", \"coordinates\": {coordinates}}")
-  run = run_command("in.geojson {options} -o map.svg")
-  expect run.exit_code == 0 and run.stdout == "" and run.stderr.contains(reported)
-  printout.parse(read_file("map.svg") else panic("expected a map"))
-}
-
-fn Printout.layer(self, id: Str) -> List<List<Point>> {
-  @find(id, "path").flat_map(path => path.runs(is_closed: id == "land"))
-}
-
-fn Printout.share_of_land(self) -> F64 {
-  frame = @only("frame", "rect")
-  area = @layer("land").map(ring => clip.signed_area(ring)).sum().abs()
-  area / (frame.number("width") * frame.number("height"))
-}
-
 const africa = "-20,-35,55,38"
 
 test "the Tropic of Cancer crosses Africa from side to side" with scenarios {
   with_tool(() => {
-    paper = saved_map("LineString", "[[-180,23.5],[180,23.5]]", "-k area -r {africa}", "1 clipped")
+    write_geometry("LineString", "[[-180,23.5],[180,23.5]]")
+    (_, paper) = saved_map("in.geojson -k area -r {africa}", reporting: "1 clipped")
     map = samples.chosen_view_at(africa)
     [tropic] = paper.layer("routes") else panic("expected one run")
     expect tropic[0].x == map.frame.low.x and tropic.last()?.x == map.frame.high.x
@@ -145,7 +158,8 @@ test "the Tropic of Cancer crosses Africa from side to side" with scenarios {
 
 test "the Arctic Circle gets a map of the pole, and goes right round it" with scenarios {
   with_tool(() => {
-    paper = saved_map("LineString", "[[360,66.5],[0,66.5]]", "-k area", "around a pole")
+    write_geometry("LineString", "[[360,66.5],[0,66.5]]")
+    (_, paper) = saved_map("in.geojson -k area", reporting: "around a pole")
     expect paper.only("routes", "path").attribute("class") == "whole"
     [circle] = paper.layer("routes") else panic("expected one run")
     map = samples.chosen_view(samples.region_at("-180,66.5,180,90"), :area, :roomy)
@@ -159,7 +173,8 @@ test "the Arctic Circle gets a map of the pole, and goes right round it" with sc
 test "a route's step from 180 to -180 doesn't cross Africa" with scenarios {
   with_tool(() => {
     crossing = "[[170,10],[180,10],[-180,10],[-170,10]]"
-    paper = saved_map("LineString", crossing, "-k area -r {africa}", "1 out of view")
+    write_geometry("LineString", crossing)
+    (_, paper) = saved_map("in.geojson -k area -r {africa}", reporting: "1 out of view")
     expect paper.layer("routes").is_empty()
   })
 }
@@ -167,7 +182,8 @@ test "a route's step from 180 to -180 doesn't cross Africa" with scenarios {
 test "the tropics are a band of land across the world, with two coasts" with scenarios {
   with_tool(() => {
     tropics = "[[[-180,-23.5],[180,-23.5],[180,23.5],[-180,23.5]]]"
-    paper = saved_map("Polygon", tropics, "-k area -r world", "1 drawn whole")
+    write_geometry("Polygon", tropics)
+    (_, paper) = saved_map("in.geojson -k area -r world", reporting: "1 drawn whole")
     expect paper.share_of_land().is_near(23.5.to_radians().sin(), 0.001)
     expect paper.layer("coasts").size == 2
     for coast in paper.layer("coasts") { expect coast.all(dot => dot.y == coast[0].y) }
@@ -177,7 +193,8 @@ test "the tropics are a band of land across the world, with two coasts" with sce
 test "a band of over half the globe fills a map that's inside it" with scenarios {
   with_tool(() => {
     band = "[[[-180,-60],[-180,60],[180,60],[180,-60],[-180,-60]]]"
-    paper = saved_map("Polygon", band, "-k shape -r 0,-10,20,10", "1 clipped")
+    write_geometry("Polygon", band)
+    (_, paper) = saved_map("in.geojson -k shape -r 0,-10,20,10", reporting: "1 clipped")
     expect paper.share_of_land() == 1.0 and paper.layer("coasts").is_empty()
   })
 }
@@ -186,7 +203,8 @@ test "a lake in the world's box stays water" with scenarios {
   with_tool(() => {
     world = "[[-180,-90],[180,-90],[180,90],[-180,90],[-180,-90]]"
     lake = "[[-30,-30],[30,-30],[30,30],[-30,30],[-30,-30]]"
-    paper = saved_map("Polygon", "[{world},{lake}]", "-k area -r -5,-5,5,5", "1 out of view")
+    write_geometry("Polygon", "[{world},{lake}]")
+    (_, paper) = saved_map("in.geojson -k area -r -5,-5,5,5", reporting: "1 out of view")
     expect paper.layer("land").is_empty()
   })
 }
@@ -195,7 +213,9 @@ test "an island that stops 1 km short of the date line has all four coasts" with
   with_tool(() => {
     island = "[[[179.9,-16.9],[179.99,-16.9],[179.99,-16.8],[179.9,-16.8],[179.9,-16.9]]]"
     edges = "179.8,-17,-179.9,-16.7"
-    coasts = saved_map("Polygon", island, "-k area -r {edges}", "1 drawn whole").layer("coasts")
+    write_geometry("Polygon", island)
+    (_, paper) = saved_map("in.geojson -k area -r {edges}", reporting: "1 drawn whole")
+    coasts = paper.layer("coasts")
     map = samples.chosen_view_at(edges)
     for (lon, lat) in [(179.95, -16.9), (179.99, -16.85), (179.95, -16.8), (179.9, -16.85)] {
       expect map.locate(sphere.direction(lon, lat)) is some(dot)
@@ -244,39 +264,6 @@ test "damaged input is refused or drawn, without a hang or a panic" (
   )
 }
 
-// Each row has a feature's properties, its kind of geometry and its coordinates.
-fn write_features(rows: [(Str, Str, Str)]) {
-  items = rows.map(((properties, kind, coordinates)) => """
-    \{"type": "Feature", "properties": \{{properties}}, "geometry": \{"type": "{kind}", "coordinates": {coordinates}}}
-    """)
-  write_file("in.geojson", `{"type": "FeatureCollection", "features": [` + items.join(",") + "]}")
-}
-
-// Returns the report, less its line on the projection, and the map that was saved.
-fn shaded_map(arguments: Str) -> (List<Text>, Printout) {
-  run = run_command("{arguments} -o map.svg")
-  expect run.exit_code == 0 and run.stdout == ""
-  var lines = List<Text>()
-  for line in run.stderr.lines() {
-    if not line.contains(" projection, for ") { lines.push(line) }
-  }
-
-  (lines, printout.parse(read_file("map.svg") else panic("expected a map")))
-}
-
-// Returns the fill of the land that's on top there.
-fn Printout.fill_at(self, map: View, lon: F64, lat: F64) -> Text? {
-  dot = map.locate(sphere.direction(lon, lat)) else panic("it's in view")
-  top = try @find("land", "path")
-    .last_where(path => samples.winding(path.runs(is_closed: true), dot) != 0)
-  top.style("fill")
-}
-
-fn expect_refused(arguments: Str, exit_code: Int, message: Str) {
-  expect run_command("{arguments} -o map.svg") == refusal(exit_code, message)
-  expect read_file("map.svg") is none
-}
-
 test "climate zones and a town are grouped across files" with scenarios {
   with_tool(() => {
     lake = "[[10,7],[14,7],[14,11],[10,11],[10,7]]"
@@ -288,7 +275,7 @@ test "climate zones and a town are grouped across files" with scenarios {
       (`"name": "Mainland"`, "Polygon", "[[[2,2],[36,2],[36,27],[2,27],[2,2]],{lake}]"),
     ])
     write_file("towns.csv", "name,lat,lon,Climate\nOasis,21,22, Desert \n")
-    (lines, paper) = shaded_map("in.geojson towns.csv --keep area --region 0,0,40,30 --by climate")
+    (lines, paper) = saved_map("in.geojson towns.csv --keep area --region 0,0,40,30 --by climate")
     expect paper.key_listing() == ["climate", "Desert: land place", "Forest: land", "Other: land"]
     map = View(
       samples.chosen_view_at("0,0,40,30").projection,
@@ -317,7 +304,7 @@ test "flights are grouped by airline, and a blank one has no group" with scenari
       (`"airline": "Blue"`, "LineString", "[[-0.1,51.5],[-74,40.7]]"),
       (`"airline": " "`, "LineString", "[[-180,23.5],[180,23.5]]"),
     ])
-    (lines, paper) = shaded_map("in.geojson --keep shape --region world --by airline")
+    (lines, paper) = saved_map("in.geojson --keep shape --region world --by airline")
     expect paper.key_listing() == ["airline", "Blue: line", "Red: line", "Other: line"]
     [across, _, atlantic, _] = paper.find("routes", "path")
         .filter(path => path.attribute("class") is not none)
@@ -340,7 +327,7 @@ test "bands are grouped, and --list gives each feature's group" with scenarios {
       (`"name": "Arctic", "zone": "Cold"`, "Polygon", arctic),
       (`"name": "Island"`, "Polygon", "[[[10,10],[40,10],[40,40],[10,40],[10,10]]]"),
     ])
-    (lines, paper) = shaded_map("in.geojson --keep area --region world --by zone --list")
+    (lines, paper) = saved_map("in.geojson --keep area --region world --by zone --list")
     expect paper.key_listing() == ["zone", "Hot: land", "Cold: land", "Other: land"]
     expect paper.find("land", "path").map(path => path.style("fill"))
       == ["#f2e8cb", "url(#orange)", "url(#green)"]
@@ -356,7 +343,7 @@ test "bands are grouped, and --list gives each feature's group" with scenarios {
 test "a group's name can't send codes to the terminal, or break a line" with scenarios {
   with_tool(() => {
     write_file("towns.csv", "name,lat,lon,zone\nApia,-13.8,-171.8,\"a\t\nb\u{1B}[8m\"\n")
-    expect shaded_map("towns.csv -k area --by zone --list").0 == [
+    expect saved_map("towns.csv -k area --by zone --list").0 == [
       "1\tdrawn whole\tApia\ta b\u{FFFD}[8m",
       "1 feature: 1 drawn whole, 0 clipped, 0 out of view",
       "Group \"a b\u{FFFD}[8m\": 1 feature: 1 drawn whole, 0 clipped, 0 out of view",
@@ -397,7 +384,7 @@ test "densities are grouped by range" with scenarios {
       (`"density": null`, "Polygon", "[[[31,10],[37,10],[37,20],[31,20],[31,10]]]"),
     ])
     (lines, paper) =
-      shaded_map("in.geojson --keep area --region 0,0,40,30 --by density --breaks -5,10,50")
+      saved_map("in.geojson --keep area --region 0,0,40,30 --by density --breaks -5,10,50")
     expect paper.key_listing() == [
       "density",
       "under -5: land",
@@ -448,7 +435,7 @@ test "eight groups may be in view, but not nine" with scenarios {
     expect_refused(arguments, 2, "too many groups: 9 are in view, and a key holds 8")
 
     write_file("teams.csv", teams + "P9,-40,-120,I\n")
-    (lines, paper) = shaded_map(arguments)
+    (lines, paper) = saved_map(arguments)
     expect paper.key_listing()[1..] == "A B C D E F G H".words().map(team => "{team}: place")
     symbols = paper.find("places", "path").filter_map(path => path.attribute("d")?.cut('m').1)
     expect Set.of(symbols).size == 8
@@ -460,11 +447,6 @@ const greenland = "[[[-44,60],[-22,70],[-20,81],[-40,83],[-68,78],[-53,69],[-44,
 const mainland_africa = "[[[-15,15],[10,35],[35,32],[50,10],[20,-34],[8,3],[-15,15]]]"
 const two_towns = "name,lat,lon\nLisbon,38.7,-9.1\nHelsinki,60.2,24.9\n"
 
-fn Printout.has_note(self, note: Str) -> Bool {
-  @find("legend", "text").any(line => line.text == "{note}.")
-}
-
-fn Printout.grid_runs(self) -> List<List<Point>> { @only("grid", "path").runs() }
 fn is_upright(run: [Point]) -> Bool { run.all(dot => dot.x == run[0].x) }
 fn is_level(run: [Point]) -> Bool { run.all(dot => dot.y == run[0].y) }
 
@@ -472,8 +454,9 @@ test "Greenland on Mercator has straight meridians, and circles that grow northw
     with scenarios {
   with_tool(() => {
     note = "Mercator projection, for true local shape, as requested"
-    paper =
-      saved_map("Polygon", greenland, "--projection mercator", "{note}\n1 feature: 1 drawn whole")
+    write_geometry("Polygon", greenland)
+    (_, paper) =
+      saved_map("in.geojson --projection mercator", reporting: "{note}\n1 feature: 1 drawn whole")
     expect paper.has_note(note)
     expect paper.grid_runs().all(run => is_upright(run) or is_level(run))
     expect paper.grid_runs().count(run => is_upright(run)) >= 4
@@ -502,8 +485,11 @@ test "Europe on Albers has curved parallels" with scenarios {
 test "Greenland on an equal-area cylinder has a scale that's true in Greenland" with scenarios {
   with_tool(() => {
     options = "--projection cylindrical-equal-area --region -75,58,-10,84"
-    paper =
-      saved_map("Polygon", greenland, options, "1 feature: 1 drawn whole, 0 clipped, 0 out of view")
+    write_geometry("Polygon", greenland)
+    (_, paper) = saved_map(
+      "in.geojson {options}",
+      reporting: "1 feature: 1 drawn whole, 0 clipped, 0 out of view",
+    )
     expect paper.find("legend", "text").any(line => line.text.contains("true along 76.2°N"))
   })
 }
@@ -512,7 +498,8 @@ test "the Arctic on a stereographic map has the pole in the middle" with scenari
   with_tool(() => {
     options = "--keep shape --projection stereographic --region -180,55,180,90"
     note = "Stereographic azimuthal projection, for true local shape, as requested"
-    paper = saved_map("Polygon", greenland, options, note)
+    write_geometry("Polygon", greenland)
+    (_, paper) = saved_map("in.geojson {options}", reporting: note)
     frame = paper.only("frame", "rect")
     middle = frame.on_page(
       frame.number("x") + frame.number("width") / 2.0,
@@ -529,7 +516,7 @@ test "a map of towns has only symbols in its key, even for an empty range" with 
       "towns.csv",
       "name,lat,lon,millions\nCairo,30,31.2,22\nLagos,6.5,3.4,15\nAccra,5.6,-0.2,2.6\n",
     )
-    (lines, paper) = shaded_map(
+    (lines, paper) = saved_map(
       "in.geojson towns.csv --projection mercator --region -20,-36,55,38 --by millions --breaks 1,5,20"
     )
     expect lines[1] == `Group "under 1": 0 features: 0 drawn whole, 0 clipped, 0 out of view`
@@ -593,14 +580,14 @@ test "--by état finds the column État, but not the property État" with scenar
   with_tool(() => {
     write_file("towns.csv", "name,lat,lon,État\nLyon,45.8,4.8,France\n")
     write_features([(`"name": "Paris", "état": "France"`, "Point", "[2.3,48.9]")])
-    (lines, paper) = shaded_map("in.geojson towns.csv --keep area --by état")
+    (lines, paper) = saved_map("in.geojson towns.csv --keep area --by état")
     expect lines[1..] == [`Group "France": 2 features: 2 drawn whole, 0 clipped, 0 out of view`]
     expect paper.key_listing() == ["état", "France: place"]
     [paris, lyon] = paper.find("places", "path").filter(path => path.attribute("class") == "whole")
       else panic("expected two places")
     expect paper.look_of(paris) == paper.look_of(lyon)
 
-    expect shaded_map("in.geojson towns.csv --keep area --by État").0[2..]
+    expect saved_map("in.geojson towns.csv --keep area --by État").0[2..]
       == ["No group: 1 feature: 1 drawn whole, 0 clipped, 0 out of view"]
   })
 }
@@ -621,11 +608,10 @@ test "a map that lies in a lake has no coast where the file cuts that lake" with
     shore = "[[140,-40],[-140,-40],[-140,40],[140,40],[140,-40]]"
     west = "[[150,-30],[180,-30],[180,30],[150,30],[150,-30]]"
     east = "[[-180,-30],[-150,-30],[-150,30],[-180,30],[-180,-30]]"
-    paper = saved_map(
-      "Polygon",
-      "[{shore},{west},{east}]",
-      "--keep area --region 170,-10,-170,10",
-      "1 feature: 0 drawn whole, 0 clipped, 1 out of view",
+    write_geometry("Polygon", "[{shore},{west},{east}]")
+    (_, paper) = saved_map(
+      "in.geojson --keep area --region 170,-10,-170,10",
+      reporting: "1 feature: 0 drawn whole, 0 clipped, 1 out of view",
     )
     expect paper.layer("coasts").is_empty() and paper.layer("land").is_empty()
   })
@@ -638,7 +624,7 @@ test "names in Cyrillic capitals stand beside their dots and symbols" with scena
   with_tool(() => {
     write_file("towns.csv", far_east)
     (lines, paper) =
-      shaded_map(each("towns.csv --keep area", "towns.csv --keep area -r 125,44,155,54 --by kind"))
+      saved_map(each("towns.csv --keep area", "towns.csv --keep area -r 125,44,155,54 --by kind"))
     expect lines[0] == "2 features: 2 drawn whole, 0 clipped, 0 out of view"
     expect paper.find("place-labels", "g").count(name => name.tags[0].get("id") is none) == 2
     typeset.expect_clear_names(paper)
@@ -649,7 +635,7 @@ test "a long title in Cyrillic capitals is on the paper" with scenarios {
   with_tool(() => {
     write_file("towns.csv", far_east)
     title = "ПОЛИТИЧЕСКАЯ КАРТА МИРА: ВАЖНЕЙШИЕ МОРСКИЕ И ВОЗДУШНЫЕ МАРШРУТЫ В 2026 ГОДУ"
-    (_, paper) = shaded_map("towns.csv --keep area -r 125,44,155,54 --by kind --title '{title}'")
+    (_, paper) = saved_map("towns.csv --keep area -r 125,44,155,54 --by kind --title '{title}'")
     expect paper.only("title", "text").text == title
     typeset.expect_title_on_paper(paper)
   })
@@ -667,7 +653,7 @@ test "in a key of zones and routes, each name is by its own sample" with scenari
       (`"zone": "Pipeline"`, "LineString", "[[-20,30],[10,50]]"),
       (`"zone": "Ice road"`, "LineString", "[[20,30],[50,50]]"),
     ])
-    (lines, paper) = shaded_map("in.geojson --keep area --region world --by zone")
+    (lines, paper) = saved_map("in.geojson --keep area --region world --by zone")
     expect lines[0] == "8 features: 8 drawn whole, 0 clipped, 0 out of view"
     expect paper.key_listing().size == 9
     typeset.expect_names_by_own_samples(paper)
@@ -684,7 +670,7 @@ test "a round trip by way of another airport is dashed from end to end" with sce
       ("\"airline\": \"{airline}\"", "LineString", trip),
       ("", "LineString", "[[-0.45,51.47],[18.6,-33.97]]"),
     ])
-    (lines, paper) = shaded_map("in.geojson --keep area --region world --by airline")
+    (lines, paper) = saved_map("in.geojson --keep area --region world --by airline")
     expect lines[1] == "Group \"{airline}\": 1 feature: 1 drawn whole, 0 clipped, 0 out of view"
     [dashed, solid] = paper.find("routes", "path")
         .filter(path => path.attribute("class") == "whole")

@@ -9,7 +9,9 @@ import ./page { Paper, Spot }
 import ./ranges
 import ./samples
 import ./sheet { Request, Sheet }
+import ./sphere
 import ./svg
+import ./view { View }
 
 pub data Element {
   tags: List<Tag>,  // Its own, and then those of the elements around it.
@@ -72,6 +74,31 @@ pub fn Printout.only(self, id: Str, name: Str) -> Element {
   [found] = @find(id, name) else panic("expected just one such element")
   found
 }
+
+// Returns the runs of all the paths in one of the map's layers.
+pub fn Printout.layer(self, id: Str) -> List<List<Point>> {
+  @find(id, "path").flat_map(path => path.runs(is_closed: id == "land"))
+}
+
+pub fn Printout.share_of_land(self) -> F64 {
+  frame = @only("frame", "rect")
+  area = @layer("land").map(ring => clip.signed_area(ring)).sum().abs()
+  area / (frame.number("width") * frame.number("height"))
+}
+
+// Returns the fill of the land that's on top there.
+pub fn Printout.fill_at(self, map: View, lon: F64, lat: F64) -> Text? {
+  dot = map.locate(sphere.direction(lon, lat)) else panic("it's in view")
+  top = try @find("land", "path")
+    .last_where(path => samples.winding(path.runs(is_closed: true), dot) != 0)
+  top.style("fill")
+}
+
+pub fn Printout.has_note(self, note: Str) -> Bool {
+  @find("legend", "text").any(line => line.text == "{note}.")
+}
+
+pub fn Printout.grid_runs(self) -> List<List<Point>> { @only("grid", "path").runs() }
 
 // Returns the key's heading, and then each entry's name and the kinds that it has samples of.
 pub fn Printout.key_listing(self) -> List<Text> {

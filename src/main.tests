@@ -1,10 +1,10 @@
-// These tests run the real main on a simulated machine.
+// These tests run the real main on a simulated machine, and try its files, report and exit codes.
+// Those in main_*.tests try the maps that it draws, by the helpers that are here.
 import tasks
 import server/scenarios { CommandResult, read_file, run_command, write_file }
 import ./clip { Point }
 import ./printout { Printout }
 import ./samples
-import ./sphere
 import ./typeset
 import ./view { View }
 
@@ -18,7 +18,7 @@ const pacific = `
      "geometry": {"type": "Polygon", "coordinates": [[[172, -41], [178, -38], [173, -35]]]}}]}
   `
 
-fn with_tool(scene: fn()) {
+pub fn with_tool(scene: fn()) {
   files: List<(Str, [u8])> = [
     ("pacific.json", pacific),
     ("bad.json", `{"type": "Point", "coordinates": [0, 91]}`),
@@ -30,12 +30,12 @@ fn refusal(exit_code: Int, message: Str) -> CommandResult {
   CommandResult { exit_code, stderr: "mapsheet: {message}\n" }
 }
 
-fn write_geometry(kind: Str, coordinates: Str) {
+pub fn write_geometry(kind: Str, coordinates: Str) {
   write_file("in.geojson", "\{\"type\": \"{kind}\", \"coordinates\": {coordinates}}")
 }
 
 // Each row has a feature's properties, its kind of geometry and its coordinates.
-fn write_features(rows: [(Str, Str, Str)]) {
+pub fn write_features(rows: [(Str, Str, Str)]) {
   items = rows.map(((properties, kind, coordinates)) => """
     \{"type": "Feature", "properties": \{{properties}}, "geometry": \{"type": "{kind}", "coordinates": {coordinates}}}
     """)
@@ -44,7 +44,7 @@ fn write_features(rows: [(Str, Str, Str)]) {
 
 // Runs the command, which has to succeed with `reporting` somewhere in its report. Returns that
 // report, less its line on the projection, and the map that was saved.
-fn saved_map(arguments: Str, reporting: Str = "") -> (List<Text>, Printout) {
+pub fn saved_map(arguments: Str, reporting: Str = "") -> (List<Text>, Printout) {
   run = run_command("{arguments} -o map.svg")
   expect run.exit_code == 0 and run.stdout == "" and run.stderr.contains(reporting)
   var lines = List<Text>()
@@ -55,7 +55,7 @@ fn saved_map(arguments: Str, reporting: Str = "") -> (List<Text>, Printout) {
   (lines, printout.parse(read_file("map.svg") else panic("expected a map")))
 }
 
-fn expect_refused(arguments: Str, exit_code: Int, message: Str) {
+pub fn expect_refused(arguments: Str, exit_code: Int, message: Str) {
   expect run_command("{arguments} -o map.svg") == refusal(exit_code, message)
   expect read_file("map.svg") is none
 }
@@ -137,90 +137,6 @@ test "a spreadsheet may have two columns of notes, but not of latitudes" with sc
     run = run_command("places.csv -k area -o map.svg")
     expect run.exit_code == 0 and run.stderr.contains("1 drawn whole")
     expect read_file("map.svg") is some(saved) and saved.contains("<text>Suva</text>")
-  })
-}
-
-const africa = "-20,-35,55,38"
-
-test "the Tropic of Cancer crosses Africa from side to side" with scenarios {
-  with_tool(() => {
-    write_geometry("LineString", "[[-180,23.5],[180,23.5]]")
-    (_, paper) = saved_map("in.geojson -k area -r {africa}", reporting: "1 clipped")
-    map = samples.chosen_view_at(africa)
-    [tropic] = paper.layer("routes") else panic("expected one run")
-    expect tropic[0].x == map.frame.low.x and tropic.last()?.x == map.frame.high.x
-    for lon in -20..=55 {
-      expect map.locate(sphere.direction(F64(lon), 23.5)) is some(dot)
-        and samples.distance_to_ink([tropic], dot) <= 5.0
-    }
-  })
-}
-
-test "the Arctic Circle gets a map of the pole, and goes right round it" with scenarios {
-  with_tool(() => {
-    write_geometry("LineString", "[[360,66.5],[0,66.5]]")
-    (_, paper) = saved_map("in.geojson -k area", reporting: "around a pole")
-    expect paper.only("routes", "path").attribute("class") == "whole"
-    [circle] = paper.layer("routes") else panic("expected one run")
-    map = samples.chosen_view(samples.region_at("-180,66.5,180,90"), :area, :roomy)
-    pole = page.spot_at(map.locate(sphere.direction(0.0, 90.0)) else panic("it's in view"))
-    radius = pole.distance_to(page.spot_at(circle[0]))
-    expect circle.last() == circle[0] and clip.signed_area(circle).abs() > 3.14 * radius * radius
-    expect circle.all(dot => pole.distance_to(page.spot_at(dot)).is_near(radius, 2.0))
-  })
-}
-
-test "a route's step from 180 to -180 doesn't cross Africa" with scenarios {
-  with_tool(() => {
-    crossing = "[[170,10],[180,10],[-180,10],[-170,10]]"
-    write_geometry("LineString", crossing)
-    (_, paper) = saved_map("in.geojson -k area -r {africa}", reporting: "1 out of view")
-    expect paper.layer("routes").is_empty()
-  })
-}
-
-test "the tropics are a band of land across the world, with two coasts" with scenarios {
-  with_tool(() => {
-    tropics = "[[[-180,-23.5],[180,-23.5],[180,23.5],[-180,23.5]]]"
-    write_geometry("Polygon", tropics)
-    (_, paper) = saved_map("in.geojson -k area -r world", reporting: "1 drawn whole")
-    expect paper.share_of_land().is_near(23.5.to_radians().sin(), 0.001)
-    expect paper.layer("coasts").size == 2
-    for coast in paper.layer("coasts") { expect coast.all(dot => dot.y == coast[0].y) }
-  })
-}
-
-test "a band of over half the globe fills a map that's inside it" with scenarios {
-  with_tool(() => {
-    band = "[[[-180,-60],[-180,60],[180,60],[180,-60],[-180,-60]]]"
-    write_geometry("Polygon", band)
-    (_, paper) = saved_map("in.geojson -k shape -r 0,-10,20,10", reporting: "1 clipped")
-    expect paper.share_of_land() == 1.0 and paper.layer("coasts").is_empty()
-  })
-}
-
-test "a lake in the world's box stays water" with scenarios {
-  with_tool(() => {
-    world = "[[-180,-90],[180,-90],[180,90],[-180,90],[-180,-90]]"
-    lake = "[[-30,-30],[30,-30],[30,30],[-30,30],[-30,-30]]"
-    write_geometry("Polygon", "[{world},{lake}]")
-    (_, paper) = saved_map("in.geojson -k area -r -5,-5,5,5", reporting: "1 out of view")
-    expect paper.layer("land").is_empty()
-  })
-}
-
-test "an island that stops 1 km short of the date line has all four coasts" with scenarios {
-  with_tool(() => {
-    island = "[[[179.9,-16.9],[179.99,-16.9],[179.99,-16.8],[179.9,-16.8],[179.9,-16.9]]]"
-    edges = "179.8,-17,-179.9,-16.7"
-    write_geometry("Polygon", island)
-    (_, paper) = saved_map("in.geojson -k area -r {edges}", reporting: "1 drawn whole")
-    coasts = paper.layer("coasts")
-    map = samples.chosen_view_at(edges)
-    for (lon, lat) in [(179.95, -16.9), (179.99, -16.85), (179.95, -16.8), (179.9, -16.85)] {
-      expect map.locate(sphere.direction(lon, lat)) is some(dot)
-        and samples.distance_to_ink(coasts, dot) <= 5.0
-    }
   })
 }
 
@@ -600,20 +516,6 @@ test "the headings Климат and климат both match, so they're refused"
       1,
       "towns.csv: two columns have the same name, on line 1",
     )
-  })
-}
-
-test "a map that lies in a lake has no coast where the file cuts that lake" with scenarios {
-  with_tool(() => {
-    shore = "[[140,-40],[-140,-40],[-140,40],[140,40],[140,-40]]"
-    west = "[[150,-30],[180,-30],[180,30],[150,30],[150,-30]]"
-    east = "[[-180,-30],[-150,-30],[-150,30],[-180,30],[-180,-30]]"
-    write_geometry("Polygon", "[{shore},{west},{east}]")
-    (_, paper) = saved_map(
-      "in.geojson --keep area --region 170,-10,-170,10",
-      reporting: "1 feature: 0 drawn whole, 0 clipped, 1 out of view",
-    )
-    expect paper.layer("coasts").is_empty() and paper.layer("land").is_empty()
   })
 }
 

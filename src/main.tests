@@ -2,7 +2,6 @@
 // Those in main_*.tests try the maps that it draws, by the helpers that are here.
 import tasks
 import server/scenarios { CommandResult, read_file, run_command, write_file }
-import ./clip { Point }
 import ./printout { Printout }
 import ./samples
 import ./typeset
@@ -17,6 +16,8 @@ const pacific = `
     {"type": "Feature",
      "geometry": {"type": "Polygon", "coordinates": [[[172, -41], [178, -38], [173, -35]]]}}]}
   `
+
+pub const mainland_africa = "[[[-15,15],[10,35],[35,32],[50,10],[20,-34],[8,3],[-15,15]]]"
 
 pub fn with_tool(scene: fn()) {
   files: List<(Str, [u8])> = [
@@ -101,18 +102,6 @@ test "a name can't send codes to the terminal" with scenarios {
     write_file("towns.csv", "name,lat,lon\n\"Apia\n\u{1B}[8m\",-13.8,-171.8\n")
     expect run_command("towns.csv -k area --list").stderr.lines()[0]
       == "1\tdrawn whole\tApia \u{FFFD}[8m"
-  })
-}
-
-test "names that don't fit are reported, and their places still count" with scenarios {
-  point = `{"type": "Feature", "properties": {"name": "Twin"}, "geometry": {"type": "Point", "coordinates": [0, 0]}}`
-  crowd = `{"type": "FeatureCollection", "features": [` + List.filled(20, point).join(",") + "]}"
-  with_tool(() => {
-    run = run_command("- -k area", input: crowd)
-    left_off = 20 - run.stdout.count("<text>Twin</text>")
-    expect run.stderr.ends_with(
-      "20 drawn whole, 0 clipped, 0 out of view\nNo room for {left_off} place names\n"
-    )
   })
 }
 
@@ -359,72 +348,6 @@ test "eight groups may be in view, but not nine" with scenarios {
   })
 }
 
-const greenland = "[[[-44,60],[-22,70],[-20,81],[-40,83],[-68,78],[-53,69],[-44,60]]]"
-const mainland_africa = "[[[-15,15],[10,35],[35,32],[50,10],[20,-34],[8,3],[-15,15]]]"
-const two_towns = "name,lat,lon\nLisbon,38.7,-9.1\nHelsinki,60.2,24.9\n"
-
-fn is_upright(run: [Point]) -> Bool { run.all(dot => dot.x == run[0].x) }
-fn is_level(run: [Point]) -> Bool { run.all(dot => dot.y == run[0].y) }
-
-test "Greenland on Mercator has straight meridians, and circles that grow northward"
-    with scenarios {
-  with_tool(() => {
-    note = "Mercator projection, for true local shape, as requested"
-    write_geometry("Polygon", greenland)
-    (_, paper) =
-      saved_map("in.geojson --projection mercator", reporting: "{note}\n1 feature: 1 drawn whole")
-    expect paper.has_note(note)
-    expect paper.grid_runs().all(run => is_upright(run) or is_level(run))
-    expect paper.grid_runs().count(run => is_upright(run)) >= 4
-
-    circles = paper.find("ellipses", "ellipse").sorted_by(circle => -circle.position().y)
-    radii = circles.map(circle => circle.number("rx"))
-    expect circles.all(circle => circle.number("rx") == circle.number("ry"))
-    expect radii.is_sorted() and radii[radii.size - 1] > 2.0 * radii[0]
-  })
-}
-
-test "Europe on Albers has curved parallels" with scenarios {
-  with_tool(() => {
-    write_file("towns.csv", two_towns)
-    run = run_command("towns.csv --keep area --projection albers --region -10,35,40,70")
-    note = "Albers equal-area conic projection, for true area, as requested"
-    paper = printout.parse(run.stdout)
-    expect run.exit_code == 0 and run.stderr.lines()[0] == note and paper.has_note(note)
-
-    // A parallel ends level with its start, and sags in between.
-    parallels = paper.grid_runs().filter(line => line.last()?.y == line[0].y)
-    expect parallels.size >= 4 and parallels.all(line => line[line.size / 2].y > line[0].y + 100)
-  })
-}
-
-test "Greenland on an equal-area cylinder has a scale that's true in Greenland" with scenarios {
-  with_tool(() => {
-    options = "--projection cylindrical-equal-area --region -75,58,-10,84"
-    write_geometry("Polygon", greenland)
-    (_, paper) = saved_map(
-      "in.geojson {options}",
-      reporting: "1 feature: 1 drawn whole, 0 clipped, 0 out of view",
-    )
-    expect paper.find("legend", "text").any(line => line.text.contains("true along 76.2°N"))
-  })
-}
-
-test "the Arctic on a stereographic map has the pole in the middle" with scenarios {
-  with_tool(() => {
-    options = "--keep shape --projection stereographic --region -180,55,180,90"
-    note = "Stereographic azimuthal projection, for true local shape, as requested"
-    write_geometry("Polygon", greenland)
-    (_, paper) = saved_map("in.geojson {options}", reporting: note)
-    frame = paper.only("frame", "rect")
-    middle = frame.on_page(
-      frame.number("x") + frame.number("width") / 2.0,
-      frame.number("y") + frame.number("height") / 2.0,
-    )
-    expect paper.grid_runs().count(run => run.last() == middle.rounded()) == 12
-  })
-}
-
 test "a map of towns has only symbols in its key, even for an empty range" with scenarios {
   with_tool(() => {
     write_features([(`"name": "Africa"`, "Polygon", mainland_africa)])
@@ -443,52 +366,6 @@ test "a map of towns has only symbols in its key, even for an empty range" with 
       "5 to under 20: place",
       "20 or more: place",
     ]
-  })
-}
-
-test "a projection that doesn't suit the region is refused, with the reason" with scenarios {
-  with_tool(() => {
-    write_features([(`"name": "Africa"`, "Polygon", mainland_africa)])
-    write_file("towns.csv", two_towns)
-    for (arguments, title, reason) in [
-      ("in.geojson --projection lambert-conic", "Lambert conformal conic", "crosses the equator"),
-      ("towns.csv --projection albers -r 0,60,40,85", "Albers equal-area conic", "reaches 85°"),
-      (
-        "towns.csv --projection lambert-azimuthal --region world",
-        "Lambert azimuthal equal-area",
-        "goes beyond the map's horizon",
-      ),
-      ("towns.csv --projection mercator -r 0,85,40,90", "Mercator", "has no part short of 85°"),
-    ] {
-      expect_refused(
-        arguments,
-        2,
-        "the {title} projection doesn't suit this region, which {reason}",
-      )
-    }
-  })
-}
-
-test "a projection has to be one of the six, and agree with any --keep" with scenarios {
-  with_tool(() => {
-    six =
-      "cylindrical-equal-area, mercator, albers, lambert-conic, lambert-azimuthal, stereographic"
-    expect_refused(
-      "pacific.json --projection robinson",
-      2,
-      "--projection has to be one of {six} (see --help)",
-    )
-    expect_refused("pacific.json", 2, "--projection or --keep is needed (see --help)")
-    expect_refused(
-      "pacific.json --keep area --projection mercator",
-      2,
-      "the Mercator projection is for true local shape, so it can't --keep area",
-    )
-    expect_refused(
-      "pacific.json --keep shape --projection albers",
-      2,
-      "the Albers equal-area conic projection is for true area, so it can't --keep shape",
-    )
   })
 }
 
@@ -516,30 +393,6 @@ test "the headings Климат and климат both match, so they're refused"
       1,
       "towns.csv: two columns have the same name, on line 1",
     )
-  })
-}
-
-const far_east =
-  "name,lat,lon,kind\nЮЖНО-САХАЛИНСК,46.96,142.73,port\nКОМСОМОЛЬСК-НА-АМУРЕ,50.55,137.01,town\n"
-
-test "names in Cyrillic capitals stand beside their dots and symbols" with scenarios {
-  with_tool(() => {
-    write_file("towns.csv", far_east)
-    (lines, paper) =
-      saved_map(each("towns.csv --keep area", "towns.csv --keep area -r 125,44,155,54 --by kind"))
-    expect lines[0] == "2 features: 2 drawn whole, 0 clipped, 0 out of view"
-    expect paper.find("place-labels", "g").count(name => name.tags[0].get("id") is none) == 2
-    typeset.expect_clear_names(paper)
-  })
-}
-
-test "a long title in Cyrillic capitals is on the paper" with scenarios {
-  with_tool(() => {
-    write_file("towns.csv", far_east)
-    title = "ПОЛИТИЧЕСКАЯ КАРТА МИРА: ВАЖНЕЙШИЕ МОРСКИЕ И ВОЗДУШНЫЕ МАРШРУТЫ В 2026 ГОДУ"
-    (_, paper) = saved_map("towns.csv --keep area -r 125,44,155,54 --by kind --title '{title}'")
-    expect paper.only("title", "text").text == title
-    typeset.expect_title_on_paper(paper)
   })
 }
 

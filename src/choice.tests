@@ -92,7 +92,8 @@ fn center_of(asked: Region) -> sphere.Vector {
   if is_polar { direction(0.0, 90.0.copysign(asked.middle_lat())) } else { asked.place(0.5, 0.5) }
 }
 
-// Goes by the ticket's words, and looks all over the region for a place beyond the horizon.
+// Goes by README.md's table of the regions that each projection doesn't suit, and looks all over
+// the region for a place beyond the horizon.
 fn suits(asked: Region, method: Method) -> Bool {
   Region { south, north, .. } = asked
   shares = List.filled_by(21, i => F64(i) / 20.0)

@@ -33,7 +33,11 @@ test "a long title shrinks to fit the page" {
   short = picture([], Request { keep: :area, title: "Ooze" })
   long = picture([], Request { keep: :area, title: "Ooze ".repeat(30) })
   expect short.contains(`font-size="650" font-weight`)
-    and long.contains(`font-size="290.8045977011494" font-weight`)
+
+  // In arial.stet's bold widths, "Ooze " is 2.9 times as wide as the font's size. Thirty of them
+  // have to fit A4's 297 mm, less a margin of 22 mm at each side.
+  fitting_size = F64((297 - 2 * 22) * mm) / (30.0 * 2.9)
+  expect long.contains("font-size=\"{fitting_size}\" font-weight")
 }
 
 test "the globe is only blue if there's land to set against it" {

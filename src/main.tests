@@ -94,6 +94,26 @@ test "--list says what became of each feature, in every file" with scenarios {
   })
 }
 
+test "a wide region on standard input is drawn on letter paper that's turned" with scenarios {
+  input = `
+    {"type": "FeatureCollection", "features": [
+      {"type": "Feature", "properties": {"name": "Suva"},
+       "geometry": {"type": "Point", "coordinates": [178.4, -18.1]}},
+      {"type": "Feature", "properties": {"name": "Ferry"},
+       "geometry": {"type": "LineString", "coordinates": [[178.4, -18.1], [-171.8, -13.8]]}},
+      {"type": "Feature", "properties": {"name": "Nowhere"}, "geometry": null}]}
+    `
+  with_tool(() => {
+    run = run_command(
+      "- --keep shape --region 170,-22,-175,-14 --paper letter --list -o map.svg",
+      input: input,
+    )
+    expect run.exit_code == 0 and run.stdout == "" and run.stderr.contains("2\tclipped\tFerry")
+    expect read_file("map.svg") is some(saved)
+      and saved.contains(`width="279.4mm" height="215.9mm"`)
+  })
+}
+
 test "a name can't send codes to the terminal" with scenarios {
   with_tool(() => {
     write_file("towns.csv", "name,lat,lon\n\"Apia\n\u{1B}[8m\",-13.8,-171.8\n")
@@ -147,6 +167,23 @@ test "each kind of mistake has its message and exit code" with scenarios {
     expect run_command("pacific.json -k area -r 0,9,9,0").stderr.contains("--region has to be")
     expect run_command("pacific.json").stderr.contains("--keep is needed")
     expect run_command("pacific.json -k area -o nowhere/map.svg").exit_code == 3
+  })
+}
+
+test "a run that goes wrong writes no map, and leaves its input alone" with scenarios {
+  suva = `{"type":"Point","coordinates":[178.4,-18.1]}`
+  (input, options, exit_code, message) = each(
+    (`{"type":"Point","coordinates":[35.7,139.7]}`, "-o map.svg", 1, "longitude comes first"),
+    (suva, "--projection mercator -o map.svg", 2, "can't --keep area"),
+    (suva, "-o ./in.geojson", 2, "would overwrite the input"),
+    (suva, "-o nowhere/map.svg", 3, "nowhere"),
+  )
+  with_tool(() => {
+    write_file("in.geojson", input)
+    run = run_command("in.geojson --keep area {options}")
+    expect run.exit_code == exit_code and run.stdout == "" and run.stderr.contains(message)
+    expect read_file("map.svg") is none and read_file("nowhere/map.svg") is none
+    expect read_file("in.geojson") == input
   })
 }
 

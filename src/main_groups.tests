@@ -168,6 +168,28 @@ test "--by état finds the column État, but not the property État" with scenar
   })
 }
 
+test "a value is found among repeated headings, and its outer spaces don't count" with scenarios {
+  with_tool(() => {
+    write_file(
+      "orte.csv",
+      """
+        Notiz;Name;Lat;Long;Notiz;Klima
+        a;Sevilla;37,4;-6,0;b;heiß
+        ;Oslo;59,9;10,7;;kalt
+        ;Kairo;30,0;31,2;;{" heiß "}
+
+        """,
+    )
+    (lines, paper) = saved_map("orte.csv --keep area --by KLIMA")
+    expect lines[1] == `Group "heiß": 2 features: 2 drawn whole, 0 clipped, 0 out of view`
+    [sevilla, oslo, kairo] = paper.find("places", "path")
+        .filter(path => path.attribute("class") == "whole")
+        .map(path => paper.look_of(path))
+      else panic("expected three places")
+    expect sevilla == kairo and sevilla != oslo
+  })
+}
+
 test "the headings Климат and климат both match, so they're refused" with scenarios {
   with_tool(() => {
     write_file("towns.csv", "name,lat,lon,Климат,климат\nСочи,43.6,39.7,тёплый,влажный\n")

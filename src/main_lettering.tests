@@ -18,6 +18,17 @@ test "names that don't fit are reported, and their places still count" with scen
   })
 }
 
+test "nine schools on one spot are all drawn, and the first four are named" with scenarios {
+  with_tool(() => {
+    rows = List.filled_by(9, i => "School {i + 1},48.2,16.4\n")
+    write_file("towns.csv", "name,lat,lon\n" + rows.join(""))
+    (_, paper) = saved_map("towns.csv --keep area", reporting: "No room for 5 place names")
+    names = paper.find("place-labels", "text").filter(name => name.attribute("aria-hidden") is none)
+    expect paper.layer("places").size == 9
+    expect names.map(name => name.text) == ["School 1", "School 2", "School 3", "School 4"]
+  })
+}
+
 test "names in Cyrillic capitals stand beside their dots and symbols" with scenarios {
   with_tool(() => {
     write_file("towns.csv", far_east)

@@ -1,7 +1,7 @@
 // Runs the command on parallels, bands and shapes at the date line.
 import server/scenarios
 import ./clip
-import ./main { saved_map, with_tool, write_geometry }
+import ./main { saved_map, with_tool, write_features, write_geometry }
 import ./page
 import ./samples
 import ./sphere
@@ -101,5 +101,27 @@ test "a map that lies in a lake has no coast where the file cuts that lake" with
       reporting: "1 feature: 0 drawn whole, 0 clipped, 1 out of view",
     )
     expect paper.layer("coasts").is_empty() and paper.layer("land").is_empty()
+  })
+}
+
+test "at the date line, a spit has a coast, and land beside a lake has none" with scenarios {
+  with_tool(() => {
+    west_shore = "[[140,-40],[180,-40],[180,40],[140,40],[140,-40]]"
+    west_lake = "[[150,-30],[180,-30],[180,30],[150,30],[150,-30]]"
+    east_shore = "[[-180,-40],[-140,-40],[-140,40],[-180,40],[-180,-40]]"
+    east_lake = "[[-180,-30],[-150,-30],[-150,30],[-180,30],[-180,-30]]"
+    whole_shore = "[[140,-40],[-140,-40],[-140,40],[140,40],[140,-40]]"
+    halves = "[[{west_shore},{west_lake}],[{east_shore},{east_lake}]]"
+    write_features([
+      (`"name": "Spit"`, "Polygon", "[[[180,0],[180,8],[180,4],[180,0]]]"),
+      (`"name": "Lake in halves"`, "MultiPolygon", halves),
+      (`"name": "Lake to the east"`, "Polygon", "[{whole_shore},{east_lake}]"),
+    ])
+    (lines, paper) = saved_map("in.geojson --keep area --region 170,-10,-170,10 --list")
+    expect lines[3] == "3 features: 1 drawn whole, 1 clipped, 1 out of view"
+    expect paper.only("coasts", "path").attribute("data-feature") == "1"
+
+    map = samples.chosen_view_at("170,-10,-170,10")
+    expect paper.fill_at(map, 175.0, 0.0) is not none and paper.fill_at(map, -175.0, 0.0) is none
   })
 }

@@ -1,10 +1,10 @@
 // Writes a sheet as SVG, in which one unit is one dot. Styles are plain attributes, since word
 // processors often ignore a style sheet when a picture is pasted in.
-part svg_groups, svg_key
+part svg_marks, svg_groups, svg_key
 
 import markup
 import ./clip { Point }
-import ./drawing { Marks }
+import ./drawing { Drawn, Marks }
 import ./ellipses { Ellipse }
 import ./key { Entry, Key, Kinds }
 import ./lettering { Label, size_to_fit }
@@ -18,16 +18,10 @@ import ./untangle
 const ink = "#22303a"
 const sea = "#e3f0f7"
 const unknown_ground = "#f7f7f3"
-const land = "#f2e8cb"
 const grid_label_ink = "#3d5869"
 const ellipse_ink = "#d97a1c"
-const coast = "#5c5a4a"
-const route = "#b3261e"
 
 const grid_width = 12
-const coast_width = 22
-const route_width = 45
-const dot_width = 2 * place_labels.dot_radius
 
 // What's drawn over hatching has to be bolder. The ellipses lose their tint there, since it would
 // make one group's fill look like another's.
@@ -42,21 +36,11 @@ pub fn write(sheet: Sheet) -> Text {
   frame = sheet.view.frame
   globe = path_data(sheet.globe, ending: "Z")
   grid = path_data((sheet.grid.meridians + sheet.grid.parallels).flat_map(line => line.runs))
-  in_order = List.filled_by(sheet.features.size, index => index)
-  plain = in_order.filter(index => sheet.style_of(index) is none)
-  grouped = in_order.filter(index => sheet.style_of(index) is not none)
-  shaded_land =
-    grouped.map(index => path_data(sheet.features[index].marks.land, ending: "Z")).join("")
-
+  features = parted(sheet)
+  Parted { in_order, plain, grouped } = features
+  shaded_land = joined_data(sheet, :land, grouped)
   backdrop: Backdrop = if shaded_land.is_empty() { :flat } else { :hatched }
-  coasts = layer(
-    sheet,
-    plain,
-    :coast,
-    (marks, _) => path_data(marks.coasts) + path_data(marks.coast_lines),
-  )
-    + layer(sheet, grouped, :coast, (marks, _) => path_data(marks.coasts))
-    + layer(sheet, grouped, :line, (marks, style) => lines_data(marks.coast_lines, style))
+  coasts = paths(sheet, :coast, plain + grouped) + paths(sheet, :coast_line, grouped)
 
   // With no outlines, nothing says which parts are water.
   ground = if sheet.features.any(feature => not feature.marks.land.is_empty()) {
@@ -69,17 +53,13 @@ pub fn write(sheet: Sheet) -> Text {
     <svg xmlns="http://www.w3.org/2000/svg" width="{F64(paper.width) / F64(mm)}mm" height="{F64(paper.height) / F64(mm)}mm" viewBox="0 0 {paper.width} {paper.height}" font-family="Helvetica, Arial, sans-serif" fill="{ink}" stroke-linejoin="round" stroke-linecap="round">
     {patterns(sheet)}<rect width="{paper.width}" height="{paper.height}" fill="white"/>
     <path id="globe" fill="{ground}" d="{globe}"/>
-    <g id="land" fill="{land}">
-    {layer(sheet, plain + grouped, :fill, (marks, _) => path_data(marks.land, ending: "Z"))}</g>
-    {halos(sheet, shaded_land, grid)}<path id="grid" fill="none" stroke="{backdrop.grid_ink}" stroke-width="{grid_width}" d="{grid}"/>
-    <g id="coasts" fill="none" stroke="{coast}" stroke-width="{coast_width}">
-    {coasts}</g>
+    {layer("land", :land, paths(sheet, :land, plain + grouped))}
+    {halos(sheet, features, shaded_land, grid)}<path id="grid" fill="none" stroke="{backdrop.grid_ink}" stroke-width="{grid_width}" d="{grid}"/>
+    {layer("coasts", :coast, coasts)}
     <g id="ellipses" fill="{ellipse_ink}" fill-opacity="{backdrop.ellipse_tint}" stroke="{ellipse_ink}" stroke-width="{backdrop.ellipse_width}">
     {sheet.ellipses.drawn.map(each => ellipse(each))}</g>
-    <g id="routes" fill="none" stroke="{route}" stroke-width="{route_width}">
-    {layer(sheet, in_order, :line, (marks, style) => lines_data(marks.routes, style))}</g>
-    <g id="places" fill="none" stroke="{ink}" stroke-width="{dot_width}">
-    {layer(sheet, in_order, :symbol, (marks, style) => places_data(marks.places, style))}</g>
+    {layer("routes", :route, paths(sheet, :route, in_order))}
+    {layer("places", :place, paths(sheet, :place, in_order))}
     <path id="rim" fill="none" stroke="{ink}" stroke-width="20" d="{globe}"/>
     <rect id="frame" x="{frame.low.x}" y="{frame.low.y}" width="{frame.width()}" height="{frame.height()}" fill="none" stroke="{ink}" stroke-width="35"/>
     <g id="grid-labels" fill="{grid_label_ink}">
@@ -90,31 +70,6 @@ pub fn write(sheet: Sheet) -> Text {
 
     """
   document.xml()
-}
-
-// Has a path for each of these features that draws anything in this layer, numbered as in the
-// input.
-fn layer(
-  sheet: Sheet,
-  indexes: [Int],
-  paint: Paint,
-  data_of: fn(Marks, Style?) -> Text,
-) -> List<Html> {
-  var paths = List<Html>()
-  for index in indexes {
-    feature = sheet.features[index]
-    style = sheet.style_of(index)
-    data = data_of(feature.marks, style)
-    if data.is_empty() { continue }
-    tooltip: Html = if feature.name.is_empty() { "" } else { "<title>{feature.name}</title>" }
-    path: Html = """
-      <path data-feature="{index + 1}" class="{feature.marks.fate().name}" d="{data}">{tooltip}</path>
-
-      """
-    paths.push(painted(path, data, paint, style))
-  }
-
-  paths
 }
 
 // A run of one point is drawn as a round dot.
@@ -129,16 +84,6 @@ fn path_data(runs: [List<Point>], ending: Str = "") -> Text {
   }
 
   data
-}
-
-fn lines_data(runs: [List<Point>], style: Style?) -> Text {
-  pen = style?.pen else return path_data(runs)
-  path_data(untangle.for_pattern(runs, pen.width))
-}
-
-fn places_data(places: [Point], style: Style?) -> Text {
-  symbol = style?.symbol else return path_data(places.map(point => [point]))
-  places.map(point => "M{point.x} {point.y}{symbol.path}").join("")
 }
 
 // SVG turns clockwise.

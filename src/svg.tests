@@ -112,7 +112,7 @@ test "grouped land lies over ungrouped land, and otherwise later over earlier" {
   paths = paper.find("land", "path")
   expect paths.map(path => path.attribute("data-feature")) == ["2", "5", "1", "3", "4"]
   expect paths.map(path => path.style("fill"))
-    == [land, land, "url(#orange)", "url(#green)", "url(#orange)"]
+    == [Mark.land.color, Mark.land.color, "url(#orange)", "url(#green)", "url(#orange)"]
 }
 
 test "what's drawn over the shading has white behind it, but only there" {

@@ -1,38 +1,36 @@
 // Writes the marks of grouped features.
 part of svg
 
-// Which part of a group's style a path is drawn in.
-type Paint = fill | coast | line | symbol
-
 // How much wider than a line the white that's behind it is.
 const halo = 36
 
 // A plain coast that runs across hatching is edged in black, or a photocopy would lose it.
 const bold_coast_width = 36
 
-// Puts a path in its group's style if it has one, given the path's data as well.
-fn painted(path: Html, data: Str, paint: Paint, style: Style?) -> Html {
-  Style { palette, pen, symbol, .. } = style else return path
-  match paint {
-    :fill => "<g fill=\"url(#{palette.name})\">{path}</g>\n"
-    :coast => "<g stroke=\"{palette.ink}\">{path}</g>\n"
-    :line => {
+// Writes a path, in its group's style if it has one.
+fn painted(path: MarkPath) -> Html {
+  element = path.element()
+  Style { palette, pen, symbol, .. } = path.style else return element
+  match path.mark {
+    :land => "<g fill=\"url(#{palette.name})\">{element}</g>\n"
+    :coast => "<g stroke=\"{palette.ink}\">{element}</g>\n"
+    :route | :coast_line => {
       // The white behind it keeps any line that it runs along from showing between its dashes.
       core: Html = if pen.core_width == 0 {
         ""
       } else {
         """
-          <path stroke="white" stroke-width="{pen.core_width}" stroke-dasharray="{pen.core_dashes}" pointer-events="none" d="{data}"/>
+          <path stroke="white" stroke-width="{pen.core_width}" stroke-dasharray="{pen.core_dashes}" pointer-events="none" d="{path.data}"/>
           """
       }
 
       """
-        <g stroke="{palette.ink}" stroke-width="{pen.width}" stroke-dasharray="{pen.dashes}"><path stroke="white" stroke-width="{pen.width + halo}" stroke-dasharray="none" d="{data}"/>{path}{core}</g>
+        <g stroke="{palette.ink}" stroke-width="{pen.width}" stroke-dasharray="{pen.dashes}"><path stroke="white" stroke-width="{pen.width + halo}" stroke-dasharray="none" d="{path.data}"/>{element}{core}</g>
 
         """
     }
-    :symbol => """
-      <g fill="{if symbol.is_hollow { "white" } else { palette.ink }}" stroke="{palette.ink}" stroke-width="{styles.symbol_stroke}"><path stroke="white" stroke-width="{styles.symbol_stroke + halo}" d="{data}"/>{path}</g>
+    :place => """
+      <g fill="{if symbol.is_hollow { "white" } else { palette.ink }}" stroke="{palette.ink}" stroke-width="{styles.symbol_stroke}"><path stroke="white" stroke-width="{styles.symbol_stroke + halo}" d="{path.data}"/>{element}</g>
 
       """
   }
@@ -55,39 +53,30 @@ fn patterns(sheet: Sheet) -> Html {
 
 // Clears the hatching from beside the grid, the ellipses and the marks that have no white of their
 // own. It's clipped to the shaded land, so that everything else looks as it would without groups.
-fn halos(sheet: Sheet, shaded_land: Str, grid: Str) -> Html {
+fn halos(sheet: Sheet, features: Parted, shaded_land: Str, grid: Str) -> Html {
   if shaded_land.is_empty() { return "" }
-  var own_coasts = "", coasts = "", routes = "", places = ""
-  for index, feature in sheet.features {
-    marks = feature.marks
-    if sheet.style_of(index) is not none {
-      own_coasts.add(path_data(marks.coasts))
-      continue
-    }
-
-    coasts.add(path_data(marks.coasts) + path_data(marks.coast_lines))
-    routes.add(path_data(marks.routes))
-    places.add(places_data(marks.places, none))
-  }
-
-  var paths = List<Html>()
-  for (data, width) in [
-    (grid[..], grid_width),
-    (own_coasts[..], coast_width),
-    (coasts[..], bold_coast_width),
-    (routes[..], route_width),
-    (places[..], dot_width),
-  ] {
-    if not data.is_empty() {
-      paths.push("<path stroke-width=\"{width + halo}\" d=\"{data}\"/>\n")
-    }
-  }
+  bold_coasts = joined_data(sheet, :coast, features.plain)
+  behind: List<Html> = [
+    halo_behind(grid, grid_width),
+    halo_of(sheet, :coast, features.grouped),
+    halo_behind(bold_coasts, bold_coast_width),
+    halo_of(sheet, :route, features.plain),
+    halo_of(sheet, :place, features.plain),
+  ]
 
   """
     <clipPath id="shaded-land"><path d="{shaded_land}"/></clipPath>
     <g id="halos" clip-path="url(#shaded-land)" fill="none" stroke="white" stroke-width="{Backdrop.hatched.ellipse_width + halo}" pointer-events="none">
-    {paths}{sheet.ellipses.drawn.map(each => ellipse(each))}</g>
-    <path id="bold-coasts" clip-path="url(#shaded-land)" fill="none" stroke="black" stroke-width="{bold_coast_width}" d="{coasts}"/>
+    {behind}{sheet.ellipses.drawn.map(each => ellipse(each))}</g>
+    <path id="bold-coasts" clip-path="url(#shaded-land)" fill="none" stroke="black" stroke-width="{bold_coast_width}" d="{bold_coasts}"/>
 
     """
+}
+
+fn halo_of(sheet: Sheet, mark: Mark, indexes: [Int]) -> Html {
+  halo_behind(joined_data(sheet, mark, indexes), mark.width)
+}
+
+fn halo_behind(data: Str, width: Int) -> Html {
+  if data.is_empty() { "" } else { "<path stroke-width=\"{width + halo}\" d=\"{data}\"/>\n" }
 }

@@ -64,36 +64,28 @@ fn samples(entry: Entry, tabs: Tabs) -> List<Html> {
   var drawn = List<Html>()
   if kinds.land {
     box = "M0 -215H{land_sample_width}V215H0Z"
-    drawn.push("<g fill=\"{land}\">{sample("land", box, :fill, style)}</g>")
-    drawn.push(stroked(sample("coast", box, :coast, style), coast, coast_width))
+    drawn.extend([sample(:land, box, style), sample(:coast, box, style)])
   }
 
   // A group has one line for both kinds.
   has_two_lines = style is none and kinds.route and kinds.coast_line
   offset = if has_two_lines { mm } else { 0 }
   if kinds.route {
-    line = "M{tabs.line} {-offset}h{line_sample_width}"
-    drawn.push(stroked(sample("line", line, :line, style), route, route_width))
+    drawn.push(sample(:route, "M{tabs.line} {-offset}h{line_sample_width}", style))
   }
 
   if kinds.coast_line and (has_two_lines or not kinds.route) {
-    line = "M{tabs.line} {offset}h{line_sample_width}"
-    drawn.push(stroked(sample("line", line, :line, style), coast, coast_width))
+    drawn.push(sample(:coast_line, "M{tabs.line} {offset}h{line_sample_width}", style))
   }
 
   if kinds.place {
     spot = places_data([Point { x: tabs.place + styles.symbol_reach, y: 0 }], style)
-    drawn.push(stroked(sample("place", spot, :symbol, style), ink, dot_width))
+    drawn.push(sample(:place, spot, style))
   }
 
   drawn
 }
 
-fn sample(kind: Literal, data: Str, paint: Paint, style: Style?) -> Html {
-  painted("<path data-sample=\"{kind}\" d=\"{data}\"/>", data, paint, style)
-}
-
-// Gives a sample the plain look of its layer, which a group's style overrides.
-fn stroked(inner: Html, color: Str, width: Int) -> Html {
-  "<g fill=\"none\" stroke=\"{color}\" stroke-width=\"{width}\">{inner}</g>"
+fn sample(mark: Mark, data: Str, style: Style?) -> Html {
+  in_plain_look(mark, painted(MarkPath { mark, style, data, owner: :sample }))
 }

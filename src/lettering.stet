@@ -38,6 +38,9 @@ pub fn Label.anchor_x(self) -> Int {
   }
 }
 
+// Capitals and digits are about 0.7 of the font's size tall, so this centers them.
+pub fn baseline_below_middle(size: Int) -> Int { size * 35 / 100 }
+
 // Puts a name on one line, with nothing in it that could control a terminal.
 pub fn cleaned(name: Str) -> Text { printf.replace_control_chars(name.words().list().join(" ")) }
 

@@ -24,9 +24,9 @@ const ellipse_ink = "#d97a1c"
 const grid_width = 12
 
 // What's drawn over hatching has to be bolder. The ellipses lose their tint there, since it would
-// make one group's fill look like another's.
-table Backdrop | grid_ink: Str | ellipse_width: Int | ellipse_tint: F64 | halo_width: Int
-    | halo_opacity: F64 {
+// make one group's fill look like another's. The text's edge is the white around a label's letters.
+table Backdrop | grid_ink: Str | ellipse_width: Int | ellipse_tint: F64 | text_edge_width: Int
+    | text_edge_opacity: F64 {
   flat    | "#86a0b0" | 15 | 0.22 | 70  | 0.85
   hatched | "#4f6b7c" | 30 | 0.0  | 110 | 1.0
 }
@@ -96,9 +96,9 @@ fn ellipse(shape: Ellipse) -> Html {
 
 // A white copy behind the letters keeps them clear of the lines that they cross.
 fn lettered(label: Label, backdrop: Backdrop) -> Html {
-  baseline = label.center.y + label.size * 35 / 100
+  baseline = label.center.y + lettering.baseline_below_middle(label.size)
   """
-    <g transform="translate({label.anchor_x()} {baseline})" font-size="{label.size}" text-anchor="{label.anchor.name}"><text aria-hidden="true" stroke="white" stroke-opacity="{backdrop.halo_opacity}" stroke-width="{backdrop.halo_width}">{label.text}</text><text>{label.text}</text></g>
+    <g transform="translate({label.anchor_x()} {baseline})" font-size="{label.size}" text-anchor="{label.anchor.name}"><text aria-hidden="true" stroke="white" stroke-opacity="{backdrop.text_edge_opacity}" stroke-width="{backdrop.text_edge_width}">{label.text}</text><text>{label.text}</text></g>
 
     """
 }

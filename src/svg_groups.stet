@@ -1,8 +1,8 @@
 // Writes the marks of grouped features.
 part of svg
 
-// How much wider than a line the white that's behind it is.
-const halo = 36
+// A halo is the white that's behind a line or a symbol, and is this much wider.
+const halo_margin = 36
 
 // A plain coast that runs across hatching is edged in black, or a photocopy would lose it.
 const bold_coast_width = 36
@@ -25,12 +25,12 @@ fn painted(path: MarkPath) -> Html {
       }
 
       """
-        <g stroke="{palette.ink}" stroke-width="{pen.width}" stroke-dasharray="{pen.dashes}"><path stroke="white" stroke-width="{pen.width + halo}" stroke-dasharray="none" d="{path.data}"/>{element}{core}</g>
+        <g stroke="{palette.ink}" stroke-width="{pen.width}" stroke-dasharray="{pen.dashes}"><path stroke="white" stroke-width="{pen.width + halo_margin}" stroke-dasharray="none" d="{path.data}"/>{element}{core}</g>
 
         """
     }
     :place => """
-      <g fill="{if symbol.is_hollow { "white" } else { palette.ink }}" stroke="{palette.ink}" stroke-width="{styles.symbol_stroke}"><path stroke="white" stroke-width="{styles.symbol_stroke + halo}" d="{path.data}"/>{element}</g>
+      <g fill="{if symbol.is_hollow { "white" } else { palette.ink }}" stroke="{palette.ink}" stroke-width="{styles.symbol_stroke}"><path stroke="white" stroke-width="{styles.symbol_stroke + halo_margin}" d="{path.data}"/>{element}</g>
 
       """
   }
@@ -66,7 +66,7 @@ fn halos(sheet: Sheet, features: Parted, shaded_land: Str, grid: Str) -> Html {
 
   """
     <clipPath id="shaded-land"><path d="{shaded_land}"/></clipPath>
-    <g id="halos" clip-path="url(#shaded-land)" fill="none" stroke="white" stroke-width="{Backdrop.hatched.ellipse_width + halo}" pointer-events="none">
+    <g id="halos" clip-path="url(#shaded-land)" fill="none" stroke="white" stroke-width="{Backdrop.hatched.ellipse_width + halo_margin}" pointer-events="none">
     {behind}{sheet.ellipses.drawn.map(each => ellipse(each))}</g>
     <path id="bold-coasts" clip-path="url(#shaded-land)" fill="none" stroke="black" stroke-width="{bold_coast_width}" d="{bold_coasts}"/>
 
@@ -78,5 +78,9 @@ fn halo_of(sheet: Sheet, mark: Mark, indexes: [Int]) -> Html {
 }
 
 fn halo_behind(data: Str, width: Int) -> Html {
-  if data.is_empty() { "" } else { "<path stroke-width=\"{width + halo}\" d=\"{data}\"/>\n" }
+  if data.is_empty() {
+    ""
+  } else {
+    "<path stroke-width=\"{width + halo_margin}\" d=\"{data}\"/>\n"
+  }
 }

@@ -45,7 +45,7 @@ fn map_key(sheet: Sheet) -> Html {
     y = key_heading_height + i % rows * row_height + row_height / 2
     slant = if entry.style is none { "italic" } else { "normal" }
     lines.push("""
-      <g id="key-entry-{i + 1}" transform="translate({x} {y})">{samples(entry, tabs)}<text x="{tabs.name}" y="{entry_size * 35 / 100}" font-size="{size_to_fit(names[i], entry_size, name_room)}" font-style="{slant}">{names[i]}</text></g>
+      <g id="key-entry-{i + 1}" transform="translate({x} {y})">{samples(entry, tabs)}<text x="{tabs.name}" y="{lettering.baseline_below_middle(entry_size)}" font-size="{size_to_fit(names[i], entry_size, name_room)}" font-style="{slant}">{names[i]}</text></g>
 
       """)
   }

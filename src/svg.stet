@@ -6,7 +6,7 @@ import markup
 import ./clip { Point }
 import ./drawing { Drawn, Marks }
 import ./ellipses { Ellipse }
-import ./key { Entry, Key, Kinds }
+import ./key_layout { PlacedEntry, land_sample_width, line_sample_width }
 import ./lettering { Label, size_to_fit }
 import ./page { mm }
 import ./place_labels

@@ -11,7 +11,12 @@ pub fn for_pattern(runs: [Run], pen_width: Int) -> List<Run> {
 // Bends are too fine to follow if there are several within this distance.
 const bend_span = F64(2 * mm)
 
-fn distance(from: Point, to: Point) -> F64 { spot_at(from).distance_to(spot_at(to)) }
+// Spot.distance_to guards against overflow, which nothing on a page can cause, and is several times
+// as slow as this.
+fn distance(from: Spot, to: Spot) -> F64 {
+  (across, down) = (from.x - to.x, from.y - to.y)
+  (across * across + down * down).sqrt()
+}
 
 // Leaves out each step that's been drawn already.
 fn without_retracing(runs: [Run]) -> List<Run> {
@@ -27,7 +32,7 @@ fn without_retracing(runs: [Run]) -> List<Run> {
       // Keeping the pen down keeps the dashes going, from one part to the next and past a spur.
       match kept.last()?.last() {
         some(last) if last == from => {}
-        some(last) if is_unbroken and distance(last, from) <= bend_span =>
+        some(last) if is_unbroken and distance(spot_at(last), spot_at(from)) <= bend_span =>
           kept[kept.size - 1].push(from)
         else => kept.push([from])
       }
@@ -45,7 +50,8 @@ fn smoothed(run: Run) -> Run {
   var kept: Run = [run[0]]
   var start = 0, was_winding = false
   while start < run.size - 1 {
-    beyond = run[start..].find_where(point => distance(run[start], point) > bend_span)
+    origin = spot_at(run[start])
+    beyond = run[start..].find_where(point => distance(origin, spot_at(point)) > bend_span)
     stretch = run[start..start + max(beyond else run.size - start, 2)]
     middle = middle_if_winding(stretch)
     if middle is some(point) {
@@ -64,15 +70,15 @@ fn smoothed(run: Run) -> Run {
 
 // A stretch winds if it's a tenth longer than it could be with just one of its corners.
 fn middle_if_winding(stretch: [Point]) -> Point? {
-  (first, last) = (stretch[0], stretch[stretch.size - 1])
+  (first, last) = (spot_at(stretch[0]), spot_at(stretch[stretch.size - 1]))
   var length = 0.0, with_one_corner = 0.0, x = 0.0, y = 0.0
   for i in 1..stretch.size {
-    (from, to) = (stretch[i - 1], stretch[i])
+    (from, to) = (spot_at(stretch[i - 1]), spot_at(stretch[i]))
     step = distance(from, to)
     length += step
     with_one_corner = max(with_one_corner, distance(first, to) + distance(to, last))
-    x += step * F64(from.x + to.x) / 2.0
-    y += step * F64(from.y + to.y) / 2.0
+    x += step * (from.x + to.x) / 2.0
+    y += step * (from.y + to.y) / 2.0
   }
 
   if length > 1.1 * with_one_corner {
@@ -84,12 +90,6 @@ fn middle_if_winding(stretch: [Point]) -> Point? {
 
 // A point of a line, and how far the pen has traveled to reach it.
 data Stop { spot: Spot, traveled: F64, is_corner: Bool }
-
-// This is several times as fast as `hypot`, and nothing on a page can overflow it.
-fn Stop.distance_to(self, other: Stop) -> F64 {
-  (across, down) = (@spot.x - other.spot.x, @spot.y - other.spot.y)
-  (across * across + down * down).sqrt()
-}
 
 const stop_spacing = 40.0
 
@@ -110,7 +110,7 @@ fn without_doubling(runs: [Run], pen_width: Int) -> List<Run> {
     while next < stops.size {
       first = next
       var distances = List<F64>()
-      while stops.get(next) is some(stop) and ink.distance_to(stop) is some(found) {
+      while stops.get(next) is some(stop) and ink.nearest_to(stop) is some(found) {
         distances.push(found)
         next += 1
       }
@@ -147,7 +147,7 @@ fn stops_along(run: Run, traveled: F64) -> List<Stop> {
   var stops: List<Stop> = [Stop { spot: spot_at(run[0]), traveled, is_corner: true }]
   for corner in run[1..] {
     (from, to) = (stops[stops.size - 1], spot_at(corner))
-    length = from.spot.distance_to(to)
+    length = distance(from.spot, to)
     parts = page.nearest((length / stop_spacing).ceil())
     for part in 1..=parts {
       share = F64(part) / F64(parts)
@@ -186,17 +186,17 @@ fn Ink.square_at(self, x: F64, y: F64) -> (Int, Int) {
 fn Ink.add(edit self, stop: Stop) {
   square = @square_at(stop.spot.x, stop.spot.y)
   edit others = @by_square.get_or_insert(square, [])
-  if others.all(other => other.distance_to(stop) > stop_spacing / 2.0) { others.push(stop) }
+  if others.all(other => distance(other.spot, stop.spot) > stop_spacing / 2.0) { others.push(stop) }
 }
 
 // Returns the distance to the nearest ink that's within reach. What's just behind the pen doesn't
 // count, unless the line has turned sharply since.
-fn Ink.distance_to(self, stop: Stop) -> F64? {
+fn Ink.nearest_to(self, stop: Stop) -> F64? {
   var nearest = @reach
   (left, top) = @square_at(stop.spot.x - @reach, stop.spot.y - @reach)
   for square in [(left, top), (left + 1, top), (left, top + 1), (left + 1, top + 1)] {
     for other in @by_square.get(square) else continue {
-      apart = other.distance_to(stop)
+      apart = distance(other.spot, stop.spot)
       if stop.traveled - other.traveled > 2.0 * apart { nearest = min(nearest, apart) }
     }
   }

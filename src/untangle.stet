@@ -4,6 +4,12 @@ import ./clip { Point }
 import ./page { Spot, mm, spot_at }
 import ./stroke { Run }
 
+// A way back is dropped in two steps, since neither can do the other's job:
+// - `without_retracing` only finds steps that are repeated exactly, but it finds them however short
+//   they are, and joins up what's left. It comes first, since smoothing moves the corners that it
+//   matches, and can't see the bends of a line that's still in short parts.
+// - `without_doubling` finds a pass that's only close to an earlier one, but lifts the pen to leave
+//   it out. It comes last, since fine bends are close to each other, and it would break them up.
 pub fn for_pattern(runs: [Run], pen_width: Int) -> List<Run> {
   without_doubling(without_retracing(runs).map(run => smoothed(run)), pen_width)
 }
@@ -89,7 +95,7 @@ fn middle_if_winding(stretch: [Point]) -> Point? {
 }
 
 // A point of a line, and how far the pen has traveled to reach it.
-data Stop { spot: Spot, traveled: F64, is_corner: Bool }
+data Stop { spot: Spot, traveled: F64, is_corner: Bool, is_left_out: Bool = false }
 
 const stop_spacing = 40.0
 
@@ -101,31 +107,18 @@ const parting_gap = 60
 // A close pass that's shorter than this has no room to spoil the pattern.
 const shortest_pass = F64(3 * mm)
 
+// The sine of 30°. A line that crosses its own ink more steeply than that is drawn in full.
+const crossing_sine = 0.5
+
 // Leaves out each stretch that runs close beside what's been drawn already.
 fn without_doubling(runs: [Run], pen_width: Int) -> List<Run> {
   var kept = List<Run>(), ink = Ink { reach: F64(pen_width + parting_gap) }, traveled = 0.0
   for run in runs {
-    stops = stops_along(run, traveled)
-    var start = 0, next = 0
-    while next < stops.size {
-      first = next
-      var distances = List<F64>()
-      while stops.get(next) is some(stop) and ink.nearest_to(stop) is some(found) {
-        distances.push(found)
-        next += 1
-      }
-
-      is_midway = first > 0 and next < stops.size
-      if runs_beside(stops[first..next], distances, is_midway, pen_width) {
-        if start < first { kept.push(run_through(stops[start..first])) }
-        start = next
-      } else {
-        next = max(next, first + 1)
-        for stop in stops[first..next] { ink.add(stop) }
-      }
+    var stops = stops_along(run, traveled)
+    ink_or_leave_out(edit stops, edit ink, pen_width)
+    for drawn in stops.split_where(stop => stop.is_left_out) {
+      if not drawn.is_empty() { kept.push(run_through(drawn)) }
     }
-
-    if start < stops.size { kept.push(run_through(stops[start..])) }
 
     // The pen is lifted, so the next run doesn't follow on from this one.
     traveled = stops[stops.size - 1].traveled + 2.0 * ink.reach
@@ -134,13 +127,54 @@ fn without_doubling(runs: [Run], pen_width: Int) -> List<Run> {
   kept
 }
 
-// A line that crosses or joins another soon changes its distance from it, and is drawn in full.
-fn runs_beside(stops: [Stop], distances: [F64], is_midway: Bool, pen_width: Int) -> Bool {
-  (some(nearest), some(farthest)) = (distances.min(), distances.max()) else return false
-  length = stops[stops.size - 1].traveled - stops[0].traveled
-  nearest < F64(pen_width + closing_gap)
-    and length > 4.0 * (farthest - nearest)
-    and (length > shortest_pass or not is_midway)
+// Goes along a run by whole passes where it's near the ink, and otherwise a stop at a time.
+fn ink_or_leave_out(edit stops: [Stop], edit ink: Ink, pen_width: Int) {
+  var at = 0
+  while at < stops.size {
+    pass = pass_from(stops, at, ink) else {
+      ink.add(stops[at])
+      at += 1
+      continue
+    }
+
+    is_left_out = pass.runs_beside(pen_width)
+    for edit stop in stops[at..pass.end] {
+      if is_left_out { stop.is_left_out = true } else { ink.add(stop) }
+    }
+
+    at = pass.end
+  }
+}
+
+// A stretch of a run that stays within reach of the ink.
+data Pass {
+  end: Int,  // The index after its last stop.
+  length: F64,
+  nearest: F64,  // These two are its distances from the ink.
+  farthest: F64,
+  is_midway: Bool,  // It's at neither end of its run.
+}
+
+// Returns none if the stop at `start` isn't within reach.
+fn pass_from(stops: [Stop], start: Int, ink: Ink) -> Pass? {
+  var end = start, nearest = ink.reach, farthest = 0.0
+  while stops.get(end) is some(stop) and ink.nearest_to(stop) is some(apart) {
+    (nearest, farthest) = (min(nearest, apart), max(farthest, apart))
+    end += 1
+  }
+
+  if end == start { return none }
+  length = stops[end - 1].traveled - stops[start].traveled
+  Pass { end, length, nearest, farthest, is_midway: start > 0 and end < stops.size }
+}
+
+fn Pass.runs_beside(self, pen_width: Int) -> Bool {
+  // A crossing closes in on the ink and then draws away again, so it moves this far sideways.
+  // That's its length times the sine of its angle.
+  sideways = 2.0 * (@farthest - @nearest)
+  @nearest < F64(pen_width + closing_gap)
+    and sideways < @length * crossing_sine
+    and (@length > shortest_pass or not @is_midway)
 }
 
 fn stops_along(run: Run, traveled: F64) -> List<Stop> {

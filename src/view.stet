@@ -1,4 +1,5 @@
 // Lays a projected region on the page: which way up the paper is, the scale and the frame.
+import arrays
 import ./clip { Point, Rect }
 import ./page { KeySide, Page, Paper, Spot, mm }
 import ./projection { Chart, Flat, Projection }
@@ -38,36 +39,16 @@ pub fn View.new(
   claim identical(result.projection, projection)
 
   world = world_bounds(projection)
-  var shown = region_bounds(projection, region)
-  if framing == :roomy {
-    shown = shown.at_least(1.1 * shown.width(), 1.1 * shown.height())
-  }
-
-  shown = shown.within(world)
-
-  is_tall = shown.scale_in(paper.portrait().room()) > shown.scale_in(paper.landscape().room())
-  sheet = if is_tall { paper.portrait() } else { paper.landscape() }
-  var room = sheet.room(), scale = shown.scale_in(room)
-  (least_width, least_height) = match framing {
-    :exact => (thinnest_frame, thinnest_frame)
-    :roomy => (F64(room.width()), F64(room.height()))
-  }
-
-  shown = shown.at_least(least_width / scale, least_height / scale)
-  if framing == :exact { shown = shown.slid_into(world) }
-  shown = shown.within(world)
+  wanted = with_margin(region_bounds(projection, region), framing).within(world)
+  sheet = turned_to_suit(paper, wanted)
+  full_size = Fit { room: sheet.room(), scale: wanted.scale_in(sheet.room()) }
+  shown = framed(wanted, framing, full_size, world)
 
   // What's shown is settled by now, so a key can only make it smaller.
-  var key_side: KeySide? = none
-  if has_key {
-    below = min(scale, shown.scale_in(sheet.room_beside_key(:below)))
-    right = min(scale, shown.scale_in(sheet.room_beside_key(:right)))
-
-    // A rounding error mustn't decide this, since only a tall frame has room for a key beside it.
-    side: KeySide = if right > 1.001 * below { :right } else { :below }
-    room = sheet.room_beside_key(side)
-    scale = if side == :right { right } else { below }
-    key_side = side
+  Fit { room, scale, key_side } = if has_key {
+    beside_key(shown, sheet, full_size)
+  } else {
+    full_size
   }
 
   origin = Spot {
@@ -82,6 +63,43 @@ pub fn View.new(
 
   key_area = key_side.map(side => sheet.key_area(frame, side))
   View { projection, region, page: sheet, frame, key_area, dots_per_radius: scale, origin }
+}
+
+// The part of the page that the map is centered in, and its dots to the Earth's radius.
+data Fit { room: Rect, scale: F64, key_side: KeySide? = none }
+
+fn with_margin(bounds: Bounds, framing: Framing) -> Bounds {
+  match framing {
+    :exact => bounds
+    :roomy => bounds.at_least(1.1 * bounds.width(), 1.1 * bounds.height())
+  }
+}
+
+fn turned_to_suit(paper: Paper, wanted: Bounds) -> Page {
+  is_tall = wanted.scale_in(paper.portrait().room()) > wanted.scale_in(paper.landscape().room())
+  if is_tall { paper.portrait() } else { paper.landscape() }
+}
+
+// Returns all that the frame holds: what's wanted, and enough around it to reach the least size.
+fn framed(wanted: Bounds, framing: Framing, fit: Fit, world: Bounds) -> Bounds {
+  Fit { room, scale, .. } = fit
+  grown = match framing {
+    :exact => wanted.at_least(thinnest_frame / scale, thinnest_frame / scale).slid_into(world)
+    :roomy => wanted.at_least(F64(room.width()) / scale, F64(room.height()) / scale)
+  }
+
+  grown.within(world)
+}
+
+// Puts the key on the side that leaves the map larger.
+fn beside_key(shown: Bounds, sheet: Page, full_size: Fit) -> Fit {
+  [below, right] = arrays.map([KeySide.below, KeySide.right], side => {
+    room = sheet.room_beside_key(side)
+    Fit { room, scale: min(full_size.scale, shown.scale_in(room)), key_side: side }
+  })
+
+  // A rounding error mustn't decide this, since only a tall frame has room for a key beside it.
+  if right.scale > 1.001 * below.scale { right } else { below }
 }
 
 fn placed(flat: Flat, origin: Spot, scale: F64) -> Spot {

@@ -2,8 +2,8 @@
 part key_rules
 
 import ./drawing { Drawn, Marks }
-import ./groups { Groups }
-import ./styles { Style }
+import ./groups { Grouping, Groups }
+import ./styles { Scheme, Style }
 
 // Kinds of mark. Routes and coast lines are both lines, but look different if they have no group.
 pub data Kinds {
@@ -49,59 +49,68 @@ pub fn make(groups: Groups, drawn: [Drawn]) -> Key {
   claim if succeeds { result.tells_truth(groups, drawn) }
 
   (of_group, ungrouped) = kinds_in_view(groups, drawn)
-  has_ranges = groups.grouping.breaks is not none
   in_view = of_group.count(kinds => kinds != Kinds {})
   if in_view > styles.most_groups { fail TooManyGroups { in_view } }
 
-  for_empty_range = samples_for_empty_range(of_group)
+  Plan { scheme, samples: of_listed, other_name } = plan_for(groups.grouping, of_group)
   var entries = List<Entry>(), style_of_group = List<Style?>()
-  for group, kinds in of_group {
-    invariant style_of_group.size == group and (not has_ranges or entries.size == group)
+  for group, samples in of_listed {
+    invariant style_of_group.size == group
     invariant every at, entry in entries {
-      entry.style is some(style)
-        and styles.is_at(style, at, if has_ranges { of_group.size } else { 0 })
+      entry.style is some(style) and styles.is_at(style, at, scheme)
     }
 
     invariant every done in 0..group {
-      of_group[done] == Kinds {}
+      of_listed[done] == Kinds {}
         or (style_of_group[done] is not none and any entry in entries {
           entry == Entry {
             name: groups.names[done],
             style: style_of_group[done],
-            samples: of_group[done],
+            samples: of_listed[done],
           }
         })
     }
 
-    if kinds == Kinds {} and not has_ranges {
+    if samples == Kinds {} {
       style_of_group.push(none)
       continue
     }
 
-    style = if has_ranges {
-      styles.of_range(group, of_group.size)
-    } else {
-      styles.of_value(entries.size)
-    }
-
-    samples = if kinds == Kinds {} { for_empty_range } else { kinds }
+    style = scheme.style_at(entries.size)
     entries.push(Entry { name: groups.names[group], style, samples })
     style_of_group.push(style)
   }
 
   others = also_listed(ungrouped, entries)
   if others != Kinds {} {
-    entries.push(Entry {
-      name: if has_ranges { "No data" } else { "Other" },
-      style: none,
-      samples: others,
-    })
+    entries.push(Entry { name: other_name, style: none, samples: others })
   }
 
   Key {
     heading: groups.grouping.field,
     entries,
     styles: groups.of_feature.map(group => style_of_group[try group]),
+  }
+}
+
+// All that differs between a key of values and a key of ranges.
+data Plan {
+  scheme: Scheme,
+  samples: List<Kinds>,  // For each group. One that has none isn't listed.
+  other_name: Text,      // For the entry of features that have no group.
+}
+
+fn plan_for(grouping: Grouping, in_view: [Kinds]) -> Plan {
+  if grouping.breaks is none {
+    return Plan { scheme: :values, samples: in_view, other_name: "Other" }
+  }
+
+  // Every range is listed, even one with nothing in view.
+  for_empty_range = samples_for_empty_range(in_view)
+  Plan {
+    scheme: :ranges(in_view.size),
+    samples: in_view.map(kinds => if kinds == Kinds {} { for_empty_range } else { kinds }),
+    other_name: "No data",
   }
 }
 

@@ -1,6 +1,5 @@
 import ./clip { Point }
 import ./features { Feature }
-import ./groups { Grouping }
 import ./ranges
 
 const dot = Point { x: 0, y: 0 }

@@ -70,18 +70,30 @@ pub table Symbol | path: Str                           | is_hollow: Bool {
 
 const most_ranges = 7
 
-// `ranges` is how many there are, or 0 for groups of equal values.
-pub spec fn is_at(style: Style, position: Int, ranges: Int) -> Bool {
-  step = if ranges < 2 { position } else { position * 6 / (ranges - 1) }
-  Int(style.pen) == position
-    and Int(style.symbol) == position
-    and Int(style.hatch) == step
-    and Int(style.palette) == step + if ranges < 2 { 0 } else { 8 }
+// Groups are either equal values, or one of `count` ranges.
+pub type Scheme = values | ranges(count: Int)
+
+pub spec fn is_at(style: Style, position: Int, scheme: Scheme) -> Bool {
+  Int(style.pen) == position and Int(style.symbol) == position and match scheme {
+    :values => Int(style.hatch) == position and Int(style.palette) == position
+    :ranges(count) => count >= 2
+      and Int(style.hatch) == position * 6 / (count - 1)
+      and Int(style.palette) == Int(style.hatch) + 8
+  }
 }
 
-pub fn of_value(position: Int) -> Style {
+pub fn Scheme.style_at(self, position: Int) -> Style {
+  claim is_at(result, position, self)
+
+  match self {
+    :values => of_value(position)
+    :ranges(count) => of_range(position, count)
+  }
+}
+
+fn of_value(position: Int) -> Style {
   require 0 <= position < most_groups
-  claim is_at(result, position, 0)
+  claim is_at(result, position, :values)
 
   Style {
     palette: Palette.all[position],
@@ -92,9 +104,9 @@ pub fn of_value(position: Int) -> Style {
 }
 
 // However few ranges there are, their fills are spread from the lightest to the darkest.
-pub fn of_range(position: Int, count: Int) -> Style {
+fn of_range(position: Int, count: Int) -> Style {
   require 0 <= position < count and 2 <= count <= most_ranges
-  claim is_at(result, position, count)
+  claim is_at(result, position, :ranges(count))
 
   step = position * (most_ranges - 1) / (count - 1)
   Style { ..of_value(position), palette: Palette.all[most_groups + step], hatch: Hatch.all[step] }

@@ -1,7 +1,7 @@
 // Chooses a projection for a region, along the lines of Snyder's rules. The region's extent and
 // latitude decide the family, and the teacher decides which of its two members is used. Or she
 // names the projection, and only its center and its true parallels are left to choose.
-import ./projection { Contact, Family, Keep, Method, Projection }
+import ./projection { Contact, Family, Keep, Method, Projection, mercator_limit }
 import ./region { Region }
 
 pub table Setting | family: Family | description: Str {
@@ -30,8 +30,12 @@ pub fn setting_of(region: Region) -> Setting {
 
 fn is_on_one_side(region: Region) -> Bool { region.south >= 0.0 or region.north <= 0.0 }
 
-// A cone tears the pole open, so it doesn't suit a region that comes close to one.
-fn is_clear_of_poles(region: Region) -> Bool { -85.0 < region.south and region.north < 85.0 }
+// A cone tears the pole open, so it doesn't suit a region that reaches this latitude.
+const cone_limit = 85.0
+
+fn is_clear_of_poles(region: Region) -> Bool {
+  -cone_limit < region.south and region.north < cone_limit
+}
 
 // Returns true if none of the region is beyond the horizon, as seen from above its middle. A side
 // that runs from pole to pole has both of its ends on the horizon, so its own middle counts too.
@@ -89,7 +93,8 @@ fn misfit_of(region: Region, method: Method) -> Misfit? {
     :conic if not is_on_one_side(region) => :crosses_equator
     :conic if not is_clear_of_poles(region) => :reaches_85
     :azimuthal if not fits_one_view(region) => :beyond_horizon
-    :cylindrical if method == :mercator and degrees_from_equator(region) >= 85.0 => :all_beyond_85
+    :cylindrical if method == :mercator and degrees_from_equator(region) >= mercator_limit =>
+      :all_beyond_85
     else => none
   }
 }
@@ -117,15 +122,26 @@ fn cone_for(region: Region) -> Contact {
   if region.south < 0.0 { :cone(-0.1, 0.0) } else { :cone(0.0, 0.1) }
 }
 
-// Returns a parallel in the region. On an equal-area cylinder it shares the distortion between the
-// region's edges, or from the equator, between the tropics and the middle latitudes. So it's 35°
-// for the world. On Mercator it only sets the scale.
+// How far the true parallel is from the region's lowest latitude, toward its highest. On an
+// equal-area cylinder that shares the distortion between the two. On Mercator it only sets the
+// scale.
+const poleward_share = 0.7
+
+// A cylinder that met the globe at a pole would have no width.
+const highest_true_parallel = 89.9
+
+// Returns a parallel in the region.
 fn true_parallel(region: Region, keep: Keep) -> F64 {
   nearest = degrees_from_equator(region)
-  if keep == :shape and nearest == 0.0 { return 0.0 }
-  limit = if nearest == 0.0 { 50.0 } else if keep == :shape { 85.0 } else { 90.0 }
-  farthest = min(max(-region.south, region.north), limit)
+  farthest =
+    min(max(-region.south, region.north), highest_that_counts(keep, has_equator: nearest == 0.0))
+  min((nearest + poleward_share * (farthest - nearest)).round_to(1), highest_true_parallel)
+}
 
-  // A cylinder that met the globe at a pole would have no width.
-  min((nearest + 0.7 * (farthest - nearest)).round_to(1), 89.9)
+// The part of a region that's beyond this latitude has no say in where the scale is true.
+table highest_that_counts(keep: Keep, has_equator: Bool) -> F64 {
+  :shape | true  => 0.0  // Mercator is true along the equator if it can be.
+  :shape | false => mercator_limit
+  :area  | true  => 50.0  // This favors the tropics and the middle latitudes, and gives 35° for the world.
+  :area  | false => 90.0  // All of it counts.
 }

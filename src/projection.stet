@@ -104,12 +104,15 @@ pub fn Projection.chart(self, vector: Vector) -> Chart {
   Chart { lon: turned.lon(), lat: turned.lat() }
 }
 
+// Mercator stops at this latitude, north and south.
+pub const mercator_limit = 85.0
+
 // The lowest and highest chart latitudes that can be drawn. Mercator's poles are infinitely far
 // away, and so is the pole that a conformal cone opens toward.
 pub fn Projection.limits(self) -> (F64, F64) {
   match @method {
     :cylindrical_equal_area | :albers => (-90.0, 90.0)
-    :mercator => (-85.0, 85.0)
+    :mercator => (-mercator_limit, mercator_limit)
     :lambert_conic => if @constants.opening > 0.0 { (-60.0, 90.0) } else { (-90.0, 60.0) }
     :lambert_azimuthal | :stereographic => (0.0, 90.0)
   }

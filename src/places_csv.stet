@@ -1,4 +1,10 @@
 // Reads places from a spreadsheet that was saved as CSV.
+//
+// Headings are compared in two ways:
+// - Two are the same column if they have the same `column_key`. That finds the name, the latitude
+//   and the longitude, and refuses two columns for one of them.
+// - `--by` also finds a heading that's the same by Turkish rules for capitals, and refuses a file
+//   only if it finds two.
 import csv
 import unicode
 import ./features { Feature }
@@ -12,10 +18,11 @@ const degree_columns: List<Text> = ["latitude", "longitude"]
 // `field` names the column that holds each place's value. Other columns are ignored.
 pub fn read(text: Str, field: Str? = none) -> List<Feature> {
   separator = csv.guess_separator(text)
-  value_column = if field is some(heading) { find_column(text, separator, heading) } else { none }
-  numbered = with_unused_headings_numbered(text, separator)
+  headings = headings_of(text, separator)
+  value_column = if field is some(wanted) { headings.find(wanted) } else { none }
+  numbered = with_unused_headings_numbered(text, separator, headings)
   var rows = csv.named_reader(numbered, separator), places = List<Feature>()
-  rows.rename_columns(full_name)
+  rows.rename_columns(column_key)
   for column in degree_columns {
     if rows.names.has(column) { continue }
     fail csv.RecordError {
@@ -47,38 +54,39 @@ pub fn read(text: Str, field: Str? = none) -> List<Feature> {
   places
 }
 
-// This goes by the headings as they were written, before any are numbered.
-fn find_column(text: Str, separator: csv.Separator, heading: Str) -> Int? {
+// The first row as it was written, before any of it is numbered. An empty file has no cells there.
+data Headings { cells: List<Text>, line: Size, row_number: Size }
+
+fn headings_of(text: Str, separator: csv.Separator) -> Headings {
   var rows = csv.reader(text, separator)
-  if not rows.next() { return none }
-  matches = rows.row.map(each => is_same_heading(each, heading))
+  cells: List<Text> = if rows.next() { rows.row } else { [] }
+  Headings { cells, line: rows.line, row_number: rows.row_number }
+}
+
+// Returns the column that `--by` names.
+fn Headings.find(self, field: Str) -> Int? {
+  matches = @cells.map(heading => {
+    column_key(heading) == column_key(field)
+      or turkish_column_key(heading) == turkish_column_key(field)
+  })
+
   if matches.count(is_match => is_match) > 1 {
-    fail csv.ParseError { line: rows.line, kind: :duplicate_column }
+    fail csv.ParseError { line: @line, kind: :duplicate_column }
   }
 
   matches.find(true)
 }
 
-fn is_same_heading(one: Str, other: Str) -> Bool {
-  full_name(one) == full_name(other) or turkish_name(one) == turkish_name(other)
-}
-
-// In Turkish the capital of i is İ, and I is the capital of ı. Unicode's own rules leave that out.
-fn turkish_name(heading: Str) -> Text {
-  full_name(unicode.nfc(heading).replace("İ", "i").replace("I", "ı"))
-}
-
 // The reader refuses any heading that's repeated. So if one is, this numbers the unused columns,
 // which leaves only the used ones to clash. It keeps their line breaks, and so the rows' numbers.
-fn with_unused_headings_numbered(text: Str, separator: csv.Separator) -> Text {
-  var rows = csv.reader(text, separator), changes = List<csv.Change>()
-  if not rows.next() or Set.of(rows.row.map(heading => full_name(heading))).size == rows.row.size {
-    return text
-  }
+fn with_unused_headings_numbered(text: Str, separator: csv.Separator, headings: Headings) -> Text {
+  keys = headings.cells.map(heading => column_key(heading))
+  if Set.of(keys).size == keys.size { return text }
 
-  for column, heading in rows.row {
-    if csv.column_names<Row>().has(full_name(heading)) { continue }
-    changes.push(:set(rows.row_number, column, "{column} {heading}"))
+  var changes = List<csv.Change>()
+  for column, heading in headings.cells {
+    if csv.column_names<Row>().has(keys[column]) { continue }
+    changes.push(:set(headings.row_number, column, "{column} {heading}"))
   }
 
   csv.with_changes(text, csv.Writer.for_programs(separator), changes) catch csv.MissingRow(_) {
@@ -86,8 +94,15 @@ fn with_unused_headings_numbered(text: Str, separator: csv.Separator) -> Text {
   }
 }
 
-fn full_name(heading: Str) -> Text {
-  name = unicode.name_key(heading)
+// Ignores case, outer spaces, how an accent was typed, and whether the heading is abbreviated.
+fn column_key(heading: Str) -> Text { unabbreviated(unicode.name_key(heading)) }
+
+// In Turkish the capital of i is İ, and I is the capital of ı. Unicode's own rules leave that out.
+fn turkish_column_key(heading: Str) -> Text {
+  column_key(unicode.nfc(heading).replace("İ", "i").replace("I", "ı"))
+}
+
+fn unabbreviated(take name: Text) -> Text {
   match name {
     "lat" => "latitude"
     "lon" | "long" | "lng" => "longitude"

@@ -122,8 +122,8 @@ fn cone_for(region: Region) -> Contact {
   if region.south < 0.0 { :cone(-0.1, 0.0) } else { :cone(0.0, 0.1) }
 }
 
-// How far the true parallel is from the region's lowest latitude, toward its highest. On an
-// equal-area cylinder that shares the distortion between the two. On Mercator it only sets the
+// How far the true parallel is across the region, going away from the equator. On an equal-area
+// cylinder that shares the distortion between the region's edges. On Mercator it only sets the
 // scale.
 const poleward_share = 0.7
 
@@ -138,10 +138,12 @@ fn true_parallel(region: Region, keep: Keep) -> F64 {
   min((nearest + poleward_share * (farthest - nearest)).round_to(1), highest_true_parallel)
 }
 
-// The part of a region that's beyond this latitude has no say in where the scale is true.
+// The part of a region that's beyond this latitude has no say in where the scale is true. So from
+// the equator, Mercator is true along the equator itself, and an equal-area cylinder favors the
+// tropics and the middle latitudes, which gives 35° for the world.
 table highest_that_counts(keep: Keep, has_equator: Bool) -> F64 {
-  :shape | true  => 0.0  // Mercator is true along the equator if it can be.
+  :shape | true  => 0.0
   :shape | false => mercator_limit
-  :area  | true  => 50.0  // This favors the tropics and the middle latitudes, and gives 35° for the world.
-  :area  | false => 90.0  // All of it counts.
+  :area  | true  => 50.0
+  :area  | false => 90.0
 }

@@ -15,20 +15,15 @@ table Mark   | sample: Literal | color: Str | width: Int {
   place      | "place"         | ink        | 2 * place_labels.dot_radius
 }
 
-// Gives what's inside the mark's plain look, which a group's style overrides.
-fn in_plain_look(mark: Mark, inner: Html, id: Literal? = none) -> Html {
-  (color, width) = (mark.color, mark.width)
-  match (mark, id) {
-    (:land, none) => "<g fill=\"{color}\">{inner}</g>"
-    (:land, some(name)) => "<g id=\"{name}\" fill=\"{color}\">{inner}</g>"
-    (_, none) => "<g fill=\"none\" stroke=\"{color}\" stroke-width=\"{width}\">{inner}</g>"
-    (_, some(name)) =>
-      "<g id=\"{name}\" fill=\"none\" stroke=\"{color}\" stroke-width=\"{width}\">{inner}</g>"
-  }
+// These two give what's inside them the mark's plain look, which a group's style overrides.
+fn layer(id: Literal, mark: Mark, inner: [Html]) -> Html {
+  if mark == :land { return "<g id=\"{id}\" fill=\"{mark.color}\">\n{inner}</g>" }
+  "<g id=\"{id}\" fill=\"none\" stroke=\"{mark.color}\" stroke-width=\"{mark.width}\">\n{inner}</g>"
 }
 
-fn layer(id: Literal, mark: Mark, contents: [Html]) -> Html {
-  in_plain_look(mark, "\n{contents}", id)
+fn in_plain_look(mark: Mark, inner: Html) -> Html {
+  if mark == :land { return "<g fill=\"{mark.color}\">{inner}</g>" }
+  "<g fill=\"none\" stroke=\"{mark.color}\" stroke-width=\"{mark.width}\">{inner}</g>"
 }
 
 // The indexes of all of a sheet's features, of those with no style, and of those with one.

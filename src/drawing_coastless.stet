@@ -3,27 +3,27 @@
 part of drawing
 
 // A spit is land that's too thin to fill, so its cuts are drawn as coasts after all.
-type Showing = land | spit | nothing
+type Showing = land | spit(coasts: List<Run>) | nothing
 
 // With no coast in view, only a file's cut can part land from water.
 type Scene =
-  | no_edge    // There's no cut and no lake, so the map is all land or all sea.
-  | shore_cut  // There's no lake, but a cut in the shore is in view.
+  | no_edge  // There's no cut and no lake, so the map is all land or all sea.
+  | shore_cut(ink: List<Run>)  // There's no lake, but a cut in the shore is in view.
   | lake_edge  // There's a lake, and a stretch of the date line with land on just one side.
-  | lake       // There's a lake, and any cuts have the same on both sides.
+  | lake  // There's a lake, and any cuts have the same on both sides.
 
 // How much of the map is filled as land, once the lakes are taken out.
 type LandLeft = zero | sliver | lesser_part | greater_part
 
 table what_shows(scene: Scene, land_left: LandLeft) -> Showing {
-  :no_edge   | :zero or :sliver => :nothing
-  :no_edge   | _                => :land
-  :shore_cut | :zero            => :spit
-  :shore_cut | _                => :land
-  :lake_edge | :zero            => :nothing
-  :lake_edge | _                => :land
-  :lake      | :greater_part    => :land
-  :lake      | _                => :nothing
+  :no_edge        | :zero or :sliver => :nothing
+  :no_edge        | _                => :land
+  :shore_cut(ink) | :zero            => :spit(ink)
+  :shore_cut(_)   | _                => :land
+  :lake_edge      | :zero            => :nothing
+  :lake_edge      | _                => :land
+  :lake           | :greater_part    => :land
+  :lake           | _                => :nothing
 }
 
 // In square dots: how much of the map is inside the shore, and how much of that isn't lake.
@@ -50,27 +50,17 @@ fn scene_of(
   shore_cuts: [Cut],
   lake_cuts: [Cut],
 ) -> Scene {
-  has_lake = areas.in_shore - areas.land >= sliver_area or is_any_in_view(view, lake_cuts)
+  has_lake = areas.in_shore - areas.land >= sliver_area
+    or lake_cuts.any(cut => not ink_of_cuts(view, [cut]).is_empty())
   if has_lake {
-    if land_ends_at_date_line(view, outline) { :lake_edge } else { :lake }
-  } else {
-    if is_any_in_view(view, shore_cuts) { :shore_cut } else { :no_edge }
+    return if land_ends_at_date_line(view, outline) { :lake_edge } else { :lake }
   }
+
+  ink = ink_of_cuts(view, shore_cuts)
+  if ink.is_empty() { :no_edge } else { :shore_cut(ink) }
 }
 
-fn is_any_in_view(view: View, cuts: [Cut]) -> Bool {
-  cuts.any(cut => not ink_of_cut(view, cut).is_empty())
-}
-
-// Returns the line that a cut would make, if it comes inside the map.
-fn ink_of_cut(view: View, cut: Cut) -> List<Run> {
-  claim all_inside(view.frame, result)
-  claim every run in result { is_ink_of(view, [cut.from, cut.to], :great_circle, run) }
-
-  trail = trail_of(view, [cut.from, cut.to])
-  if stroke.comes_inside(view, trail) { stroke.of_trail(view, trail).runs } else { [] }
-}
-
+// Returns the lines that these cuts would make, for those that come inside the map.
 fn ink_of_cuts(view: View, cuts: [Cut]) -> List<Run> {
   claim all_inside(view.frame, result)
   claim every run in result {
@@ -78,7 +68,11 @@ fn ink_of_cuts(view: View, cuts: [Cut]) -> List<Run> {
   }
 
   var runs = List<Run>()
-  for cut in cuts { runs.extend(ink_of_cut(view, cut)) }
+  for cut in cuts {
+    trail = trail_of(view, [cut.from, cut.to])
+    if stroke.comes_inside(view, trail) { runs.extend(stroke.of_trail(view, trail).runs) }
+  }
+
   runs
 }
 

@@ -33,7 +33,7 @@ fn draw_outline(view: View, outline: Outline) -> Marks {
   areas = Areas { in_shore: area_of(marks.land[..shore_patches]), land: area_of(marks.land) }
   match what_shows(scene_of(view, outline, areas, shore_cuts, lake_cuts), areas.land_left()) {
     :land => marks
-    :spit => Marks { ..marks, coasts: ink_of_cuts(view, shore_cuts) }
+    :spit(coasts) => Marks { ..marks, coasts }
     :nothing => Marks {}
   }
 }

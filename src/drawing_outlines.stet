@@ -11,6 +11,7 @@ fn draw_outline(view: View, outline: Outline) -> Marks {
   var marks = shore, lake_cuts = List<Cut>()
   shore_patches = marks.land.size
   for i, hole in outline.holes {
+    // The outline is cut as soon as one of its rings is.
     invariant marks.is_cut
       == (not is_whole_ring(view, outline.shore, false)
         or any j in 0..i { not is_whole_ring(view, outline.holes[j], true) })

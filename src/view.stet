@@ -1,5 +1,4 @@
 // Lays a projected region on the page: which way up the paper is, the scale and the frame.
-import arrays
 import ./clip { Point, Rect }
 import ./page { KeySide, Page, Paper, Spot, mm }
 import ./projection { Chart, Flat, Projection }
@@ -93,13 +92,16 @@ fn framed(wanted: Bounds, framing: Framing, fit: Fit, world: Bounds) -> Bounds {
 
 // Puts the key on the side that leaves the map larger.
 fn beside_key(shown: Bounds, sheet: Page, full_size: Fit) -> Fit {
-  [below, right] = arrays.map([KeySide.below, KeySide.right], side => {
-    room = sheet.room_beside_key(side)
-    Fit { room, scale: min(full_size.scale, shown.scale_in(room)), key_side: side }
-  })
+  below = with_key_on(:below, shown, sheet, full_size)
+  right = with_key_on(:right, shown, sheet, full_size)
 
   // A rounding error mustn't decide this, since only a tall frame has room for a key beside it.
   if right.scale > 1.001 * below.scale { right } else { below }
+}
+
+fn with_key_on(side: KeySide, shown: Bounds, sheet: Page, full_size: Fit) -> Fit {
+  room = sheet.room_beside_key(side)
+  Fit { room, scale: min(full_size.scale, shown.scale_in(room)), key_side: side }
 }
 
 fn placed(flat: Flat, origin: Spot, scale: F64) -> Spot {
